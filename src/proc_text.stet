@@ -1,0 +1,41 @@
+// Parses the two kinds of file that are read from /proc. See proc(5).
+import ./readings { Mode, Offset }
+
+// The inode is none before Linux 5.14, and if it's too large for an Int.
+pub data FdInfo { offset: Offset, mode: Mode, inode: Int? }
+
+// The start time tells a process from a later one that reuses its id.
+pub data TaskStat { name: Text, start_time: u64, is_exiting: Bool }
+
+const pf_exiting = 0x4
+
+// The number on the first line of an fdinfo file that starts with `label`.
+fn fdinfo_number(text: [u8], label: Str, radix: Int) -> Int? {
+  require 2 <= radix <= 10
+
+  for line in text.split('\n') {
+    if line.strip_prefix(label) is some(value) { return value.trim().parse_digits(radix) }
+  }
+
+  none
+}
+
+pub fn parse_fdinfo(text: [u8]) -> FdInfo? {
+  FdInfo {
+    offset: try Offset.of(try fdinfo_number(text, "pos:", 10)),
+    mode: Mode.of_flags(try u32.of(try fdinfo_number(text, "flags:", 8))),
+    inode: fdinfo_number(text, "ino:", 10),
+  }
+}
+
+pub fn parse_stat(text: [u8]) -> TaskStat? {
+  // A process chooses its own name, which may hold spaces, parentheses or any other bytes.
+  (head, some(tail)) = text.cut_last(')') else return none
+  (_, some(name)) = head.cut('(') else return none
+
+  // proc(5) numbers the fields from 1, and the first after the name is field 3.
+  fields = tail.words().list()
+  flags = try (try fields.get(9 - 3)).to_u64()
+  start_time = try (try fields.get(22 - 3)).to_u64()
+  TaskStat { name: name.utf8_lossy(), start_time, is_exiting: (flags & pf_exiting) != 0 }
+}
