@@ -1,0 +1,115 @@
+// Reads processes' descriptors from /proc. A process may close a descriptor or end between any two
+// calls here, and neither is an error.
+import io
+import system { Stat }
+import ./proc_text { FdInfo, TaskStat }
+import ./readings { Pid }
+
+pub type Process {
+  pub readonly pid: Pid,
+  pub readonly name: Text = "",
+  pub readonly has_ended: Bool = false,
+  pub readonly problem: Text? = none,  // Why some of its descriptors may have been missed.
+  start_time: u64? = none,
+  thread: Pid,  // The thread through which the descriptors are read.
+}
+
+pub fn Process.new(pid: Pid) -> Process { Process { pid, thread: pid } }
+
+// The numbers of the descriptors that it holds on `file`.
+pub fn Process.descriptors_on(edit self, file: Stat) -> List<Int> {
+  var found = List<Int>()
+  names = @list_descriptors() catch e {
+    @note_failure(e)
+    return found
+  }
+
+  for fd in names.filter_map(name => name.to_int()).sorted() {
+    if @holds(fd, file) { found.push(fd) }
+  }
+
+  found
+}
+
+// Compares devices and inodes, so the name that opened the file doesn't matter.
+pub fn Process.holds(edit self, fd: Int, file: Stat) -> Bool {
+  link: Path = "/proc/{@pid}/task/{@thread}/fd/{fd}"
+  target = io.stat(link.any_links()) catch e {
+    // A file that can't be examined, as on a stale mount, only matters if it may be ours.
+    if @inspect(fd, file) is not none { @note_failure(e) }
+    return false
+  }
+
+  target is some(stat) and stat.is_same_file(file)
+}
+
+// Returns none if the descriptor was closed, or now has another inode than `file`.
+pub fn Process.inspect(edit self, fd: Int, file: Stat) -> FdInfo? {
+  info = read_fdinfo(@pid, @thread, fd) catch e {
+    @note_failure(e)
+    return none
+  }
+
+  if info.inode is some(inode) and inode != file.inode { none } else { info }
+}
+
+fn Process.list_descriptors(edit self) -> List<Text> {
+  if @has_ended { return [] }
+  some((thread, main)) = @find_live_thread() else {
+    @has_ended = true
+    if @start_time is none { @problem = "no such process is running" }
+    return []
+  }
+
+  @thread = thread
+  @start_time = main.start_time
+  @name = main.name
+  io.list_names("/proc/{@pid}/task/{thread}/fd")
+}
+
+// Returns a thread that still has the descriptors, and the main thread's stat. The main thread can
+// exit before the others, and then lists no descriptors.
+fn Process.find_live_thread(self) -> (Pid, TaskStat)? {
+  main = try read_stat(@pid, @pid)
+  if @start_time is some(time) and time != main.start_time { return none }
+  if not main.is_exiting { return (@pid, main) }
+  threads = io.list_names("/proc/{@pid}/task") catch io.Error { reason: :missing, .. } {
+    return none
+  }
+
+  for thread in threads.filter_map(name => Pid.of(try name.to_int())) {
+    if is_running(@pid, thread) { return (thread, main) }
+  }
+
+  none
+}
+
+fn Process.note_failure(edit self, failure: io.Error) {
+  if failure.reason is :missing or @problem is not none { return }
+
+  // Linux denies access to a thread that's exiting, which has nothing left to miss.
+  is_gone = (not is_running(@pid, @thread)) catch _ { false }
+  if not is_gone { @problem = failure.unquoted() }
+}
+
+fn is_running(pid: Pid, thread: Pid) -> Bool {
+  read_stat(pid, thread) is some(stat) and not stat.is_exiting
+}
+
+// Returns none if there's no such thread.
+fn read_stat(pid: Pid, thread: Pid) -> TaskStat? {
+  path: Path = "/proc/{pid}/task/{thread}/stat"
+  text = io.read(path) catch e {
+    // A thread that goes between the open and the read gives ESRCH, which isn't `missing`.
+    if io.exists(path) { fail e }
+    return none
+  }
+
+  stat = proc_text.parse_stat(text) else fail io.error(path, :unsupported)
+  stat
+}
+
+fn read_fdinfo(pid: Pid, thread: Pid, fd: Int) -> FdInfo {
+  path: Path = "/proc/{pid}/task/{thread}/fdinfo/{fd}"
+  proc_text.parse_fdinfo(io.read(path)) else fail io.error(path, :unsupported)
+}

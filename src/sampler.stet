@@ -1,0 +1,54 @@
+// Takes samples of a file's size and of the descriptors that some processes hold on it.
+import file_details
+import io
+import system { Stat }
+import ./processes { Process }
+import ./readings { Descriptor, FileState, Pid, Reading, Sample }
+
+const bytes_per_block = 512  // The unit of st_blocks.
+
+pub type Sampler {
+  pub readonly identity: Stat,
+  pub readonly processes: List<Process>,
+  file: io.File,  // Held open, so that it can be followed through a rename or a removal.
+  start: MonotonicTime,
+}
+
+pub fn Sampler.open(path: Path, pids: [Pid]) -> Sampler {
+  file = file_details.open_regular_file(path)
+  processes = Set.of(pids).map(pid => Process(pid))
+  Sampler { identity: file.stat(), processes, file, start: Clock.monotonic() }
+}
+
+pub fn Sampler.sample(edit self) -> Sample {
+  // The slow search comes first, so that the offsets are read close together.
+  var found = List<(Int, Int)>()
+  for owner in 0..@processes.size {
+    for fd in @processes[owner].descriptors_on(@identity) { found.push((owner, fd)) }
+  }
+
+  first_pass = found.map(((owner, fd)) => @processes[owner].inspect(fd, @identity))
+  file = @file_state()
+  second_pass = found.map(((owner, fd)) => @processes[owner].inspect(fd, @identity))
+
+  // A descriptor that was closed or replaced meanwhile has no reading in this sample.
+  var readings = Map<Descriptor, Reading>()
+  for index, (owner, fd) in found {
+    before = first_pass[index] else continue
+    after = second_pass[index] else continue
+    if before.mode != after.mode or not @processes[owner].holds(fd, @identity) { continue }
+    descriptor = Descriptor { pid: @processes[owner].pid, fd, mode: after.mode }
+    readings[descriptor] = Reading { before: before.offset, after: after.offset }
+  }
+
+  Sample { file, readings }
+}
+
+fn Sampler.file_state(self) -> FileState {
+  metadata = file_details.metadata_of(@file)
+  FileState {
+    time: Clock.monotonic() - @start,
+    size: metadata.size,
+    allocated: metadata.blocks * bytes_per_block,
+  }
+}
