@@ -1,23 +1,54 @@
 // two-writers FILE PID...
+//
+// Samples the descriptors that the processes hold on the file, and then reports on them.
 import cli
 import io
+import sockets
+import ./history { History }
 import ./readings { Pid }
+import ./report
 import ./sampler { Sampler }
 
 type Pids = List<Pid> where it.size > 0
+type SampleCount = Int where it >= 1
+type Interval = Duration where it > 0s, "must be more than 0"
 
 // Finds processes that are set up to overwrite each other's output in FILE.
-data Options { file: cli.File, pids: Pids }
+data Options {
+  file: cli.File,
+  pids: Pids,
+  samples: SampleCount = 50,   // how many samples to take; Ctrl-C reports early
+  interval: Interval = 100ms,  // how long to wait between samples
+  readings: Bool,              // also print every reading
+}
 
-Options is cli.Cli { file as "FILE", pids as "PID" }
+Options is cli.Cli {
+  file as "FILE", pids as "PID", samples as "-n --samples", interval as "-i --interval"
+}
+
+// Stops early at a signal, or once no process is left.
+fn watch(edit sampler: Sampler, samples: SampleCount, interval: Interval) -> History {
+  sockets.receive_signals([:int, :term], signals => {
+    var history = History()
+    loop {
+      history.add(sampler.sample())
+      if history.files.size == samples or sampler.processes.all(process => process.has_ended) {
+        break
+      }
+
+      if signals.next(wait: interval) is not none { break }
+    }
+
+    history
+  })
+}
 
 fn run(path: Path, options: Options) -> u8 {
   var sampler = Sampler.open(path, options.pids)
-  for descriptor, reading in sampler.sample().readings {
-    Console.print("pid {descriptor.pid} fd {descriptor.fd} {descriptor.mode.label} {reading.after}")
-  }
-
-  0
+  history = watch(edit sampler, options.samples, options.interval)
+  outcome = report.describe(history, sampler.processes, options.readings)
+  io.write_stdout(outcome.text)
+  outcome.exit_code
 }
 
 fn main() -> u8 {

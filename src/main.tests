@@ -1,10 +1,112 @@
-// These tests run the real main on a simulated machine.
-import server/scenarios { run_command }
+// These tests run the real main on a simulated machine, whose /proc is made of plain files.
+import file_details
+import server/scenarios { CommandResult, main_host, run_command, start_command, write_file }
 
-test "a wrong command line exits with 2" with scenarios {
-  scenarios.run(main, autostart: false, () => {
-    for arguments in ["", "log", "log 0", "log x", "log 2147483648"] {
+const write_flags = "0100001"
+const append_flags = "0102001"
+
+fn with_machine(scene: fn()) {
+  scenarios.run(main, autostart: false, files: [("/log", "0123456789"), ("/other", "")], scene)
+}
+
+fn set_process(pid: Int, name: Str, start_time: Int = 500) {
+  stat = "{pid} ({name}) S 1 1 1 0 -1 0 0 0 0 0 0 0 0 0 20 0 1 0 {start_time} 0\n"
+  write_file("/proc/{pid}/task/{pid}/stat", stat)
+}
+
+fn set_offset(pid: Int, fd: Int, flags: Str, offset: Int) {
+  write_file("/proc/{pid}/task/{pid}/fdinfo/{fd}", "pos:\t{offset}\nflags:\t{flags}\n")
+}
+
+fn open_file(pid: Int, fd: Int, target: Path, flags: Str, offset: Int) {
+  set_offset(pid, fd, flags, offset)
+  main_host().run_function(() => {
+    {
+      io.make_folders("/proc/{pid}/task/{pid}/fd")
+      file_details.make_symlink(target, "/proc/{pid}/task/{pid}/fd/{fd}")
+    } catch e {
+      panic("{e}")
+    }
+  })
+}
+
+test "descriptors are followed from sample to sample" with scenarios {
+  with_machine(() => {
+    set_process(70, "dispatch")
+    open_file(70, 1, "/log", write_flags, 10)
+    open_file(70, 2, "/other", write_flags, 0)
+    tool = start_command("/log 70 -n 2 -i 1s --readings")
+    scenarios.wait(500ms)
+    write_file("/log", "0123456789ab")
+    set_offset(70, 1, write_flags, 12)
+    expect tool.wait_for_exit(1m) == 0
+    expect tool.stdout().starts_with("""
+      2 samples over 1.0s. Size 10 -> 12.
+
+      Descriptors
+        ID  PID  PROCESS   FD  MODE   SAMPLES  OFFSET
+        D1  70   dispatch  1   write  1-2      10 -> 12
+
+      Readings
+      """)
+    expect tool.stdout().contains("D1 at 10\n  sample 2 at 1.0")
+  })
+}
+
+test "Ctrl-C reports on the samples so far" with scenarios {
+  with_machine(() => {
+    set_process(70, "dispatch")
+    open_file(70, 1, "/log", append_flags, 10)
+    tool = start_command("/log 70 -i 1s")
+    scenarios.wait(2500ms)
+    tool.signal(:int)
+    expect tool.wait_for_exit(1s) == 0
+    expect tool.stdout().starts_with("3 samples")
+  })
+}
+
+test "a process that takes over an id isn't watched" with scenarios {
+  with_machine(() => {
+    set_process(70, "dispatch")
+    open_file(70, 1, "/log", write_flags, 10)
+    tool = start_command("/log 70 -i 1s")
+    scenarios.wait(500ms)
+    set_process(70, "stranger", start_time: 900)
+    expect tool.wait_for_exit(2s) == 0
+    expect tool.stdout().contains("dispatch  1   write  1-1")
+    expect tool.stdout().contains("70 ended while it was watched.")
+  })
+}
+
+test "a process that's missing or can't be read is named, and the exit code is 3" with scenarios {
+  with_machine(() => {
+    set_process(70, "dispatch")
+    open_file(70, 1, "/log", write_flags, 10)
+    main_host().edit_disk(disk => { disk.denied = ["/proc/70/task/70/fdinfo/1"] })
+    outcome = run_command("/log 70 71")
+    expect outcome.exit_code == 3
+    expect outcome.stdout.contains("70 couldn't be fully examined: /proc/70/task/70/fdinfo/1: acc")
+    expect outcome.stdout.contains("71 couldn't be fully examined: no such process is running")
+  })
+}
+
+test "a process's name can't control the terminal" with scenarios {
+  with_machine(() => {
+    set_process(70, "a\u{1b}[2J\nb")
+    open_file(70, 1, "/log", write_flags, 10)
+    expect run_command("/log 70").stdout.contains("a\u{fffd}[2J\u{fffd}b")
+  })
+}
+
+test "a wrong command line or file exits with 2" with scenarios {
+  with_machine(() => {
+    for arguments in [
+      "", "/log", "/log 0", "/log x", "/log 2147483648", "/log 1 -n 0", "/log 1 -i 0s", "/ 1",
+    ] {
       expect run_command(arguments).exit_code == 2
     }
+
+    expect run_command("/x 1")
+      == CommandResult { exit_code: 2, stderr: "two-writers: \"/x\": no such file or folder\n" }
   })
 }

@@ -42,7 +42,7 @@ pub data Descriptor { pid: Pid, fd: Int, mode: Mode }
 // size and once after it. Unless it went back, it lay between the two when the size was read.
 pub data Reading { before: Offset, after: Offset }
 
-// The file at one sample. `time` counts from the first sample, and `allocated` is its disk space.
+// The file at one sample. `time` counts from the run's start, and `allocated` is its disk space.
 pub data FileState { time: Duration, size: Offset, allocated: Offset }
 
 pub data Sample { file: FileState, readings: Map<Descriptor, Reading> }

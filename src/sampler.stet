@@ -8,7 +8,7 @@ import ./readings { Descriptor, FileState, Pid, Reading, Sample }
 const bytes_per_block = 512  // The unit of st_blocks.
 
 pub type Sampler {
-  pub readonly identity: Stat,
+  identity: Stat,
   pub readonly processes: List<Process>,
   file: io.File,  // Held open, so that it can be followed through a rename or a removal.
   start: MonotonicTime,

@@ -10,10 +10,10 @@ exec 3> log 4>> hard 5<> removed 6< soft 7> other
 rm removed
 printf 'hello' >&3
 
-"$PROGRAM" soft $$ $$ | cat > out
+"$PROGRAM" soft $$ $$ -n 2 | awk '$2 == '$$' { print $4, $5, $6, $7 }' > out
 diff - out <<END
-pid $$ fd 3 write 5
-pid $$ fd 4 append 0
-pid $$ fd 5 read+write 0
-pid $$ fd 6 read 0
+3 write 1-2 5
+4 append 1-2 0
+5 read+write 1-2 0
+6 read 1-2 0
 END

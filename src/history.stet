@@ -1,0 +1,47 @@
+// Every reading of a run. Samples and tracks are known by their indexes here.
+import ./readings { Descriptor, FileState, Reading, Sample }
+
+// One descriptor over an unbroken run of samples. If it's missing from a sample or changes its
+// mode, it may have been reopened, so it starts a new track.
+pub data Track { descriptor: Descriptor, first_sample: Size, readings: List<Reading> }
+
+// The sample after its last.
+pub fn Track.end_sample(self) -> Int { @first_sample + @readings.size }
+
+pub fn Track.at(self, sample: Int) -> Reading? {
+  if sample < @first_sample { none } else { @readings.get(sample - @first_sample) }
+}
+
+pub type History {
+  pub readonly files: List<FileState> = [],  // One for each sample.
+  pub readonly tracks: List<Track> = [],
+  open_tracks: List<List<Size>> = [],  // Those with a reading, for each sample.
+  latest_track: Map<Descriptor, Size> = Map(),
+}
+
+pub fn History.new() -> History { History {} }
+
+pub fn History.add(edit self, sample: Sample) {
+  var open = List<Size>()
+  for descriptor, reading in sample.readings {
+    id = @track_to_extend(descriptor)
+    @tracks[id].readings.push(reading)
+    open.push(id)
+  }
+
+  @open_tracks.push(open)
+  @files.push(sample.file)
+}
+
+fn History.track_to_extend(edit self, descriptor: Descriptor) -> Size {
+  if @latest_track.get(descriptor) is some(id) and @tracks[id].end_sample() == @files.size {
+    return id
+  }
+
+  id = @tracks.size
+  @tracks.push(Track { descriptor, first_sample: @files.size, readings: [] })
+  @latest_track[descriptor] = id
+  id
+}
+
+pub fn History.open_at(self, sample: Int) -> [Size] { @open_tracks[sample] }
