@@ -1,0 +1,115 @@
+// Decides whether two descriptors seem to share one position, as they do after a dup or a fork.
+import ./history { History, Track }
+import ./readings { Reading }
+
+pub type Relation =
+  | independent(sample: Int)  // First told apart at this sample.
+  | shared(sample: Int)       // Never told apart, and moved together on the way to this sample.
+  | undecided                 // Never told apart, and never seen to move together.
+  | not_concurrent            // Never open in the same sample.
+
+// A reading that went back doesn't say where the offset was meanwhile, so it's neither level with
+// another nor apart from it.
+fn are_level(a: Reading, b: Reading) -> Bool { max(a.before, b.before) <= min(a.after, b.after) }
+
+fn are_apart(a: Reading, b: Reading) -> Bool {
+  // One position that advances while it's being read is never taken for two.
+  claim every position: Int {
+    if a.before <= position <= a.after and b.before <= position <= b.after { not result }
+  }
+
+  claim if a.before == a.after and b.before == b.after { result == (a.after != b.after) }
+
+  a.before <= a.after and b.before <= b.after and not are_level(a, b)
+}
+
+// Descriptors that share a position also share their mode.
+fn differ_at(a: Track, b: Track, sample: Int) -> Bool {
+  x = a.at(sample) else return false
+  y = b.at(sample) else return false
+  a.descriptor.mode != b.descriptor.mode or are_apart(x, y)
+}
+
+fn moved_together(a: Track, b: Track, sample: Int) -> Bool {
+  if sample < 1 { return false }
+  a_from = a.at(sample - 1) else return false
+  b_from = b.at(sample - 1) else return false
+  a_to = a.at(sample) else return false
+  b_to = b.at(sample) else return false
+  are_level(a_from, b_from)
+    and are_level(a_to, b_to)
+    and are_apart(a_from, a_to)
+    and are_apart(b_from, b_to)
+}
+
+// These two restate the rule in terms of the readings alone, for the claims.
+spec fn moved(track: Track, sample: Int) -> Bool {
+  sample >= 1
+    and track.at(sample - 1) is some(from)
+    and track.at(sample) is some(to)
+    and from.after != to.after
+}
+
+spec fn agree(a: Track, b: Track, sample: Int) -> Bool {
+  a.at(sample) is some(x)
+    and b.at(sample) is some(y)
+    and x.before <= y.after
+    and y.before <= x.after
+}
+
+pub fn relation(a: Track, b: Track) -> Relation {
+  // A shared position is only suggested after the offsets were seen moving together.
+  claim if result is :shared(sample) {
+    moved(a, sample) and moved(b, sample) and agree(a, b, sample - 1) and agree(a, b, sample)
+  }
+
+  // They're called independent exactly if some sample tells them apart.
+  claim if result is :independent(sample) {
+    differ_at(a, b, sample)
+  } else {
+    every sample in a.first_sample..a.end_sample() { not differ_at(a, b, sample) }
+  }
+
+  start = max(a.first_sample, b.first_sample)
+  end = min(a.end_sample(), b.end_sample())
+  if start >= end { return :not_concurrent }
+  for sample in start..end {
+    if differ_at(a, b, sample) { return :independent(sample) }
+  }
+
+  for sample in start..end {
+    if moved_together(a, b, sample) { return :shared(sample) }
+  }
+
+  :undecided
+}
+
+// Whether the two would overwrite each other if each had its own position.
+pub fn could_collide(a: Track, b: Track) -> Bool {
+  claim if a.descriptor.mode.appends and b.descriptor.mode.appends { not result }
+
+  (x, y) = (a.descriptor.mode, b.descriptor.mode)
+  x.writes() and y.writes() and (x.positioned or y.positioned)
+}
+
+// Another track, and the sample that shows how it's related.
+pub data Peer { track: Size, sample: Int }
+
+pub data Peers { shared: List<Peer> = [], independent: List<Peer> = [], undecided: List<Size> = [] }
+
+// How a writer is related to the writers listed after it, so that each pair comes up once.
+pub fn later_peers(history: History, id: Size) -> Peers {
+  var peers = Peers {}
+  if not history.tracks[id].descriptor.mode.writes() { return peers }
+  for track in id + 1..history.tracks.size {
+    if not history.tracks[track].descriptor.mode.writes() { continue }
+    match relation(history.tracks[id], history.tracks[track]) {
+      :independent(sample) => peers.independent.push(Peer { track, sample })
+      :shared(sample) => peers.shared.push(Peer { track, sample })
+      :undecided => peers.undecided.push(track)
+      :not_concurrent => break  // Tracks are in the order they began, so the rest are later still.
+    }
+  }
+
+  peers
+}
