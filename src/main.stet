@@ -8,6 +8,7 @@ import ./history { History }
 import ./readings { Pid }
 import ./report
 import ./sampler { Sampler }
+import ./verdicts
 
 type Pids = List<Pid> where it.size > 0
 type SampleCount = Int where it >= 1
@@ -46,9 +47,10 @@ fn watch(edit sampler: Sampler, samples: SampleCount, interval: Interval) -> His
 fn run(path: Path, options: Options) -> u8 {
   var sampler = Sampler.open(path, options.pids)
   history = watch(edit sampler, options.samples, options.interval)
-  outcome = report.describe(history, sampler.processes, options.readings)
-  io.write_stdout(outcome.text)
-  outcome.exit_code
+  is_incomplete = sampler.processes.any(process => process.problem is not none)
+  findings = verdicts.examine(history, is_incomplete)
+  io.write_stdout(report.describe(history, sampler.processes, findings, options.readings))
+  findings.verdict().exit_code
 }
 
 fn main() -> u8 {

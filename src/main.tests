@@ -110,3 +110,79 @@ test "a wrong command line or file exits with 2" with scenarios {
       == CommandResult { exit_code: 2, stderr: "two-writers: \"/x\": no such file or folder\n" }
   })
 }
+
+// Runs the tool on two processes. Each step is the file's size and their offsets at one sample.
+fn watch_pair(flags: (Str, Str), steps: [(Size, Int, Int)]) -> CommandResult {
+  set_process(70, "dispatch")
+  set_process(71, "tracker")
+  open_file(70, 1, "/log", flags.0, steps[0].1)
+  open_file(71, 1, "/log", flags.1, steps[0].2)
+  write_file("/log", "x".repeat(steps[0].0))
+  tool = start_command("/log 70 71 -n {steps.size} -i 1s")
+  scenarios.wait(500ms)
+  for (size, first, second) in steps[1..] {
+    main_host().edit_disk(disk => disk.write_file("/log", "x".repeat(size)))
+    set_offset(70, 1, flags.0, first)
+    set_offset(71, 1, flags.1, second)
+    scenarios.wait(1s)
+  }
+
+  exit_code = tool.wait_for_exit(1m) else panic("the tool didn't end")
+  CommandResult { exit_code, stdout: tool.stdout(), stderr: tool.stderr() }
+}
+
+test "writers that move together seem to share a position" with scenarios {
+  with_machine(() => {
+    expect watch_pair((write_flags, write_flags), [(10, 10, 10), (30, 30, 30)]) == CommandResult {
+      stdout: """
+        2 samples over 1.0s. Size 10 -> 30.
+
+        Descriptors
+          ID  PID  PROCESS   FD  MODE   SAMPLES  OFFSET
+          D1  70   dispatch  1   write  1-2      10 -> 30
+          D2  71   tracker   1   write  1-2      10 -> 30
+
+        Positions
+          D1 seems to share one position with D2.
+            D1 moved 10 -> 30 and D2 moved 10 -> 30 (samples 1-2).
+
+        Verdict
+          No sign of writers overwriting each other, or of one left beyond the end.
+
+        """,
+    }
+  })
+}
+
+test "idle writers at one offset are inconclusive, unless they append" with scenarios {
+  (flags, exit_code) = each((write_flags, 3), (append_flags, 0))
+  with_machine(() => {
+    outcome = watch_pair((flags, flags), [(10, 10, 10), (10, 10, 10)])
+    expect outcome.exit_code == exit_code
+    expect outcome.stdout.contains("D1 may or may not share a position with D2.")
+  })
+}
+
+test "independent appenders aren't accused" with scenarios {
+  with_machine(() => {
+    outcome = watch_pair((append_flags, append_flags), [(10, 0, 10), (30, 30, 20)])
+    expect outcome.exit_code == 0
+    expect outcome.stdout.contains("of D2.\n    D1 was at 0 and D2 was at 10 (sample 1).")
+  })
+}
+
+test "beside an appender, only the writer that doesn't append is accused" with scenarios {
+  with_machine(() => {
+    outcome = watch_pair((append_flags, write_flags), [(10, 10, 10)])
+    expect outcome.exit_code == 1
+    expect outcome.stdout.contains("D1's mode was append and D2's mode was write (sample 1).")
+    expect outcome.stdout.contains("Set up to overwrite another writer's output: D2.")
+  })
+}
+
+test "a reader is nobody's rival" with scenarios {
+  with_machine(() => {
+    outcome = watch_pair((write_flags, "0100000"), [(10, 10, 0), (30, 30, 20)])
+    expect outcome.exit_code == 0 and not outcome.stdout.contains("Positions")
+  })
+}

@@ -2,20 +2,25 @@
 import printf
 import unicode
 import ./history { History }
+import ./positions { Peer }
 import ./processes { Process }
 import ./readings { Reading }
+import ./verdicts { Findings }
 
-pub data Report { text: Text, exit_code: u8 }
-
-pub fn describe(history: History, processes: [Process], shows_readings: Bool) -> Report {
+pub fn describe(
+  history: History,
+  processes: [Process],
+  findings: Findings,
+  shows_readings: Bool,
+) -> Text {
   require history.files.size > 0
 
   var text = summary(history)
   text += section("Descriptors", descriptor_lines(history, processes))
   text += section("Processes", processes.filter_map(process => process_line(process)))
   if shows_readings { text += section("Readings", reading_lines(history)) }
-  is_incomplete = processes.any(process => process.problem is not none)
-  Report { text, exit_code: if is_incomplete { 3 } else { 0 } }
+  text += section("Positions", position_lines(history))
+  text + section("Verdict", verdict_lines(findings))
 }
 
 fn section(title: Str, lines: [Text]) -> Text {
@@ -24,6 +29,30 @@ fn section(title: Str, lines: [Text]) -> Text {
 }
 
 fn label(track: Int) -> Text { "D{track + 1}" }
+
+// Shortens each run of three or more tracks, since a server may have hundreds of workers.
+fn labels(tracks: [Size]) -> Text {
+  var parts = List<Text>(), start = 0
+  while start < tracks.size {
+    var end = start + 1
+    while end < tracks.size and tracks[end] == tracks[end - 1] + 1 { end += 1 }
+    if end - start >= 3 {
+      parts.push("{label(tracks[start])}-{label(tracks[end - 1])}")
+    } else {
+      parts += tracks[start..end].map(track => label(track))
+    }
+
+    start = end
+  }
+
+  parts.join(", ")
+}
+
+expect labels([0, 1, 3, 4, 5, 9]) == "D1, D2, D4-D6, D10"
+
+fn reading_of(history: History, track: Int, sample: Int) -> Reading {
+  history.tracks[track].at(sample) else panic("only readings that were taken are cited")
+}
 
 fn offset_text(reading: Reading) -> Text {
   if reading.before == reading.after { return "{reading.after}" }
@@ -72,12 +101,73 @@ fn reading_lines(history: History) -> List<Text> {
     seconds = file.time.float_seconds().to_fixed(3)
     var line = "sample {sample + 1} at {seconds}s: size {file.size}, allocated {file.allocated}"
     for id in history.open_at(sample) {
-      reading = history.tracks[id].at(sample) else panic("an open track has a reading")
-      line += ", {label(id)} at {offset_text(reading)}"
+      line += ", {label(id)} at {offset_text(reading_of(history, id, sample))}"
     }
 
     lines.push(line)
   }
 
+  lines
+}
+
+// Each statement is followed by the evidence for the first pair that it covers.
+fn position_lines(history: History) -> List<Text> {
+  var lines = List<Text>()
+  for id in 0..history.tracks.size {
+    peers = positions.later_peers(history, id)
+    if peers.shared.first() is some(first) {
+      others = labels(peers.shared.map(peer => peer.track))
+      lines.push("{label(id)} seems to share one position with {others}.")
+      lines.push("  {sharing_evidence(history, id, first)}")
+    }
+
+    if peers.independent.first() is some(first) {
+      others = labels(peers.independent.map(peer => peer.track))
+      lines.push("{label(id)} is independent of {others}.")
+      lines.push("  {independence_evidence(history, id, first)}")
+    }
+
+    if not peers.undecided.is_empty() {
+      lines.push("{label(id)} may or may not share a position with {labels(peers.undecided)}.")
+      lines.push("  Their offsets were never seen apart, nor moving together.")
+    }
+  }
+
+  lines
+}
+
+fn sharing_evidence(history: History, id: Size, peer: Peer) -> Text {
+  steps = [id, peer.track].map(track => {
+    from = offset_text(reading_of(history, track, peer.sample - 1))
+    to = offset_text(reading_of(history, track, peer.sample))
+    "{label(track)} moved {from} -> {to}"
+  })
+
+  "{steps.join(" and ")} (samples {peer.sample}-{peer.sample + 1})."
+}
+
+fn independence_evidence(history: History, id: Size, peer: Peer) -> Text {
+  modes_differ = history.tracks[id].descriptor.mode != history.tracks[peer.track].descriptor.mode
+  facts = [id, peer.track].map(track => if modes_differ {
+    "{label(track)}'s mode was {history.tracks[track].descriptor.mode.label}"
+  } else {
+    "{label(track)} was at {offset_text(reading_of(history, track, peer.sample))}"
+  })
+
+  "{facts.join(" and ")} (sample {peer.sample + 1})."
+}
+
+fn verdict_lines(findings: Findings) -> List<Text> {
+  var lines = List<Text>()
+  if not findings.colliding.is_empty() {
+    lines.push("Set up to overwrite another writer's output: {labels(findings.colliding)}.")
+  }
+
+  if findings.has_undecided_pair {
+    lines.push("Some writers are only safe if they share a position. Sample while they write.")
+  }
+
+  if findings.is_incomplete { lines.push("Some descriptors may have been missed.") }
+  lines.push(findings.verdict().conclusion)
   lines
 }

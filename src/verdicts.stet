@@ -1,0 +1,46 @@
+// Gathers what a history shows, and sums it up.
+import ./history { History }
+import ./positions
+
+pub table Verdict | exit_code: u8 | conclusion: Str {
+  nothing_found   | 0             | "No sign of writers overwriting each other, or of one left beyond the end."
+  trouble         | 1             | "Have every writer open the file with O_APPEND (>> in a shell)."
+  inconclusive    | 3             | "Inconclusive."
+}
+
+pub data Findings {
+  colliding: List<Size>,     // Tracks that don't append, and are independent of another writer.
+  has_undecided_pair: Bool,  // Two writers would collide, unless they share a position.
+  is_incomplete: Bool,       // A process couldn't be fully examined.
+}
+
+pub fn examine(history: History, is_incomplete: Bool) -> Findings {
+  // A descriptor that appends is never said to be set up to overwrite anything.
+  claim every id in result.colliding { not history.tracks[id].descriptor.mode.appends }
+
+  tracks = history.tracks
+  var has_rival = List.filled(tracks.size, false), has_undecided_pair = false
+  for id, track in tracks {
+    peers = positions.later_peers(history, id)
+    for peer in peers.independent {
+      has_rival[id] = true
+      has_rival[peer.track] = true
+    }
+
+    if peers.undecided.any(other => positions.could_collide(track, tracks[other])) {
+      has_undecided_pair = true
+    }
+  }
+
+  var colliding = List<Size>()
+  for id, track in tracks {
+    if has_rival[id] and track.descriptor.mode.positioned { colliding.push(id) }
+  }
+
+  Findings { colliding, has_undecided_pair, is_incomplete }
+}
+
+pub fn Findings.verdict(self) -> Verdict {
+  if not @colliding.is_empty() { return :trouble }
+  if @has_undecided_pair or @is_incomplete { :inconclusive } else { :nothing_found }
+}
