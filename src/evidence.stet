@@ -1,0 +1,101 @@
+// Suspected ranges, each with the readings behind it. Only this module can make one, so its claims
+// hold for every range that's reported.
+import ./history { History }
+import ./readings { Mode, Offset }
+import ./spans { Span }
+
+// One descriptor's offset at two samples.
+pub type Move {
+  pub readonly track: Size,
+  pub readonly mode: Mode,
+  pub readonly from_sample: Size,
+  pub readonly from: Offset,
+  pub readonly to_sample: Size,
+  pub readonly to: Offset,
+}
+  claim @from_sample < @to_sample
+
+// How the track moved since the sample before, if it did.
+pub fn Move.into(history: History, track: Size, sample: Size) -> Move? {
+  require track < history.tracks.size and sample >= 1
+  claim if result is some(move) { move.is_in(history) and move.to_sample == sample }
+
+  from = (try history.tracks[track].at(sample - 1)).after
+  to = (try history.tracks[track].at(sample)).after
+  if from == to { return none }
+  mode = history.tracks[track].descriptor.mode
+  Move { track, mode, from_sample: sample - 1, from, to_sample: sample, to }
+}
+
+pub spec fn Move.is_in(self, history: History) -> Bool {
+  history.tracks.get(@track) is some(track)
+    and track.descriptor.mode == @mode
+    and track.at(@from_sample)?.after == @from
+    and track.at(@to_sample)?.after == @to
+}
+
+fn Move.joined(self, later: Move) -> Move? {
+  claim every history: History {
+    if result is some(move) and @is_in(history) and later.is_in(history) { move.is_in(history) }
+  }
+
+  if later.track != @track or later.to_sample < @to_sample { return none }
+  Move { ..self, to_sample: later.to_sample, to: later.to }
+}
+
+// Why a range is thought to have held something.
+pub type Victim =
+  | written(Move)                         // Another descriptor was seen writing it.
+  | existing(sample: Size, size: Offset)  // The file was already that long.
+
+pub type Overwrite {
+  pub readonly span: Span,
+  pub readonly writer: Move,
+  pub readonly victim: Victim,
+}
+  // A writer that appends is never accused.
+  claim @writer.mode.positioned and not @writer.mode.appends
+
+  // The range lies within what its readings show.
+  claim @writer.from <= @span.start and @span.end <= @writer.to
+  claim match @victim {
+    :written(other) => other.track != @writer.track
+      and @span.end <= other.to
+      and (other.mode.appends or other.from <= @span.start)
+    :existing(sample, size) => sample <= @writer.from_sample and @span.end <= size
+  }
+
+// The part of `suspect` that the readings support.
+pub fn Overwrite.supported(suspect: Span, writer: Move, victim: Victim) -> Overwrite? {
+  if not writer.mode.positioned { return none }
+  covered = try suspect.within(writer.from, writer.to)
+  span = match victim {
+    :written(other) if other.track == writer.track => return none
+
+    // An appender jumps to the end before it writes, so its earlier offset isn't a bound.
+    :written(other) => try covered.within(if other.mode.appends { 0 } else { other.from }, other.to)
+    :existing(sample, _) if sample > writer.from_sample => return none
+    :existing(_, size) => try covered.within(0, size)
+  }
+
+  Overwrite { span, writer, victim }
+}
+
+// One range for both, if `later` carries on from this one with the same descriptors.
+pub fn Overwrite.joined(self, later: Overwrite) -> Overwrite? {
+  claim if result is some(both) {
+    both.span.start == @span.start
+      and @span.end == later.span.start
+      and both.span.end == later.span.end
+  }
+
+  if @span.end != later.span.start { return none }
+  victim: Victim = match (@victim, later.victim) {
+    (:written(first), :written(second)) => :written(try first.joined(second))
+    (:existing(_, size), :existing(_, _)) if later.span.end <= size => @victim
+    else => return none
+  }
+
+  span = Span { start: @span.start, end: later.span.end }
+  Overwrite { span, writer: try @writer.joined(later.writer), victim }
+}
