@@ -52,6 +52,8 @@ pub type Overwrite {
   pub readonly span: Span,
   pub readonly writer: Move,
   pub readonly victim: Victim,
+  // The two took turns between the same samples, so some of the range may be the writer's own.
+  pub readonly is_partial: Bool,
 }
   // A writer that appends is never accused.
   claim @writer.mode.positioned and not @writer.mode.appends
@@ -78,7 +80,9 @@ pub fn Overwrite.supported(suspect: Span, writer: Move, victim: Victim) -> Overw
     :existing(_, size) => try covered.within(0, size)
   }
 
-  Overwrite { span, writer, victim }
+  is_partial =
+    victim is :written(other) and other.mode.appends and other.to_sample > writer.from_sample
+  Overwrite { span, writer, victim, is_partial }
 }
 
 // One range for both, if `later` carries on from this one with the same descriptors.
@@ -89,7 +93,7 @@ pub fn Overwrite.joined(self, later: Overwrite) -> Overwrite? {
       and both.span.end == later.span.end
   }
 
-  if @span.end != later.span.start { return none }
+  if @span.end != later.span.start or @is_partial != later.is_partial { return none }
   victim: Victim = match (@victim, later.victim) {
     (:written(first), :written(second)) => :written(try first.joined(second))
     (:existing(_, size), :existing(_, _)) if later.span.end <= size => @victim
@@ -97,5 +101,5 @@ pub fn Overwrite.joined(self, later: Overwrite) -> Overwrite? {
   }
 
   span = Span { start: @span.start, end: later.span.end }
-  Overwrite { span, writer: try @writer.joined(later.writer), victim }
+  Overwrite { span, writer: try @writer.joined(later.writer), victim, is_partial: @is_partial }
 }

@@ -1,0 +1,135 @@
+// Replays a history one sample at a time, keeping a map of who last wrote each byte, to find what
+// was probably lost. An offset that moves forward is taken for a write.
+import ./evidence { Move, Overwrite, Victim }
+import ./history { History }
+import ./positions { Relation }
+import ./spans { Span, SpanMap }
+
+// Linux pauses a heavy writer in the middle of a write for up to 200 ms at a time.
+const longest_write_pause = 250ms
+
+pub data Damage { overwrites: List<Overwrite> = [] }
+
+type Replay {
+  history: read History,
+  damage: Damage = Damage {},
+  contents: SpanMap<Move> = SpanMap.new(),
+  latest_overwrite: Map<Size, Size> = Map(),       // By track, the range that its next may join.
+  relations: Map<(Size, Size), Relation> = Map(),  // A cache.
+  size_since: Size = 0,                            // The sample at which the size last changed.
+}
+
+pub fn find(history: History) -> Damage {
+  var replay = Replay { history }
+  for sample in 1..history.files.size { replay.advance_to(sample) }
+  replay.damage
+}
+
+fn Replay.advance_to(edit self, sample: Size) {
+  moves = @history.open_at(sample).filter_map(track => Move.into(@history, track, sample))
+  if @history.files[sample].size < @history.files[sample - 1].size {
+    // There's no telling which of these moves came before the truncation, so none is accused.
+    @contents = SpanMap.new()
+    @latest_overwrite = Map()
+  } else {
+    writes = @distinct_writes(moves)
+    @record_appends(moves, writes)
+    for write in writes { @record_write(write) }
+  }
+
+  if @history.files[sample].size != @history.files[sample - 1].size { @size_since = sample }
+}
+
+// One forward move for each position that doesn't append. Whoever started furthest on probably
+// reached any common bytes first, and so comes first.
+fn Replay.distinct_writes(edit self, moves: [Move]) -> List<Move> {
+  var writes = List<Move>()
+  for move in moves {
+    if not move.mode.positioned or move.to < move.from { continue }
+    if writes.all(other => @is_from_another_position(other, move)) { writes.push(move) }
+  }
+
+  writes.sorted_by(write => -write.from)
+}
+
+// Descriptors only count as independent from the sample that told them apart, since they may have
+// shared a position until one of them was reopened.
+fn Replay.is_from_another_position(edit self, earlier: Move, move: Move) -> Bool {
+  tracks = @history.tracks
+  relation = @relations.get_or_insert_by((earlier.track, move.track), () => {
+    positions.relation(tracks[earlier.track], tracks[move.track])
+  })
+
+  match relation {
+    :independent(since) => since <= move.to_sample
+    :not_concurrent => true
+    :shared(_) | :undecided => false
+  }
+}
+
+// An appender's offset only shows where its last write ended. It's credited with the new bytes back
+// to where another writer stopped, since it may have waited for those.
+fn Replay.record_appends(edit self, moves: [Move], writes: [Move]) {
+  var credited_to = 0
+  for append in moves.filter(move => move.mode.appends).sorted_by(move => move.to) {
+    var start = max(credited_to, @history.files[append.from_sample].size)
+    if append.from < append.to { start = max(start, append.from) }
+    for write in writes {
+      if write.to < append.to { start = max(start, write.to) }
+    }
+
+    if Span.between(start, append.to) is some(span) { @contents.put(span, append) }
+    credited_to = append.to
+  }
+}
+
+fn Replay.record_write(edit self, write: Move) {
+  span = Span { start: write.from, end: write.to }
+  for piece in @contents.pieces(span) {
+    victim: Victim = match piece.value {
+      some(other) => if @is_from_another_position(other, write) {
+        :written(other)
+      } else {
+        continue
+      }
+      none => @existing_bytes(write) else continue
+    }
+
+    if Overwrite.supported(piece.span, write, victim) is some(overwrite) { @add(overwrite) }
+  }
+
+  @contents.put(span, write)
+}
+
+// Linux grows a file before it advances the writer's offset. So a size that's a little ahead of a
+// writer may only be its own unfinished write, and it takes one more sign to trust it.
+fn Replay.existing_bytes(self, write: Move) -> Victim? {
+  sample = write.from_sample
+  file = @history.files[sample]
+  if file.size <= write.from { return none }
+  is_still_behind = write.to < file.size
+  was_steady = file.time - @history.files[@size_since].time >= longest_write_pause
+  if is_still_behind or was_steady or @has_writer_at_end(sample) {
+    :existing(sample, file.size)
+  } else {
+    none
+  }
+}
+
+fn Replay.has_writer_at_end(self, sample: Size) -> Bool {
+  @history.open_at(sample).any(id => {
+    track = @history.tracks[id]
+    track.descriptor.mode.writes() and track.at(sample)?.before == @history.files[sample].size
+  })
+}
+
+fn Replay.add(edit self, overwrite: Overwrite) {
+  track = overwrite.writer.track
+  if @latest_overwrite.get(track) is some(index)
+      and @damage.overwrites[index].joined(overwrite) is some(both) {
+    @damage.overwrites[index] = both
+  } else {
+    @latest_overwrite[track] = @damage.overwrites.size
+    @damage.overwrites.push(overwrite)
+  }
+}
