@@ -186,3 +186,38 @@ test "a reader is nobody's rival" with scenarios {
     expect outcome.exit_code == 0 and not outcome.stdout.contains("Positions")
   })
 }
+
+test "an overwritten range cites its readings" with scenarios {
+  with_machine(() => {
+    outcome = watch_pair((write_flags, write_flags), [(10, 10, 4), (30, 30, 4), (30, 30, 25)])
+    expect outcome.exit_code == 1
+    expect outcome.stdout.ends_with("""
+      Probably overwritten
+        Bytes 4-9 (6 bytes), by D2 (pid 71, fd 1).
+          The size was already 30 (sample 2).
+          D2 moved 4 -> 25 (samples 2-3).
+        Bytes 10-24 (15 bytes), by D2 (pid 71, fd 1).
+          D1 moved 10 -> 30 (samples 1-2).
+          D2 moved 4 -> 25 (samples 2-3).
+
+      Verdict
+        Set up to overwrite another writer's output: D1, D2.
+        Probably overwritten: 2 ranges.
+        Have every writer open the file with O_APPEND (>> in a shell).
+
+      """)
+  })
+}
+
+test "a range says what makes it less sure" with scenarios {
+  with_machine(() => {
+    outcome = watch_pair(("0100002", append_flags), [(10, 10, 0), (50, 50, 30)])
+    expect outcome.stdout.contains("""
+      Probably overwritten
+        Bytes 10-29 (20 bytes), at least in part, by D1 (pid 70, fd 1).
+          D2 appended, and moved 0 -> 30 (samples 1-2).
+          D1 moved 10 -> 50 (samples 1-2).
+          It can also read, which would move it the same way.
+      """)
+  })
+}

@@ -1,10 +1,12 @@
 // Words the report. People count samples and descriptors from 1.
 import printf
 import unicode
+import ./evidence { Move, Overwrite }
 import ./history { History }
 import ./positions { Peer }
 import ./processes { Process }
 import ./readings { Reading }
+import ./spans { Span }
 import ./verdicts { Findings }
 
 pub fn describe(
@@ -20,6 +22,10 @@ pub fn describe(
   text += section("Processes", processes.filter_map(process => process_line(process)))
   if shows_readings { text += section("Readings", reading_lines(history)) }
   text += section("Positions", position_lines(history))
+  text += section(
+    "Probably overwritten",
+    findings.damage.overwrites.flat_map(found => overwrite_lines(history, found)),
+  )
   text + section("Verdict", verdict_lines(findings))
 }
 
@@ -29,6 +35,11 @@ fn section(title: Str, lines: [Text]) -> Text {
 }
 
 fn label(track: Int) -> Text { "D{track + 1}" }
+
+fn full_label(history: History, track: Int) -> Text {
+  descriptor = history.tracks[track].descriptor
+  "{label(track)} (pid {descriptor.pid}, fd {descriptor.fd})"
+}
 
 // Shortens each run of three or more tracks, since a server may have hundreds of workers.
 fn labels(tracks: [Size]) -> Text {
@@ -157,10 +168,46 @@ fn independence_evidence(history: History, id: Size, peer: Peer) -> Text {
   "{facts.join(" and ")} (sample {peer.sample + 1})."
 }
 
+fn span_text(span: Span) -> Text {
+  "Bytes {span.start}-{span.end - 1} ({(span.end - span.start).with_noun("byte", "bytes")})"
+}
+
+fn move_text(move: Move) -> Text {
+  verb = if move.mode.appends { "appended, and moved" } else { "moved" }
+  samples = "samples {move.from_sample + 1}-{move.to_sample + 1}"
+  "{label(move.track)} {verb} {move.from} -> {move.to} ({samples})."
+}
+
+fn overwrite_lines(history: History, overwrite: Overwrite) -> List<Text> {
+  writer = overwrite.writer
+  extent = if overwrite.is_partial { "at least in part, " } else { "" }
+  victim: Text = match overwrite.victim {
+    :written(other) => move_text(other)
+    :existing(sample, size) => "The size was already {size} (sample {sample + 1})."
+  }
+
+  var lines: List<Text> = [
+    "{span_text(overwrite.span)}, {extent}by {full_label(history, writer.track)}.",
+    "  {victim}",
+    "  {move_text(writer)}",
+  ]
+  if writer.mode is :read_write {
+    lines.push("  It can also read, which would move it the same way.")
+  }
+
+  lines
+}
+
 fn verdict_lines(findings: Findings) -> List<Text> {
   var lines = List<Text>()
   if not findings.colliding.is_empty() {
     lines.push("Set up to overwrite another writer's output: {labels(findings.colliding)}.")
+  }
+
+  if not findings.damage.overwrites.is_empty() {
+    lines.push(
+      "Probably overwritten: {findings.damage.overwrites.size.with_noun("range", "ranges")}."
+    )
   }
 
   if findings.has_undecided_pair {

@@ -1,4 +1,5 @@
 // Gathers what a history shows, and sums it up.
+import ./damage { Damage }
 import ./history { History }
 import ./positions
 
@@ -9,6 +10,7 @@ pub table Verdict | exit_code: u8 | conclusion: Str {
 }
 
 pub data Findings {
+  damage: Damage,
   colliding: List<Size>,     // Tracks that don't append, and are independent of another writer.
   has_undecided_pair: Bool,  // Two writers would collide, unless they share a position.
   is_incomplete: Bool,       // A process couldn't be fully examined.
@@ -37,10 +39,10 @@ pub fn examine(history: History, is_incomplete: Bool) -> Findings {
     if has_rival[id] and track.descriptor.mode.positioned { colliding.push(id) }
   }
 
-  Findings { colliding, has_undecided_pair, is_incomplete }
+  Findings { damage: damage.find(history), colliding, has_undecided_pair, is_incomplete }
 }
 
 pub fn Findings.verdict(self) -> Verdict {
-  if not @colliding.is_empty() { return :trouble }
+  if not (@colliding.is_empty() and @damage.overwrites.is_empty()) { return :trouble }
   if @has_undecided_pair or @is_incomplete { :inconclusive } else { :nothing_found }
 }
