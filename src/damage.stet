@@ -4,6 +4,7 @@ import ./evidence { Move, Overwrite, Victim }
 import ./history { History }
 import ./positions { Relation }
 import ./spans { Span, SpanMap }
+import ./truncations
 
 // Linux pauses a heavy writer in the middle of a write for up to 200 ms at a time.
 const longest_write_pause = 250ms
@@ -27,7 +28,7 @@ pub fn find(history: History) -> Damage {
 
 fn Replay.advance_to(edit self, sample: Size) {
   moves = @history.open_at(sample).filter_map(track => Move.into(@history, track, sample))
-  if @history.files[sample].size < @history.files[sample - 1].size {
+  if truncations.at(@history, sample) is not none {
     // There's no telling which of these moves came before the truncation, so none is accused.
     @contents = SpanMap.new()
     @latest_overwrite = Map()

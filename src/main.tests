@@ -221,3 +221,36 @@ test "a range says what makes it less sure" with scenarios {
       """)
   })
 }
+
+test "a truncation leaves a writer beyond the end" with scenarios {
+  with_machine(() => {
+    outcome = watch_pair((write_flags, append_flags), [(90, 90, 0), (0, 90, 0), (20, 90, 20)])
+    expect outcome.exit_code == 1
+    expect outcome.stdout.contains("""
+      Truncations
+        The size fell 90 -> 0 (samples 1-2).
+
+      Beyond the end
+        D1 (pid 70, fd 1) was beyond the end after the truncation.
+          It was at 90 and the size was 0 (sample 2).
+          It was at 90 and the size was 20 (sample 3).
+          A write now would leave 70 bytes of zeros before it.
+      """)
+  })
+}
+
+test "a writer that's already beyond the end isn't blamed on a known truncation" with scenarios {
+  with_machine(() => {
+    outcome = watch_pair((write_flags, "0"), [(0, 90, 90)])
+    expect outcome.exit_code == 1
+    expect outcome.stdout.contains("after a seek, or a truncation that wasn't seen.")
+    expect outcome.stdout.contains("Seen beyond the end: D1.")
+  })
+}
+
+test "a truncation doesn't trouble appenders" with scenarios {
+  with_machine(() => {
+    outcome = watch_pair((append_flags, append_flags), [(90, 90, 50), (0, 90, 50), (20, 90, 20)])
+    expect outcome.exit_code == 0 and outcome.stdout.contains("The size fell 90 -> 0")
+  })
+}

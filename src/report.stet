@@ -7,6 +7,7 @@ import ./positions { Peer }
 import ./processes { Process }
 import ./readings { Reading }
 import ./spans { Span }
+import ./truncations { Stranding }
 import ./verdicts { Findings }
 
 pub fn describe(
@@ -25,6 +26,11 @@ pub fn describe(
   text += section(
     "Probably overwritten",
     findings.damage.overwrites.flat_map(found => overwrite_lines(history, found)),
+  )
+  text += section("Truncations", truncation_lines(history))
+  text += section(
+    "Beyond the end",
+    findings.strandings.flat_map(found => stranding_lines(history, found)),
   )
   text + section("Verdict", verdict_lines(findings))
 }
@@ -198,6 +204,46 @@ fn overwrite_lines(history: History, overwrite: Overwrite) -> List<Text> {
   lines
 }
 
+fn truncation_lines(history: History) -> List<Text> {
+  var lines = List<Text>()
+  for sample in 1..history.files.size {
+    truncation = truncations.at(history, sample) else continue
+    (before, after) = (history.files[sample - 1], history.files[sample])
+    change: Text = match truncation {
+      :shrank => "The size fell {before.size} -> {after.size}"
+      :hidden =>
+        "Probably truncated and regrown: disk space fell {before.allocated} -> {after.allocated}"
+    }
+
+    lines.push("{change} (samples {sample}-{sample + 1}).")
+  }
+
+  lines
+}
+
+fn stranding_lines(history: History, stranding: Stranding) -> List<Text> {
+  Stranding { track, first_sample: first, last_sample: last } = stranding
+  cause = if truncations.at(history, first) is none {
+    "after a seek, or a truncation that wasn't seen"
+  } else {
+    "after the truncation"
+  }
+
+  var lines: List<Text> = ["{full_label(history, track)} was beyond the end {cause}."]
+  for sample in Set.of([first, last]) {
+    offset = offset_text(reading_of(history, track, sample))
+    size = history.files[sample].size
+    lines.push("  It was at {offset} and the size was {size} (sample {sample + 1}).")
+  }
+
+  if last == history.files.size - 1 {
+    gap = reading_of(history, track, last).after - history.files[last].size
+    lines.push("  A write now would leave {gap.with_noun("byte", "bytes")} of zeros before it.")
+  }
+
+  lines
+}
+
 fn verdict_lines(findings: Findings) -> List<Text> {
   var lines = List<Text>()
   if not findings.colliding.is_empty() {
@@ -208,6 +254,11 @@ fn verdict_lines(findings: Findings) -> List<Text> {
     lines.push(
       "Probably overwritten: {findings.damage.overwrites.size.with_noun("range", "ranges")}."
     )
+  }
+
+  if not findings.strandings.is_empty() {
+    tracks = Set.of(findings.strandings.map(stranding => stranding.track))
+    lines.push("Seen beyond the end: {labels(tracks.keys())}.")
   }
 
   if findings.has_undecided_pair {

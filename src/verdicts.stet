@@ -2,6 +2,7 @@
 import ./damage { Damage }
 import ./history { History }
 import ./positions
+import ./truncations { Stranding }
 
 pub table Verdict | exit_code: u8 | conclusion: Str {
   nothing_found   | 0             | "No sign of writers overwriting each other, or of one left beyond the end."
@@ -11,6 +12,7 @@ pub table Verdict | exit_code: u8 | conclusion: Str {
 
 pub data Findings {
   damage: Damage,
+  strandings: List<Stranding>,
   colliding: List<Size>,     // Tracks that don't append, and are independent of another writer.
   has_undecided_pair: Bool,  // Two writers would collide, unless they share a position.
   is_incomplete: Bool,       // A process couldn't be fully examined.
@@ -39,10 +41,19 @@ pub fn examine(history: History, is_incomplete: Bool) -> Findings {
     if has_rival[id] and track.descriptor.mode.positioned { colliding.push(id) }
   }
 
-  Findings { damage: damage.find(history), colliding, has_undecided_pair, is_incomplete }
+  Findings {
+    damage: damage.find(history),
+    strandings: truncations.strandings(history),
+    colliding,
+    has_undecided_pair,
+    is_incomplete,
+  }
 }
 
 pub fn Findings.verdict(self) -> Verdict {
-  if not (@colliding.is_empty() and @damage.overwrites.is_empty()) { return :trouble }
+  if not (@colliding.is_empty() and @strandings.is_empty() and @damage.overwrites.is_empty()) {
+    return :trouble
+  }
+
   if @has_undecided_pair or @is_incomplete { :inconclusive } else { :nothing_found }
 }
