@@ -1,6 +1,6 @@
 // Replays a history one sample at a time, keeping a map of who last wrote each byte, to find what
 // was probably lost. An offset that moves forward is taken for a write.
-import ./evidence { Move, Overwrite, Victim }
+import ./evidence { Move, Overwrite, Victim, Zeros }
 import ./history { History }
 import ./positions { Relation }
 import ./spans { Span, SpanMap }
@@ -9,12 +9,14 @@ import ./truncations
 // Linux pauses a heavy writer in the middle of a write for up to 200 ms at a time.
 const longest_write_pause = 250ms
 
-pub data Damage { overwrites: List<Overwrite> = [] }
+pub data Damage { overwrites: List<Overwrite> = [], zeros: List<Zeros> = [] }
+
+type Content = written(Move) | hole(Zeros)
 
 type Replay {
   history: read History,
   damage: Damage = Damage {},
-  contents: SpanMap<Move> = SpanMap.new(),
+  contents: SpanMap<Content> = SpanMap.new(),
   latest_overwrite: Map<Size, Size> = Map(),       // By track, the range that its next may join.
   relations: Map<(Size, Size), Relation> = Map(),  // A cache.
   size_since: Size = 0,                            // The sample at which the size last changed.
@@ -23,22 +25,44 @@ type Replay {
 pub fn find(history: History) -> Damage {
   var replay = Replay { history }
   for sample in 1..history.files.size { replay.advance_to(sample) }
+  replay.close_contents()
   replay.damage
 }
 
 fn Replay.advance_to(edit self, sample: Size) {
   moves = @history.open_at(sample).filter_map(track => Move.into(@history, track, sample))
-  if truncations.at(@history, sample) is not none {
-    // There's no telling which of these moves came before the truncation, so none is accused.
-    @contents = SpanMap.new()
-    @latest_overwrite = Map()
-  } else {
-    writes = @distinct_writes(moves)
+  writes = @distinct_writes(moves)
+  if truncations.at(@history, sample) is none {
+    @record_holes(sample)
     @record_appends(moves, writes)
     for write in writes { @record_write(write) }
+  } else {
+    @close_contents()
+    @record_holes(sample)
+
+    // There's no telling which of these came before the truncation, so none is accused.
+    for write in writes {
+      span = Span.between(write.from, min(write.to, @history.files[sample].size)) else continue
+      @contents.put(span, :written(write))
+    }
   }
 
   if @history.files[sample].size != @history.files[sample - 1].size { @size_since = sample }
+}
+
+// Reports the holes that nobody was seen to fill, and starts again with an empty map.
+fn Replay.close_contents(edit self) {
+  for extent in replace(edit @contents, SpanMap.new()).extents() {
+    if extent.value is :hole(zeros) { @damage.zeros.push(zeros.part(extent.span)) }
+  }
+
+  @latest_overwrite = Map()
+}
+
+// The furthest goes first, so that each stretch is put down to the writer that's just after it.
+fn Replay.record_holes(edit self, sample: Size) {
+  holes = @history.open_at(sample).filter_map(track => Zeros.left_by(@history, track, sample))
+  for hole in holes.sorted_by(zeros => -zeros.span.end) { @contents.put(hole.span, :hole(hole)) }
 }
 
 // One forward move for each position that doesn't append. Whoever started furthest on probably
@@ -79,7 +103,7 @@ fn Replay.record_appends(edit self, moves: [Move], writes: [Move]) {
       if write.to < append.to { start = max(start, write.to) }
     }
 
-    if Span.between(start, append.to) is some(span) { @contents.put(span, append) }
+    if Span.between(start, append.to) is some(span) { @contents.put(span, :written(append)) }
     credited_to = append.to
   }
 }
@@ -88,18 +112,15 @@ fn Replay.record_write(edit self, write: Move) {
   span = Span { start: write.from, end: write.to }
   for piece in @contents.pieces(span) {
     victim: Victim = match piece.value {
-      some(other) => if @is_from_another_position(other, write) {
-        :written(other)
-      } else {
-        continue
-      }
+      some(:written(other)) if @is_from_another_position(other, write) => :written(other)
+      some(_) => continue  // Its own output, or a hole.
       none => @existing_bytes(write) else continue
     }
 
     if Overwrite.supported(piece.span, write, victim) is some(overwrite) { @add(overwrite) }
   }
 
-  @contents.put(span, write)
+  @contents.put(span, :written(write))
 }
 
 // Linux grows a file before it advances the writer's offset. So a size that's a little ahead of a

@@ -113,3 +113,118 @@ test "bytes that a truncation removed aren't overwritten" {
   kernel.sample()
   expect find(kernel.history).overwrites.is_empty()
 }
+
+fn zero_spans(kernel: Kernel) -> List<(Size, Offset, Offset)> {
+  find(kernel.history).zeros.map(zeros => (zeros.track, zeros.span.start, zeros.span.end))
+}
+
+type Step = write(Write) | truncate
+
+test "with a sample after each step, exactly the file's holes are reported" (
+  appends: [Bool; 3],
+  steps: List<Step>,
+) {
+  var kernel = four_descriptors(appends), truncated_at = 0
+  for step in steps {
+    match step {
+      :write(write) => kernel.write(write.fd, write.count)
+      :truncate => {
+        kernel.truncate(0)
+        truncated_at = kernel.history.files.size
+      }
+    }
+
+    kernel.sample()
+  }
+
+  current = find(kernel.history).zeros.filter(zeros => zeros.sample > truncated_at)
+  expect current.all(zeros => zeros.span.end <= kernel.bytes.size)
+  for at, byte in kernel.bytes {
+    expect current.any(zeros => zeros.span.start <= at < zeros.span.end) == (byte == :hole)
+  }
+
+  expect accusations(kernel).sorted() == kernel.overwritten.sorted()
+}
+
+test "zeros are found when the file regrows before the next sample" {
+  var kernel = Kernel(900)
+  kernel.open(:write_only, 900)
+  kernel.sample()
+  kernel.truncate(0)
+  kernel.write(0, 10)
+  kernel.sample()
+  expect zero_spans(kernel) == [(0, 10, 900)]
+}
+
+test "two writers beyond the end each leave the zeros before them" {
+  var kernel = Kernel(0)
+  for offset in [100, 500] { kernel.open(:write_only, offset) }
+  kernel.sample()
+  for fd in 0..2 { kernel.write(fd, 10) }
+  kernel.sample()
+  expect zero_spans(kernel) == [(0, 0, 100), (1, 110, 500)]
+}
+
+type Small = Int where 0 <= it <= 9
+
+test "one position that keeps writing during its samples does no damage" (gaps: List<[Small; 5]>) {
+  var history = History(), end = 0
+  for gap in gaps {
+    // The five moments at which a sample reads: each offset, the size, and each offset again.
+    var seen = List<Offset>()
+    for count in gap {
+      end += count
+      seen.push(end)
+    }
+
+    readings = Map.of(
+      [0, 1],
+      fd => (
+        Descriptor { pid: 7, fd, mode: :write_only },
+        Reading { before: seen[fd], after: seen[fd + 3] },
+      ),
+    )
+    file = FileState { time: 1s * history.files.size, size: seen[2], allocated: seen[2] }
+    history.add(Sample { file, readings })
+  }
+
+  expect find(history) == Damage {} and truncations.strandings(history).is_empty()
+}
+
+// Any readings at all, as seeks and reopened descriptors could give.
+data WildSample { size: Small, allocated: Small, offsets: [(Small, Small)?; 3] }
+
+fn was_read(history: History, move: Move) -> Bool {
+  track = history.tracks[move.track]
+  track.descriptor.mode == move.mode
+    and track.at(move.from_sample)?.after == move.from
+    and track.at(move.to_sample)?.after == move.to
+}
+
+test "whatever is read, each range cites readings that were taken" (samples: List<WildSample>) {
+  var history = History()
+  for wild in samples {
+    var readings = Map<Descriptor, Reading>()
+    for fd, mode in [Mode.write_only, Mode.read_write, Mode.append_only] {
+      (before, after) = wild.offsets[fd] else continue
+      readings[Descriptor { pid: 7, fd, mode }] = Reading { before, after }
+    }
+
+    file = FileState { time: 1s * history.files.size, size: wild.size, allocated: wild.allocated }
+    history.add(Sample { file, readings })
+  }
+
+  damage = find(history)
+  for overwrite in damage.overwrites {
+    expect was_read(history, overwrite.writer)
+    match overwrite.victim {
+      :written(other) => expect was_read(history, other)
+      :existing(sample, size) => expect history.files[sample].size == size
+    }
+  }
+
+  for zeros in damage.zeros {
+    (before, after) = (history.files[zeros.sample - 1], history.files[zeros.sample])
+    expect zeros.old_end == if zeros.follows_truncation { after.allocated } else { before.size }
+  }
+}

@@ -3,6 +3,7 @@
 import ./history { History }
 import ./readings { Mode, Offset }
 import ./spans { Span }
+import ./truncations
 
 // One descriptor's offset at two samples.
 pub type Move {
@@ -102,4 +103,50 @@ pub fn Overwrite.joined(self, later: Overwrite) -> Overwrite? {
 
   span = Span { start: @span.start, end: later.span.end }
   Overwrite { span, writer: try @writer.joined(later.writer), victim, is_partial: @is_partial }
+}
+
+// Bytes that a writer skipped by writing beyond the end, between `sample - 1` and `sample`.
+pub type Zeros {
+  pub readonly span: Span,
+  pub readonly track: Size,
+  pub readonly sample: Size,
+  pub readonly from: Offset,
+  pub readonly to: Offset,
+  pub readonly new_size: Offset,
+  // Where the file ended before the write: the earlier size or, if it was truncated between the
+  // same samples, the disk space that was left.
+  pub readonly old_end: Offset,
+  pub readonly follows_truncation: Bool,
+}
+  // The range lies within what its readings show.
+  claim @old_end <= @span.start and @span.end <= @from and @from < @to and @from < @new_size
+
+pub fn Zeros.left_by(history: History, track: Size, sample: Size) -> Zeros? {
+  require track < history.tracks.size and 1 <= sample < history.files.size
+  claim if result is some(zeros) {
+    zeros.track == track
+      and zeros.sample == sample
+      and history.tracks[track].descriptor.mode.positioned
+      and history.tracks[track].at(sample - 1)?.before == zeros.from
+      and history.tracks[track].at(sample)?.after == zeros.to
+      and history.files[sample].size == zeros.new_size
+  }
+
+  if not history.tracks[track].descriptor.mode.positioned { return none }
+
+  // The offset that was read after the size may have passed it by an ordinary write.
+  from = (try history.tracks[track].at(sample - 1)).before
+  to = (try history.tracks[track].at(sample)).after
+  file = history.files[sample]
+  if to <= from or file.size <= from { return none }
+  follows_truncation = truncations.at(history, sample) is not none
+  old_end = if follows_truncation { file.allocated } else { history.files[sample - 1].size }
+  span = try Span.between(old_end, from)
+  Zeros { span, track, sample, from, to, new_size: file.size, old_end, follows_truncation }
+}
+
+pub fn Zeros.part(self, span: Span) -> Zeros {
+  require @span.start <= span.start and span.end <= @span.end
+
+  Zeros { ..self, span }
 }

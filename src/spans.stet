@@ -48,6 +48,9 @@ pub fn SpanMap.pieces<T: Plain>(self, span: Span) -> List<Extent<T?>> {
   pieces
 }
 
+// In the order of their offsets.
+pub fn SpanMap.extents<T: Plain>(self) -> List<Extent<T>> { @by_end.values() }
+
 fn SpanMap.insert<T: Plain>(edit self, span: Span, value: T) {
   _ = @by_end.put(span.end, Extent { span, value })
 }
