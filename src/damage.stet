@@ -11,6 +11,8 @@ const longest_write_pause = 250ms
 
 pub data Damage { overwrites: List<Overwrite> = [], zeros: List<Zeros> = [] }
 
+pub fn Damage.is_empty(self) -> Bool { @overwrites.is_empty() and @zeros.is_empty() }
+
 type Content = written(Move) | hole(Zeros)
 
 type Replay {

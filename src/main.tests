@@ -254,3 +254,17 @@ test "a truncation doesn't trouble appenders" with scenarios {
     expect outcome.exit_code == 0 and outcome.stdout.contains("The size fell 90 -> 0")
   })
 }
+
+test "a stretch of zeros cites its readings" with scenarios {
+  with_machine(() => {
+    outcome = watch_pair((write_flags, "0"), [(90, 90, 0), (0, 90, 0), (95, 95, 0)])
+    expect outcome.exit_code == 1
+    expect outcome.stdout.contains("""
+      Probably zeros
+        Bytes 0-89 (90 bytes), skipped by D1 (pid 70, fd 1).
+          The size was 0 (sample 2).
+          D1 moved 90 -> 95 (samples 2-3).
+          The size became 95 (sample 3).
+      """)
+  })
+}

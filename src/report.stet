@@ -1,7 +1,7 @@
 // Words the report. People count samples and descriptors from 1.
 import printf
 import unicode
-import ./evidence { Move, Overwrite }
+import ./evidence { Move, Overwrite, Zeros }
 import ./history { History }
 import ./positions { Peer }
 import ./processes { Process }
@@ -32,7 +32,11 @@ pub fn describe(
     "Beyond the end",
     findings.strandings.flat_map(found => stranding_lines(history, found)),
   )
-  text + section("Verdict", verdict_lines(findings))
+  text += section(
+    "Probably zeros",
+    findings.damage.zeros.flat_map(found => zeros_lines(history, found)),
+  )
+  text + section("Verdict", verdict_lines(history, findings))
 }
 
 fn section(title: Str, lines: [Text]) -> Text {
@@ -244,7 +248,23 @@ fn stranding_lines(history: History, stranding: Stranding) -> List<Text> {
   lines
 }
 
-fn verdict_lines(findings: Findings) -> List<Text> {
+fn zeros_lines(history: History, zeros: Zeros) -> List<Text> {
+  (earlier, later) = (zeros.sample, zeros.sample + 1)
+  old_end: Text = if zeros.follows_truncation {
+    "A truncation left only {zeros.old_end} bytes on disk (sample {later}), so the zeros may start earlier."
+  } else {
+    "The size was {zeros.old_end} (sample {earlier})."
+  }
+
+  [
+    "{span_text(zeros.span)}, skipped by {full_label(history, zeros.track)}.",
+    "  {old_end}",
+    "  {label(zeros.track)} moved {zeros.from} -> {zeros.to} (samples {earlier}-{later}).",
+    "  The size became {zeros.new_size} (sample {later}).",
+  ]
+}
+
+fn verdict_lines(history: History, findings: Findings) -> List<Text> {
   var lines = List<Text>()
   if not findings.colliding.is_empty() {
     lines.push("Set up to overwrite another writer's output: {labels(findings.colliding)}.")
@@ -259,6 +279,20 @@ fn verdict_lines(findings: Findings) -> List<Text> {
   if not findings.strandings.is_empty() {
     tracks = Set.of(findings.strandings.map(stranding => stranding.track))
     lines.push("Seen beyond the end: {labels(tracks.keys())}.")
+  }
+
+  if not findings.damage.zeros.is_empty() {
+    tracks = Set.of(findings.damage.zeros.map(zeros => zeros.track))
+    lines.push("Probably wrote beyond the end, leaving zeros: {labels(tracks.keys().sorted())}.")
+  }
+
+  if findings.has_earlier_holes {
+    file = history.files[0]
+    lines.push("The size was {file.size}, with only {file.allocated} bytes on disk (sample 1).")
+    lines.push(
+      "  Unless it's compressed, the rest is zeros, as after an earlier truncation under a"
+    )
+    lines.push("  writer that doesn't append.")
   }
 
   if findings.has_undecided_pair {

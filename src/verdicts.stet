@@ -4,6 +4,9 @@ import ./history { History }
 import ./positions
 import ./truncations { Stranding }
 
+// Small files can be stored in their inode, with no blocks at all.
+const smallest_hole = 4096
+
 pub table Verdict | exit_code: u8 | conclusion: Str {
   nothing_found   | 0             | "No sign of writers overwriting each other, or of one left beyond the end."
   trouble         | 1             | "Have every writer open the file with O_APPEND (>> in a shell)."
@@ -15,10 +18,13 @@ pub data Findings {
   strandings: List<Stranding>,
   colliding: List<Size>,     // Tracks that don't append, and are independent of another writer.
   has_undecided_pair: Bool,  // Two writers would collide, unless they share a position.
+  has_earlier_holes: Bool,   // The file began sparse, and has a writer that could have done that.
   is_incomplete: Bool,       // A process couldn't be fully examined.
 }
 
 pub fn examine(history: History, is_incomplete: Bool) -> Findings {
+  require history.files.size > 0
+
   // A descriptor that appends is never said to be set up to overwrite anything.
   claim every id in result.colliding { not history.tracks[id].descriptor.mode.appends }
 
@@ -41,19 +47,25 @@ pub fn examine(history: History, is_incomplete: Bool) -> Findings {
     if has_rival[id] and track.descriptor.mode.positioned { colliding.push(id) }
   }
 
+  is_sparse = history.files[0].size - history.files[0].allocated >= smallest_hole
   Findings {
     damage: damage.find(history),
     strandings: truncations.strandings(history),
     colliding,
     has_undecided_pair,
+    has_earlier_holes: is_sparse and tracks.any(track => track.descriptor.mode.positioned),
     is_incomplete,
   }
 }
 
 pub fn Findings.verdict(self) -> Verdict {
-  if not (@colliding.is_empty() and @strandings.is_empty() and @damage.overwrites.is_empty()) {
+  if not (@colliding.is_empty() and @strandings.is_empty() and @damage.is_empty()) {
     return :trouble
   }
 
-  if @has_undecided_pair or @is_incomplete { :inconclusive } else { :nothing_found }
+  if @has_undecided_pair or @has_earlier_holes or @is_incomplete {
+    :inconclusive
+  } else {
+    :nothing_found
+  }
 }

@@ -1,0 +1,47 @@
+import ./kernel { Kernel }
+import ./readings { Descriptor, FileState, Mode, Reading, Sample }
+
+test "holes from before the first sample only matter if a writer doesn't append" {
+  (mode, verdict) =
+    each((Mode.write_only, Verdict.inconclusive), (Mode.append_only, Verdict.nothing_found))
+  var history = History()
+  history.add(Sample {
+    file: FileState { time: 0s, size: 5_000_000, allocated: 4096 },
+    readings: Map.of_pairs([
+      (Descriptor { pid: 7, fd: 1, mode }, Reading { before: 5_000_000, after: 5_000_000 }),
+    ]),
+  })
+
+  expect examine(history, false).verdict() == verdict
+}
+
+test "a truncation that the size never showed is still trouble" {
+  var kernel = Kernel(900)
+  kernel.open(:write_only, 900)
+  kernel.sample()
+  kernel.truncate(0)
+  kernel.write(0, 10)
+  kernel.sample()
+  expect examine(kernel.history, false).verdict() == :trouble
+}
+
+data Look { size: u16, allocated: u16, readings: [Reading?; 3] }
+
+test "appenders and readers are never in trouble, whatever is read" (
+  first: Look,
+  rest: List<Look>,
+) {
+  var history = History(), looks: List<Look> = [first]
+  looks += rest
+  for look in looks {
+    var readings = Map<Descriptor, Reading>()
+    for fd, mode in [Mode.append_only, Mode.read_append, Mode.read_only] {
+      readings[Descriptor { pid: 7, fd, mode }] = look.readings[fd] else continue
+    }
+
+    file = FileState { time: 1s * history.files.size, size: look.size, allocated: look.allocated }
+    history.add(Sample { file, readings })
+  }
+
+  expect examine(history, false).verdict() == :nothing_found
+}
