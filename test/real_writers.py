@@ -1,0 +1,160 @@
+#!/usr/bin/env python3
+"""Runs the built program against real writers, and checks its report against the file's bytes."""
+import os
+import re
+import resource
+import signal
+import subprocess
+import sys
+import time
+import unittest
+
+PROGRAM = os.environ["PROGRAM"]
+ME = os.getpid()
+
+
+def wait_until(condition):
+    deadline = time.monotonic() + 30
+    while not condition():
+        assert time.monotonic() < deadline, "timed out"
+        time.sleep(0.01)
+
+
+def contents(path):
+    with open(path, "rb") as file:
+        return file.read()
+
+
+def ranges(report, title):
+    section = report.partition(f"\n{title}\n")[2].partition("\n\n")[0]
+    return [(int(a), int(b) + 1) for a, b in re.findall(r"Bytes (\d+)-(\d+)", section)]
+
+
+def state(pid):
+    return contents(f"/proc/{pid}/stat").rpartition(b")")[2].split()[0]
+
+
+def let_it_sample(tool):
+    """Waits for far more reads than it takes to start, or to sample a few descriptors."""
+    def reads():
+        return int(re.search(rb"syscr: (\d+)", contents(f"/proc/{tool.pid}/io"))[1])
+
+    target = reads() + 200
+    wait_until(lambda: reads() >= target)
+
+
+class RealWriters(unittest.TestCase):
+    def setUp(self):
+        self.log = self._testMethodName
+
+    def open(self, flags=0, path=None):
+        fd = os.open(path or self.log, os.O_WRONLY | os.O_CREAT | flags)
+        self.addCleanup(os.close, fd)
+        return fd
+
+    def spawn(self, *command, **options):
+        child = subprocess.Popen(command, stdin=subprocess.PIPE, text=True, **options)
+        self.addCleanup(child.__exit__, None, None, None)
+        self.addCleanup(child.kill)
+        return child
+
+    def start(self, pids, samples, interval="5ms"):
+        options = ["-n", str(samples), "-i", interval]
+        return self.spawn(PROGRAM, self.log, *map(str, pids), *options, stdout=subprocess.PIPE)
+
+    def finish(self, tool, exit_code):
+        report = tool.communicate(timeout=60)[0]
+        self.assertEqual(tool.returncode, exit_code, report)
+        return report
+
+    def watch(self, *steps, exit_code):
+        """Takes the steps in this process, with samples before and after each."""
+        tool = self.start([ME], 20_000)
+        for step in steps:
+            let_it_sample(tool)
+            step()
+        let_it_sample(tool)
+        tool.send_signal(signal.SIGINT)
+        return self.finish(tool, exit_code)
+
+    def test_overwritten_through_a_hard_link_and_a_rename(self):
+        a = self.open()
+        os.link(self.log, "link")
+        b = self.open(path="link")
+        report = self.watch(
+            lambda: os.write(a, b"a" * 100),
+            lambda: os.rename(self.log, "rotated"),
+            lambda: os.write(b, b"b" * 60),
+            exit_code=1,
+        )
+        self.assertEqual(contents("rotated"), b"b" * 60 + b"a" * 40)
+        self.assertEqual(ranges(report, "Probably overwritten"), [(0, 60)])
+
+    def test_megabytes_of_zeros(self):
+        fd = self.open()
+        os.write(fd, b"x" * 3_000_000)
+        report = self.watch(
+            lambda: os.truncate(self.log, 0), lambda: os.write(fd, b"line\n"), exit_code=1
+        )
+        self.assertEqual(contents(self.log), bytes(3_000_000) + b"line\n")
+        self.assertIn("was beyond the end after the truncation", report)
+        self.assertEqual(ranges(report, "Probably zeros"), [(0, 3_000_000)])
+
+    def test_truncated_and_regrown_between_samples(self):
+        fd = self.open()
+        os.write(fd, os.urandom(3_000_000))
+        os.fsync(fd)
+        tool = self.start([ME], 20_000)
+        let_it_sample(tool)
+        tool.send_signal(signal.SIGSTOP)
+        wait_until(lambda: state(tool.pid) == b"T")
+        os.truncate(self.log, 0)
+        os.write(fd, b"line\n")
+        tool.send_signal(signal.SIGCONT)
+        let_it_sample(tool)
+        tool.terminate()
+        [(start, end)] = ranges(self.finish(tool, 1), "Probably zeros")
+        self.assertEqual((start, end), (os.fstat(fd).st_blocks * 512, 3_000_000))
+
+    def busy_writers(self, fds):
+        loop = "import os, signal\nsignal.alarm(60)\nwhile True: os.write(1, b'a line\\n')"
+        pids = [self.spawn(sys.executable, "-c", loop, stdout=fd).pid for fd in fds]
+        wait_until(lambda: all(os.lseek(fd, 0, os.SEEK_CUR) > 0 for fd in fds))
+        return pids
+
+    def test_busy_writers_that_share_a_position(self):
+        report = self.finish(self.start(self.busy_writers([self.open()] * 2), 200), 0)
+        self.assertIn("D1 seems to share one position with D2.", report)
+
+    def test_busy_appenders(self):
+        pids = self.busy_writers([self.open(os.O_APPEND), self.open(os.O_APPEND)])
+        self.finish(self.start(pids, 200), 0)
+
+    def test_a_process_whose_main_thread_has_exited(self):
+        code = (
+            "import ctypes, sys, threading\n"
+            "threading.Thread(target=sys.stdin.read).start()\n"
+            "ctypes.CDLL(None).pthread_exit(None)"
+        )
+        child = self.spawn(sys.executable, "-c", code, stdout=self.open())
+        wait_until(lambda: state(child.pid) == b"Z")
+        report = self.finish(self.start([child.pid], 2), 0)
+        self.assertRegex(report, rf"D1 +{child.pid} .* 1 +write +1-2")
+
+    def test_it_stops_when_the_processes_have_ended(self):
+        child = self.spawn("cat", stdout=self.open())
+        tool = self.start([child.pid], 20_000)
+        let_it_sample(tool)
+        child.kill()
+        self.assertIn(f"{child.pid} ended while it was watched.", self.finish(tool, 0))
+
+    def test_a_thousand_descriptors(self):
+        hard_limit = resource.getrlimit(resource.RLIMIT_NOFILE)[1]
+        resource.setrlimit(resource.RLIMIT_NOFILE, (hard_limit, hard_limit))
+        for _ in range(1000):
+            os.write(self.open(os.O_APPEND), b"line\n")
+        report = self.finish(self.start([ME], 50), 0)
+        self.assertIn("D1 is independent of D2-D1000.", report)
+
+
+unittest.main()
