@@ -148,6 +148,7 @@ test "writers that move together seem to share a position" with scenarios {
 
         Verdict
           No sign of writers overwriting each other, or of one left beyond the end.
+          At risk if anything else writes to the file or truncates it: D1, D2.
 
         """,
     }

@@ -301,5 +301,15 @@ fn verdict_lines(history: History, findings: Findings) -> List<Text> {
 
   if findings.is_incomplete { lines.push("Some descriptors may have been missed.") }
   lines.push(findings.verdict().conclusion)
+
+  var at_risk = List<Size>()
+  for id, track in history.tracks {
+    if track.descriptor.mode.positioned { at_risk.push(id) }
+  }
+
+  if findings.verdict() is not :trouble and not at_risk.is_empty() {
+    lines.push("At risk if anything else writes to the file or truncates it: {labels(at_risk)}.")
+  }
+
   lines
 }
