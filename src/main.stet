@@ -49,7 +49,8 @@ fn run(path: Path, options: Options) -> u8 {
   history = watch(edit sampler, options.samples, options.interval)
   is_incomplete = sampler.processes.any(process => process.problem is not none)
   findings = verdicts.examine(history, is_incomplete)
-  io.write_stdout(report.describe(history, sampler.processes, findings, options.readings))
+  text = report.describe(history, sampler.processes, findings, options.readings)
+  io.with_stdout(add => add(text))
   findings.verdict().exit_code
 }
 

@@ -269,3 +269,11 @@ test "a stretch of zeros cites its readings" with scenarios {
       """)
   })
 }
+
+test "a reader that goes away ends the tool quietly" with scenarios {
+  with_machine(() => {
+    tool = start_command("/log 70")
+    tool.close_output()
+    expect tool.wait_for_exit(1m) == 141 and tool.stderr() == ""
+  })
+}
