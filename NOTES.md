@@ -15,3 +15,23 @@
 6. A writer is said to be beyond the end exactly when it doesn't append and its offset is past the
    file's size.
 7. Looking changes nothing: the tool writes to no file and signals no process.
+
+## Other rules
+- The file is the one that FILE named at the start. It's followed through a rename or a removal, and
+  a new file with its name isn't watched. It has to be a regular file that the user may read.
+- A process that's missing or can't be read is named in the report, and the others are still watched.
+- Children aren't followed. A thread with its own table of descriptors has to be given by its id.
+- Sampling stops early at SIGINT or SIGTERM, or when every process has ended.
+- A descriptor that's absent from a sample, or changes its mode, comes back under a new ID.
+- Readers are listed, and never accused.
+- Descriptors with different modes are independent, even if they never move.
+- Two descriptors are accused of a range only from the sample that first told them apart.
+- A writer that goes back over what it was seen to write isn't accused. One that writes over what
+  was already in the file is, even if it's the only writer.
+- A size that's ahead of a writer may be its own unfinished write. It counts as someone else's bytes
+  only if the writer is still behind it at the next sample, another writer stopped there, or it had
+  been steady for 250 ms.
+- No overwriting is reported between two samples that have a truncation between them.
+- A truncation is inferred if the file's disk space falls by more than half while its size doesn't
+  fall. A truncation alone doesn't change the exit code.
+- Zeros that a watched writer later fills are left out, and filling them isn't overwriting.
