@@ -147,6 +147,7 @@ pub fn Zeros.left_by(history: History, track: Size, sample: Size) -> Zeros? {
 
 pub fn Zeros.part(self, span: Span) -> Zeros {
   require @span.start <= span.start and span.end <= @span.end
+  claim result == Zeros { ..self, span }
 
   Zeros { ..self, span }
 }

@@ -25,8 +25,9 @@ pub data Findings {
 pub fn examine(history: History, is_incomplete: Bool) -> Findings {
   require history.files.size > 0
 
-  // A descriptor that appends is never said to be set up to overwrite anything.
+  // A descriptor that appends or only reads is never said to be set up to overwrite anything.
   claim every id in result.colliding { not history.tracks[id].descriptor.mode.appends }
+  claim every id in result.colliding { history.tracks[id].descriptor.mode.positioned }
 
   tracks = history.tracks
   var has_rival = List.filled(tracks.size, false), has_undecided_pair = false
