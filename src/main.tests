@@ -1,16 +1,18 @@
 // These tests run the real main on a simulated machine, whose /proc is made of plain files.
 import file_details
+import sim
 import server/scenarios { CommandResult, main_host, run_command, start_command, write_file }
 
 const write_flags = "0100001"
 const append_flags = "0102001"
+const exiting_flag = 4
 
 fn with_machine(scene: fn()) {
   scenarios.run(main, autostart: false, files: [("/log", "0123456789"), ("/other", "")], scene)
 }
 
-fn set_process(pid: Int, name: Str, start_time: Int = 500) {
-  stat = "{pid} ({name}) S 1 1 1 0 -1 0 0 0 0 0 0 0 0 0 20 0 1 0 {start_time} 0\n"
+fn set_process(pid: Int, name: Str, start_time: Int = 500, flags: Int = 0) {
+  stat = "{pid} ({name}) S 1 1 1 0 -1 {flags} 0 0 0 0 0 0 0 0 20 0 1 0 {start_time} 0\n"
   write_file("/proc/{pid}/task/{pid}/stat", stat)
 }
 
@@ -26,6 +28,14 @@ fn open_file(pid: Int, fd: Int, target: Path, flags: Str, offset: Int) {
       file_details.make_symlink(target, "/proc/{pid}/task/{pid}/fd/{fd}")
     } catch e {
       panic("{e}")
+    }
+  })
+}
+
+fn close_file(pid: Int, fd: Int) {
+  main_host().run_function(() => {
+    for folder in ["fd", "fdinfo"] {
+      io.remove("/proc/{pid}/task/{pid}/{folder}/{fd}") catch e { panic("{e}") }
     }
   })
 }
@@ -108,6 +118,94 @@ test "a wrong command line or file exits with 2" with scenarios {
 
     expect run_command("/x 1")
       == CommandResult { exit_code: 2, stderr: "two-writers: \"/x\": no such file or folder\n" }
+  })
+}
+
+// More than a run of one sample makes.
+const file_operations = 40
+
+// Runs the tool for one sample, and makes a change just before one of its file operations.
+fn sample_during(operation: Int, arguments: Str, change: fn()) -> CommandResult {
+  (outcome, changed) = sim.pause_at_file_operation(
+    operation,
+    1m,
+    () => run_command("/log {arguments} -n 1 --readings"),
+    _ => change(),
+  )
+
+  if operation == file_operations { expect changed is none }
+  outcome
+}
+
+test "a descriptor that's replaced during a sample never gives another file's offset"
+    with scenarios {
+  with_machine(() => {
+    set_process(70, "dispatch")
+    open_file(70, 1, "/log", write_flags, 10)
+    operation = each(1..=file_operations)
+    outcome = sample_during(operation, "70", () => {
+      close_file(70, 1)
+      open_file(70, 1, "/other", write_flags, 777)
+    })
+
+    expect outcome.exit_code == 0 and not outcome.stdout.contains("777")
+    if operation == file_operations { expect outcome.stdout.contains("D1 at 10\n") }
+  })
+}
+
+test "a descriptor that's closed during a sample is no problem" with scenarios {
+  with_machine(() => {
+    set_process(70, "dispatch")
+    open_file(70, 1, "/log", write_flags, 10)
+    expect sample_during(each(1..=file_operations), "70", () => close_file(70, 1)).exit_code == 0
+  })
+}
+
+test "descriptors that share a position aren't told apart by a change during a sample"
+    with scenarios {
+  (flags, size) = each((write_flags, 30), (append_flags, 10))
+  with_machine(() => {
+    set_process(70, "dispatch")
+    for fd in [1, 2] { open_file(70, fd, "/log", write_flags, 10) }
+    outcome = sample_during(each(1..=file_operations), "70", () => {
+      main_host().edit_disk(disk => disk.write_file("/log", "x".repeat(size)))
+      for fd in [1, 2] { set_offset(70, fd, flags, size) }
+    })
+
+    expect outcome.exit_code != 1 and not outcome.stdout.contains("independent")
+    if flags == write_flags {
+      expect outcome.stdout.contains("D1 may or may not share a position with D2.")
+    }
+  })
+}
+
+test "the size is read between the two offsets of a reading" with scenarios {
+  with_machine(() => {
+    set_process(70, "dispatch")
+    open_file(70, 1, "/log", write_flags, 10)
+    outcome = sample_during(each(1..=file_operations), "70", () => {
+      main_host().edit_disk(disk => disk.write_file("/log", "x".repeat(30)))
+      set_offset(70, 1, write_flags, 30)
+    })
+
+    size = if outcome.stdout.contains("size 10,") { 10 } else { 30 }
+    expect outcome.stdout.contains("D1 at {size}\n")
+      or outcome.stdout.contains("D1 at 10 then 30\n")
+  })
+}
+
+test "a process that starts to exit during a sample is no problem" with scenarios {
+  with_machine(() => {
+    set_process(70, "dispatch")
+    open_file(70, 1, "/log", write_flags, 10)
+    outcome = sample_during(each(1..=file_operations), "70", () => {
+      set_process(70, "dispatch", flags: exiting_flag)
+      main_host().edit_disk(disk => { disk.denied = ["/proc/70/task/70/fdinfo/1"] })
+    })
+
+    // If it had gone before it was first looked at, it's missing.
+    was_missing = outcome.stdout.contains("no such process is running")
+    expect outcome.exit_code == if was_missing { 3 } else { 0 }
   })
 }
 

@@ -33,6 +33,11 @@ pub fn Process.descriptors_on(edit self, file: Stat) -> List<Int> {
 
 // Compares devices and inodes, so the name that opened the file doesn't matter.
 pub fn Process.holds(edit self, fd: Int, file: Stat) -> Bool {
+  claim io.stat called
+  claim result == any io.stat(_) returned target {
+    target is some(stat) and stat.device == file.device and stat.inode == file.inode
+  }
+
   link: Path = "/proc/{@pid}/task/{@thread}/fd/{fd}"
   target = io.stat(link.any_links()) catch e {
     // A file that can't be examined, as on a stale mount, only matters if it may be ours.

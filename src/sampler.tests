@@ -1,0 +1,79 @@
+// These tests sample a fake disk, whose /proc is made of plain files.
+import system { FakeDisk }
+
+with Fs, Disk, FileInfo, FileControl = FakeDisk.new()
+
+const task = "/proc/70/task/70"
+
+fn start_process() {
+  Fs.files["/log"] = []
+  Fs.files["/other"] = []
+  Fs.write_file("{task}/stat", "70 (dispatch) S 1 1 1 0 -1 0 0 0 0 0 0 0 0 0 20 0 1 0 500 0\n")
+  io.make_folders("/proc/70/task/70/fd")
+}
+
+// Like a kernel before 5.14, this leaves the inode out of fdinfo unless it's in `more_info`.
+fn open_file(fd: Int, target: Path, more_info: Str = "") {
+  Fs.write_file("{task}/fdinfo/{fd}", "pos:\t0\nflags:\t01\n{more_info}")
+  file_details.make_symlink(target, "/proc/70/task/70/fd/{fd}")
+}
+
+fn Sampler.sampled_fds(edit self) -> List<Int> {
+  @sample().readings.keys().map(descriptor => descriptor.fd)
+}
+
+test "descriptors are found through any hard link, in order, and none on another file" {
+  start_process()
+  file_details.make_hard_link("/log", "/link")
+  open_file(2, "/link")
+  open_file(10, "/log")
+  open_file(0, "/log")
+  open_file(1, "/other")
+  open_file(3, "/nowhere")
+  var sampler = Sampler.open("/log", [70])
+  expect sampler.sampled_fds() == [0, 2, 10] and sampler.processes[0].problem is none
+}
+
+test "the same inode number on another device is another file" {
+  start_process()
+  var sampler = Sampler.open("/log", [70])
+  open_file(1, "/log", "ino:\t{sampler.identity.inode}\n")
+  expect sampler.sampled_fds() == [1]
+
+  // The fake disk never gives two files one number, so it's the watched file that moves.
+  sampler.identity.device += 1
+  expect sampler.sampled_fds() == []
+}
+
+// A shell does this around a redirected command, so the link can be back by the time it's checked.
+test "an offset isn't used if it was read while the descriptor was on another inode" {
+  start_process()
+  var sampler = Sampler.open("/log", [70])
+  open_file(1, "/log", "ino:\t{sampler.identity.inode + 1}\n")
+  expect sampler.sampled_fds() == [] and sampler.processes[0].problem is none
+}
+
+test "a link that can't be followed is only a problem if it may lead to the file" {
+  start_process()
+  var sampler = Sampler.open("/log", [70])
+  may_be_ours = each(false, true)
+  open_file(1, "/other", "ino:\t{sampler.identity.inode + if may_be_ours { 0 } else { 1 }}\n")
+  Fs.denied = ["{task}/fd/1"]
+  expect sampler.sampled_fds() == []
+  expect (sampler.processes[0].problem is not none) == may_be_ours
+}
+
+test "a process is incomplete if any part of it can't be read" {
+  start_process()
+  open_file(1, "/log")
+  name = each("stat", "fd", "fdinfo/1")
+  if name == "fd" or each(true, false) {
+    Fs.denied = ["{task}/{name}"]
+  } else {
+    Fs.write_file("{task}/{name}", "nonsense")
+  }
+
+  var sampler = Sampler.open("/log", [70])
+  expect sampler.sampled_fds() == [] and not sampler.processes[0].has_ended
+  expect sampler.processes[0].problem is some(problem) and problem.starts_with("{task}/{name}: ")
+}
