@@ -1,3 +1,4 @@
+import ./histories { Row }
 import ./kernel { Kernel }
 import ./readings { Descriptor, FileState, Mode, Offset, Reading, Sample }
 
@@ -101,6 +102,87 @@ test "a write that's caught halfway doesn't overwrite itself" {
   expect find(history).overwrites.is_empty()
 }
 
+// Each range's start and end, its writer, and its victim unless the bytes were already there.
+fn blame(history: History) -> List<(Offset, Offset, Size, Size?)> {
+  find(history).overwrites.map(found => {
+    victim: Size? = if found.victim is :written(other) { other.track } else { none }
+    (found.span.start, found.span.end, found.writer.track, victim)
+  })
+}
+
+fn two_writers(rows: [Row]) -> History { histories.of_rows([:write_only, :write_only], rows) }
+
+test "two descriptors aren't accused of what they wrote before they were told apart" {
+  expect blame(two_writers([(0, [0, 0]), (10, [10, 10]), (20, [20, 10])])) == []
+}
+
+test "they are accused from the very sample that tells them apart" {
+  expect blame(two_writers([(0, [0, 0]), (10, [10, 10]), (30, [30, 20])])) == [(10, 20, 1, 0)]
+}
+
+test "a descriptor that's reopened is accused of overwriting what the shared position wrote" {
+  history = two_writers([(0, [0, 0]), (10, [10, 10]), (10, [10, 0]), (10, [10, 6])])
+  expect blame(history) == [(0, 6, 1, 0)]
+}
+
+test "a writer that overwrites one that has gone is accused, unless it only carries on" {
+  start = each(0, 20)
+  history = two_writers([(0, [0, none]), (20, [20, none]), (20, [none, start]), (30, [none, 30])])
+  expect blame(history) == if start == 0 { [(0, 20, 1, 0)] } else { [] }
+}
+
+test "a writer that goes back over what it was seen to write isn't accused" {
+  expect blame(histories.of_rows([:write_only], [(0, [0]), (20, [20]), (20, [5]), (20, [9])])) == []
+}
+
+test "a size that's ahead of a writer is someone else's once it has been steady for 250 ms" {
+  (pause, is_accused) = each((200ms, false), (249ms, false), (250ms, true))
+  earlier_size = each(100, 900)  // It may have risen to 150, or have been cut back to it.
+  rows: List<Row> = [(earlier_size, [100]), (150, [100]), (150, [100]), (200, [200])]
+  expect blame(histories.of_rows([:write_only], rows, pause))
+    == if is_accused { [(100, 150, 0, none)] } else { [] }
+}
+
+test "it's someone else's at once if the writer is still behind it at the next sample" {
+  offset = each(149, 150)
+  expect blame(histories.of_rows([:write_only], [(150, [100]), (150, [offset])]))
+    == if offset == 149 { [(100, 149, 0, none)] } else { [] }
+}
+
+test "it's someone else's at once if another writer stopped there, though not a reader" {
+  mode = each(Mode.append_only, Mode.write_only, Mode.read_only)
+  history = histories.of_rows([:write_only, mode], [(150, [100, 150]), (200, [200, 150])])
+  expect blame(history) == if mode is :read_only { [] } else { [(100, 150, 0, none)] }
+}
+
+test "of two writers that cross the same bytes between samples, the one behind is accused" {
+  expect blame(two_writers([(20, [15, 20]), (40, [30, 40])])) == [(15, 20, 0, none), (20, 30, 0, 1)]
+}
+
+test "each appender is named for its own bytes" {
+  modes: List<Mode> = [:write_only, :append_only, :append_only]
+  rows: List<Row> = [(0, [0, 0, 0]), (20, [0, 20, 10]), (20, [20, 20, 10])]
+  expect blame(histories.of_rows(modes, rows)) == [(0, 10, 0, 2), (10, 20, 0, 1)]
+}
+
+test "an appender's move isn't cited for bytes from before it began" {
+  // It had written 5 bytes since the first size was read.
+  rows: List<Row> = [(0, [0, 5]), (20, [0, 20]), (20, [20, 20])]
+  expect blame(histories.of_rows([:write_only, :append_only], rows))
+    == [(0, 5, 0, none), (5, 20, 0, 1)]
+}
+
+test "what's written as the file is truncated can be overwritten, as far as the new size" {
+  history = two_writers([(90, [0, 0]), (10, [30, 0]), (40, [30, 40])])
+  expect blame(history) == [(0, 10, 1, 0)]
+}
+
+test "ranges from either side of a truncation aren't joined" {
+  history =
+    two_writers([(0, [0, 0]), (20, [20, 10]), (15, [20, 10]), (15, [10, 10]), (20, [20, 15])])
+  expect blame(history) == [(0, 10, 1, 0), (10, 15, 1, 0)]
+}
+
 test "bytes that a truncation removed aren't overwritten" {
   var kernel = Kernel(0)
   for _ in 0..2 { kernel.open(:write_only) }
@@ -186,6 +268,40 @@ test "one position that keeps writing during its samples does no damage" (gaps: 
     )
     file = FileState { time: 1s * history.files.size, size: seen[2], allocated: seen[2] }
     history.add(Sample { file, readings })
+  }
+
+  expect find(history) == Damage {} and truncations.strandings(history).is_empty()
+}
+
+// Linux grows the file as a write goes on, and advances the offset when it ends.
+type Progress = idle | grows(Count) | ends | ends_and_writes(Count)
+
+// What happens before each of a sample's five reads, and which descriptors are open for it.
+data BusySample { progress: [Progress; 5], is_open: [Bool; 2] }
+
+test "one position isn't blamed, even if its writes stall and its descriptors come and go" (
+  samples: List<BusySample>,
+) {
+  var history = History(), offset = 0, size = 0, grown_at = 0s
+  for index, busy in samples {
+    time = 100ms * index
+    if time - grown_at > 200ms { offset = size }  // This is as long as Linux pauses a write.
+    var offsets = List<Offset>(), file = FileState { time, size, allocated: size }
+    for moment, progress in busy.progress {
+      if progress is :grows(count) | :ends_and_writes(count) {
+        (size, grown_at) = (size + count, time)
+      }
+
+      if progress is :ends | :ends_and_writes(_) { offset = size }
+      if moment == 2 { file = FileState { time, size, allocated: size } }
+      offsets.push(offset)
+    }
+
+    readings: List<Reading?> = [0, 1].map(fd => {
+      if busy.is_open[fd] { Reading { before: offsets[fd], after: offsets[fd + 3] } } else { none }
+    })
+
+    history.add(histories.sample([:write_only, :write_only], file, readings))
   }
 
   expect find(history) == Damage {} and truncations.strandings(history).is_empty()
