@@ -23,6 +23,8 @@
 - Children aren't followed. A thread with its own table of descriptors has to be given by its id.
 - Sampling stops early at SIGINT or SIGTERM, or when every process has ended.
 - A descriptor that's absent from a sample, or changes its mode, comes back under a new ID.
+- An offset that goes back during a sample isn't compared with that sample's size, since the writer
+  may have started its log again meanwhile. One that stays beyond the end shows at the next sample.
 - Readers are listed, and never accused.
 - Descriptors with different modes are independent, even if they never move.
 - Two descriptors are accused of a range only from the sample that first told them apart.

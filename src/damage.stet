@@ -131,6 +131,9 @@ fn Replay.existing_bytes(self, write: Move) -> Victim? {
   sample = write.from_sample
   file = @history.files[sample]
   if file.size <= write.from { return none }
+
+  // It may have truncated the file as it rewound, after the size was read.
+  if @history.tracks[write.track].at(sample) is some(start) and start.went_back() { return none }
   is_still_behind = write.to < file.size
   was_steady = file.time - @history.files[@size_since].time >= longest_write_pause
   if is_still_behind or was_steady or @has_writer_at_end(sample) {

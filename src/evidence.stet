@@ -134,8 +134,11 @@ pub fn Zeros.left_by(history: History, track: Size, sample: Size) -> Zeros? {
 
   if not history.tracks[track].descriptor.mode.positioned { return none }
 
+  earlier = try history.tracks[track].at(sample - 1)
+  if earlier.went_back() { return none }
+
   // The offset that was read after the size may have passed it by an ordinary write.
-  from = (try history.tracks[track].at(sample - 1)).before
+  from = earlier.before
   to = (try history.tracks[track].at(sample)).after
   file = history.files[sample]
   if to <= from or file.size <= from { return none }

@@ -20,7 +20,7 @@ fn are_apart(a: Reading, b: Reading) -> Bool {
 
   claim if a.before == a.after and b.before == b.after { result == (a.after != b.after) }
 
-  a.before <= a.after and b.before <= b.after and not are_level(a, b)
+  not (a.went_back() or b.went_back() or are_level(a, b))
 }
 
 // Descriptors that share a position also share their mode.

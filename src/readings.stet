@@ -42,6 +42,9 @@ pub data Descriptor { pid: Pid, fd: Int, mode: Mode }
 // size and once after it. Unless it went back, it lay between the two when the size was read.
 pub data Reading { before: Offset, after: Offset }
 
+// If so, it doesn't say where the offset was meanwhile, which may have been lower than either.
+pub fn Reading.went_back(self) -> Bool { @after < @before }
+
 // The file at one sample. `time` counts from the run's start, and `allocated` is its disk space.
 pub data FileState { time: Duration, size: Offset, allocated: Offset }
 

@@ -29,12 +29,16 @@ pub fn at(history: History, sample: Int) -> Truncation? {
   if sample == 0 { none } else { between(history.files[sample - 1], history.files[sample]) }
 }
 
-// Both offsets have to be past the size, since a write after the size was read puts one there.
+// The earlier offset is the one to compare, since a write after the size was read puts the later
+// one past it.
 fn is_beyond_end(mode: Mode, reading: Reading, size: Offset) -> Bool {
   claim if mode.appends or not mode.writes() or reading.before <= size { not result }
   claim if mode.positioned and size < reading.before <= reading.after { result }
 
-  mode.positioned and min(reading.before, reading.after) > size
+  // A writer that may have rewound into the file isn't accused.
+  claim if reading.after < reading.before { not result }
+
+  mode.positioned and not reading.went_back() and reading.before > size
 }
 
 // An unbroken run of samples at which a writer was beyond the end.

@@ -1,3 +1,4 @@
+import ./histories
 import ./kernel { Kernel }
 import ./readings { Descriptor, FileState, Mode, Reading, Sample }
 
@@ -23,6 +24,20 @@ test "a truncation that the size never showed is still trouble" {
   kernel.write(0, 10)
   kernel.sample()
   expect examine(kernel.history, false).verdict() == :trouble
+}
+
+test "a lone writer that starts its log again during a sample isn't blamed" {
+  // In the second sample it rewinds, truncates and writes on, before or after the size is read.
+  restart = each((100, 10, 20), (100, 100, 20))
+  var history = History()
+  for (before, size, after) in [(100, 100, 100), restart, (150, 150, 150)] {
+    file = FileState { time: 1s * history.files.size, size, allocated: size }
+    history.add(histories.sample([:write_only], file, [Reading { before, after }]))
+  }
+
+  findings = examine(history, false)
+  expect findings.damage == Damage {}
+  expect findings.strandings == []
 }
 
 data Look { size: u16, allocated: u16, readings: [Reading?; 3] }
