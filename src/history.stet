@@ -9,6 +9,12 @@ pub data Track { descriptor: Descriptor, first_sample: Size, readings: List<Read
 pub fn Track.end_sample(self) -> Int { @first_sample + @readings.size }
 
 pub fn Track.at(self, sample: Int) -> Reading? {
+  claim if @first_sample <= sample < @first_sample + @readings.size {
+    result == @readings[sample - @first_sample]
+  } else {
+    result is none
+  }
+
   if sample < @first_sample { none } else { @readings.get(sample - @first_sample) }
 }
 
@@ -18,30 +24,31 @@ pub type History {
   open_tracks: List<List<Size>> = [],  // Those with a reading, for each sample.
   latest_track: Map<Descriptor, Size> = Map(),
 }
+  // Each track has a reading, and none for a sample that wasn't taken.
+  claim every track in @tracks { track.first_sample < track.end_sample() <= @files.size }
+
+  // Tracks are in the order they began.
+  claim every later in 0..@tracks.size {
+    every id in 0..later { @tracks[id].first_sample <= @tracks[later].first_sample }
+  }
 
 pub fn History.new() -> History { History {} }
 
 pub fn History.add(edit self, sample: Sample) {
   var open = List<Size>()
   for descriptor, reading in sample.readings {
-    id = @track_to_extend(descriptor)
-    @tracks[id].readings.push(reading)
-    open.push(id)
+    if @latest_track.get(descriptor) is some(id) and @tracks[id].end_sample() == @files.size {
+      @tracks[id].readings.push(reading)
+      open.push(id)
+    } else {
+      @latest_track[descriptor] = @tracks.size
+      open.push(@tracks.size)
+      @tracks.push(Track { descriptor, first_sample: @files.size, readings: [reading] })
+    }
   }
 
   @open_tracks.push(open)
   @files.push(sample.file)
-}
-
-fn History.track_to_extend(edit self, descriptor: Descriptor) -> Size {
-  if @latest_track.get(descriptor) is some(id) and @tracks[id].end_sample() == @files.size {
-    return id
-  }
-
-  id = @tracks.size
-  @tracks.push(Track { descriptor, first_sample: @files.size, readings: [] })
-  @latest_track[descriptor] = id
-  id
 }
 
 pub fn History.open_at(self, sample: Int) -> [Size] { @open_tracks[sample] }

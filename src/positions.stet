@@ -42,33 +42,60 @@ fn moved_together(a: Track, b: Track, sample: Int) -> Bool {
     and are_apart(b_from, b_to)
 }
 
-// These two restate the rule in terms of the readings alone, for the claims.
-spec fn moved(track: Track, sample: Int) -> Bool {
-  sample >= 1
-    and track.at(sample - 1) is some(from)
-    and track.at(sample) is some(to)
-    and from.after != to.after
+// These restate the rules in terms of the readings alone, for the claims. They mustn't call the
+// helpers above, or one slip would change both.
+pub spec fn told_apart(a: Track, b: Track, sample: Int) -> Bool {
+  a.at(sample) is some(x)
+    and b.at(sample) is some(y)
+    and (a.descriptor.mode != b.descriptor.mode
+      or x.before <= x.after < y.before <= y.after
+      or y.before <= y.after < x.before <= x.after)
 }
 
+pub spec fn ever_told_apart(a: Track, b: Track) -> Bool {
+  any sample in a.first_sample..a.end_sample() { told_apart(a, b, sample) }
+}
+
+pub spec fn never_open_together(a: Track, b: Track) -> Bool {
+  max(a.first_sample, b.first_sample) >= min(a.end_sample(), b.end_sample())
+}
+
+spec fn seen_moving_together(a: Track, b: Track, sample: Int) -> Bool {
+  moved(a, sample) and moved(b, sample) and agree(a, b, sample - 1) and agree(a, b, sample)
+}
+
+// The two readings have no offset in common.
+spec fn moved(track: Track, sample: Int) -> Bool {
+  track.at(sample - 1) is some(x)
+    and track.at(sample) is some(y)
+    and (x.before <= x.after < y.before <= y.after or y.before <= y.after < x.before <= x.after)
+}
+
+// The two readings have an offset in common.
 spec fn agree(a: Track, b: Track, sample: Int) -> Bool {
   a.at(sample) is some(x)
     and b.at(sample) is some(y)
-    and x.before <= y.after
-    and y.before <= x.after
+    and (x.before <= y.before <= min(x.after, y.after)
+      or y.before <= x.before <= min(x.after, y.after))
+}
+
+// Whether the readings bear out the relation. They bear out only one kind.
+pub spec fn Relation.is_shown_by(self, a: Track, b: Track) -> Bool {
+  match self {
+    :independent(sample) => told_apart(a, b, sample)
+      and every earlier in a.first_sample..sample { not told_apart(a, b, earlier) }
+
+    // A shared position is only suggested after the offsets were seen moving together.
+    :shared(sample) => seen_moving_together(a, b, sample) and not ever_told_apart(a, b)
+    :undecided => not never_open_together(a, b)
+      and not ever_told_apart(a, b)
+      and every sample in a.first_sample..a.end_sample() { not seen_moving_together(a, b, sample) }
+    :not_concurrent => never_open_together(a, b)
+  }
 }
 
 pub fn relation(a: Track, b: Track) -> Relation {
-  // A shared position is only suggested after the offsets were seen moving together.
-  claim if result is :shared(sample) {
-    moved(a, sample) and moved(b, sample) and agree(a, b, sample - 1) and agree(a, b, sample)
-  }
-
-  // They're called independent exactly if some sample tells them apart.
-  claim if result is :independent(sample) {
-    differ_at(a, b, sample)
-  } else {
-    every sample in a.first_sample..a.end_sample() { not differ_at(a, b, sample) }
-  }
+  claim result.is_shown_by(a, b)
 
   start = max(a.first_sample, b.first_sample)
   end = min(a.end_sample(), b.end_sample())
@@ -97,8 +124,48 @@ pub data Peer { track: Size, sample: Int }
 
 pub data Peers { shared: List<Peer> = [], independent: List<Peer> = [], undecided: List<Size> = [] }
 
+spec fn Peers.lists(self, track: Int) -> Bool {
+  @undecided.has(track)
+    or (any peer in @shared { peer.track == track })
+    or (any peer in @independent { peer.track == track })
+}
+
+// Two tracks of writers, in the order they're listed.
+pub spec fn are_writers(history: History, first: Int, second: Int) -> Bool {
+  0 <= first < second < history.tracks.size
+    and history.tracks[first].descriptor.mode is not :no_access | :read_only
+    and history.tracks[second].descriptor.mode is not :no_access | :read_only
+}
+
 // How a writer is related to the writers listed after it, so that each pair comes up once.
 pub fn later_peers(history: History, id: Size) -> Peers {
+  require id < history.tracks.size
+
+  // Each one that's listed is a later writer, and the readings show what's said of it.
+  claim every peer in result.shared {
+    are_writers(history, id, peer.track)
+      and Relation.shared(peer.sample).is_shown_by(history.tracks[id], history.tracks[peer.track])
+  }
+
+  claim every peer in result.independent {
+    are_writers(history, id, peer.track)
+      and Relation.independent(peer.sample)
+        .is_shown_by(history.tracks[id], history.tracks[peer.track])
+  }
+
+  claim every other in result.undecided {
+    are_writers(history, id, other)
+      and Relation.undecided.is_shown_by(history.tracks[id], history.tracks[other])
+  }
+
+  // No later writer that was open at the same time is left out.
+  claim every other in 0..history.tracks.size {
+    if are_writers(history, id, other)
+        and not never_open_together(history.tracks[id], history.tracks[other]) {
+      result.lists(other)
+    }
+  }
+
   var peers = Peers {}
   if not history.tracks[id].descriptor.mode.writes() { return peers }
   for track in id + 1..history.tracks.size {
