@@ -26,6 +26,10 @@ const o_path = 0o10000000
 pub fn Mode.of_flags(flags: u32) -> Mode {
   claim if (flags & 0o2000) != 0 { not result.positioned } else { not result.appends }
 
+  // A descriptor that writes is never taken for one that doesn't, nor the other way around.
+  claim (result.positioned or result.appends)
+    == ((flags & 0o3) is 1 | 2 and (flags & 0o10000000) == 0)
+
   if (flags & o_path) != 0 { return :no_access }
   appends = (flags & o_append) != 0
   match flags & o_accmode {

@@ -44,10 +44,59 @@ fn is_beyond_end(mode: Mode, reading: Reading, size: Offset) -> Bool {
 // An unbroken run of samples at which a writer was beyond the end.
 pub data Stranding { track: Size, first_sample: Int, last_sample: Int }
 
+// The rule in terms of the readings alone, for the claims.
+pub spec fn was_beyond_end(history: History, id: Int, sample: Int) -> Bool {
+  history.tracks.get(id) is some(track)
+    and track.descriptor.mode is :write_only | :read_write
+    and track.at(sample) is some(reading)
+    and history.files.get(sample) is some(file)
+    and file.size < reading.before <= reading.after
+}
+
+// The writer was beyond the end at every sample of the run.
+pub spec fn Stranding.is_in(self, history: History) -> Bool {
+  @first_sample <= @last_sample
+    and was_beyond_end(history, @track, @first_sample)
+    and every sample in @first_sample..=@last_sample { was_beyond_end(history, @track, sample) }
+}
+
+spec fn covers(runs: [Stranding], id: Int, sample: Int) -> Bool {
+  any run in runs {
+    run.track == id and run.first_sample <= sample <= run.last_sample
+  }
+}
+
+// A writer is in one of the runs at exactly the samples at which it was beyond the end.
+pub spec fn are_strandings_of(runs: [Stranding], history: History) -> Bool {
+  (every run in runs { run.is_in(history) }) and every id in 0..history.tracks.size {
+    every sample in 0..history.files.size {
+      if was_beyond_end(history, id, sample) { covers(runs, id, sample) }
+    }
+  }
+}
+
 pub fn strandings(history: History) -> List<Stranding> {
+  claim are_strandings_of(result, history)
+
   var found = List<Stranding>()
   for id, track in history.tracks {
+    invariant every run in found { run.is_in(history) }
+    invariant every done in 0..id {
+      every at in 0..history.files.size {
+        if was_beyond_end(history, done, at) { covers(found, done, at) }
+      }
+    }
+
     for index, reading in track.readings {
+      invariant every run in found { run.is_in(history) }
+      invariant every done in 0..=id {
+        every at in 0..history.files.size {
+          if was_beyond_end(history, done, at) and (done < id or at < track.first_sample + index) {
+            covers(found, done, at)
+          }
+        }
+      }
+
       sample = track.first_sample + index
       if not is_beyond_end(track.descriptor.mode, reading, history.files[sample].size) { continue }
       if found.last() is some(last) and last.track == id and last.last_sample == sample - 1 {

@@ -7,6 +7,11 @@ test "a truncation shows in the size, or else in the disk space" {
   expect between(file(900_000, 901_120), file(900_050, 4096)) == :hidden
 }
 
+test "the disk space has to fall by more than half" {
+  expect between(file(8000, 8000), file(8000, 4000)) is none
+  expect between(file(8000, 8000), file(8000, 3999)) == :hidden
+}
+
 test "space that's freed late, or was only reserved, isn't a truncation" {
   expect between(file(0, 901_120), file(900_050, 4096)) is none
   expect between(file(5000, 1_000_000), file(5000, 8192)) is none
