@@ -13,7 +13,20 @@ pub data Damage { overwrites: List<Overwrite> = [], zeros: List<Zeros> = [] }
 
 pub fn Damage.is_empty(self) -> Bool { @overwrites.is_empty() and @zeros.is_empty() }
 
+// Every range cites only readings that were taken.
+pub spec fn Damage.is_in(self, history: History) -> Bool {
+  (every overwrite in @overwrites { overwrite.is_in(history) })
+    and every zeros in @zeros { zeros.is_in(history) }
+}
+
 type Content = written(Move) | hole(Zeros)
+
+spec fn Content.is_in(self, history: History) -> Bool {
+  match self {
+    :written(move) => move.is_in(history)
+    :hole(zeros) => zeros.is_in(history)
+  }
+}
 
 type Replay {
   history: read History,
@@ -23,8 +36,14 @@ type Replay {
   relations: Map<(Size, Size), Relation> = Map(),  // A cache.
   size_since: Size = 0,                            // The sample at which the size last changed.
 }
+  claim @damage.is_in(@history)
+  claim every content: Content {
+    if @contents.has(content) { content.is_in(@history) }
+  }
 
 pub fn find(history: History) -> Damage {
+  claim result.is_in(history)
+
   var replay = Replay { history }
   for sample in 1..history.files.size { replay.advance_to(sample) }
   replay.close_contents()
@@ -70,6 +89,8 @@ fn Replay.record_holes(edit self, sample: Size) {
 // One forward move for each position that doesn't append. Whoever started furthest on probably
 // reached any common bytes first, and so comes first.
 fn Replay.distinct_writes(edit self, moves: [Move]) -> List<Move> {
+  claim every write in result { moves.has(write) }
+
   var writes = List<Move>()
   for move in moves {
     if not move.mode.positioned or move.to < move.from { continue }
@@ -97,6 +118,8 @@ fn Replay.is_from_another_position(edit self, earlier: Move, move: Move) -> Bool
 // An appender's offset only shows where its last write ended. It's credited with the new bytes back
 // to where another writer stopped, since it may have waited for those.
 fn Replay.record_appends(edit self, moves: [Move], writes: [Move]) {
+  proved require every move in moves { move.is_in(@history) }
+
   var credited_to = 0
   for append in moves.filter(move => move.mode.appends).sorted_by(move => move.to) {
     var start = max(credited_to, @history.files[append.from_sample].size)
@@ -111,6 +134,8 @@ fn Replay.record_appends(edit self, moves: [Move], writes: [Move]) {
 }
 
 fn Replay.record_write(edit self, write: Move) {
+  proved require write.is_in(@history)
+
   span = Span { start: write.from, end: write.to }
   for piece in @contents.pieces(span) {
     victim: Victim = match piece.value {
@@ -128,6 +153,8 @@ fn Replay.record_write(edit self, write: Move) {
 // Linux grows a file before it advances the writer's offset. So a size that's a little ahead of a
 // writer may only be its own unfinished write, and it takes one more sign to trust it.
 fn Replay.existing_bytes(self, write: Move) -> Victim? {
+  claim if result is some(victim) { victim is :existing(_, _) and victim.is_in(@history) }
+
   sample = write.from_sample
   file = @history.files[sample]
   if file.size <= write.from { return none }
@@ -151,6 +178,8 @@ fn Replay.has_writer_at_end(self, sample: Size) -> Bool {
 }
 
 fn Replay.add(edit self, overwrite: Overwrite) {
+  proved require overwrite.is_in(@history)
+
   track = overwrite.writer.track
   if @latest_overwrite.get(track) is some(index)
       and @damage.overwrites[index].joined(overwrite) is some(both) {

@@ -49,6 +49,13 @@ pub type Victim =
   | written(Move)                         // Another descriptor was seen writing it.
   | existing(sample: Size, size: Offset)  // The file was already that long.
 
+pub spec fn Victim.is_in(self, history: History) -> Bool {
+  match self {
+    :written(other) => other.is_in(history)
+    :existing(sample, size) => history.files.get(sample)?.size == size
+  }
+}
+
 pub type Overwrite {
   pub readonly span: Span,
   pub readonly writer: Move,
@@ -68,8 +75,15 @@ pub type Overwrite {
     :existing(sample, size) => sample <= @writer.from_sample and @span.end <= size
   }
 
+// Every reading that it cites was taken.
+pub spec fn Overwrite.is_in(self, history: History) -> Bool {
+  @writer.is_in(history) and @victim.is_in(history)
+}
+
 // The part of `suspect` that the readings support.
 pub fn Overwrite.supported(suspect: Span, writer: Move, victim: Victim) -> Overwrite? {
+  claim if result is some(overwrite) { overwrite.writer == writer and overwrite.victim == victim }
+
   if not writer.mode.positioned { return none }
   covered = try suspect.within(writer.from, writer.to)
   span = match victim {
@@ -92,6 +106,10 @@ pub fn Overwrite.joined(self, later: Overwrite) -> Overwrite? {
     both.span.start == @span.start
       and @span.end == later.span.start
       and both.span.end == later.span.end
+  }
+
+  claim every history: History {
+    if result is some(both) and @is_in(history) and later.is_in(history) { both.is_in(history) }
   }
 
   if @span.end != later.span.start or @is_partial != later.is_partial { return none }
@@ -121,15 +139,22 @@ pub type Zeros {
   // The range lies within what its readings show.
   claim @old_end <= @span.start and @span.end <= @from and @from < @to and @from < @new_size
 
+// Every reading that it cites was taken, and its writer doesn't append.
+pub spec fn Zeros.is_in(self, history: History) -> Bool {
+  history.tracks.get(@track) is some(track)
+    and history.files.get(@sample - 1) is some(earlier)
+    and history.files.get(@sample) is some(later)
+    and track.descriptor.mode.positioned
+    and track.at(@sample - 1)?.before == @from
+    and track.at(@sample)?.after == @to
+    and later.size == @new_size
+    and @old_end == if @follows_truncation { later.allocated } else { earlier.size }
+}
+
 pub fn Zeros.left_by(history: History, track: Size, sample: Size) -> Zeros? {
   require track < history.tracks.size and 1 <= sample < history.files.size
   claim if result is some(zeros) {
-    zeros.track == track
-      and zeros.sample == sample
-      and history.tracks[track].descriptor.mode.positioned
-      and history.tracks[track].at(sample - 1)?.before == zeros.from
-      and history.tracks[track].at(sample)?.after == zeros.to
-      and history.files[sample].size == zeros.new_size
+    zeros.track == track and zeros.sample == sample and zeros.is_in(history)
   }
 
   if not history.tracks[track].descriptor.mode.positioned { return none }

@@ -17,11 +17,26 @@ pub data Extent<T> { span: Span, value: T }
 
 // The extents never overlap.
 pub type SpanMap<T> { by_end: SortedMap<Int, Extent<T>> }
+  claim @by_end.is_valid()
 
-pub fn SpanMap.new<T>() -> SpanMap<T> { SpanMap { by_end: SortedMap.new() } }
+// Whether any bytes have the value.
+pub spec fn SpanMap.has<T: Plain>(self, value: T) -> Bool {
+  any entry in @by_end.entries() { identical(entry.value.value, value) }
+}
+
+pub fn SpanMap.new<T: Plain>() -> SpanMap<T> {
+  claim every value: T { not result.has(value) }
+
+  SpanMap { by_end: SortedMap.new() }
+}
 
 // Gives `span` a value, in place of any that its bytes had.
 pub fn SpanMap.put<T: Plain>(edit self, span: Span, value: T) {
+  // It holds no value but this one and those that it had.
+  claim every held: T {
+    if @has(held) { identical(held, value) or (old self).has(held) }
+  }
+
   for extent in @overlapping(span) {
     _ = @by_end.remove(extent.span.end)
     if Span.between(extent.span.start, span.start) is some(left) { @insert(left, extent.value) }
@@ -33,6 +48,10 @@ pub fn SpanMap.put<T: Plain>(edit self, span: Span, value: T) {
 
 // Cuts `span` into consecutive pieces, each with its value if it has one.
 pub fn SpanMap.pieces<T: Plain>(self, span: Span) -> List<Extent<T?>> {
+  claim every piece in result {
+    if piece.value is some(value) { @has(value) }
+  }
+
   var pieces = List<Extent<T?>>(), done = span.start
   for extent in @overlapping(span) {
     piece = Span { start: max(extent.span.start, span.start), end: min(extent.span.end, span.end) }
@@ -49,13 +68,19 @@ pub fn SpanMap.pieces<T: Plain>(self, span: Span) -> List<Extent<T?>> {
 }
 
 // In the order of their offsets.
-pub fn SpanMap.extents<T: Plain>(self) -> List<Extent<T>> { @by_end.values() }
+pub fn SpanMap.extents<T: Plain>(self) -> List<Extent<T>> {
+  claim every extent in result { @has(extent.value) }
+
+  @by_end.values()
+}
 
 fn SpanMap.insert<T: Plain>(edit self, span: Span, value: T) {
   _ = @by_end.put(span.end, Extent { span, value })
 }
 
 fn SpanMap.overlapping<T: Plain>(self, span: Span) -> List<Extent<T>> {
+  claim every extent in result { @has(extent.value) }
+
   var found = List<Extent<T>>()
   for entry in @by_end.iter().greater_than(span.start) {
     if entry.value.span.start >= span.end { break }
