@@ -19,6 +19,10 @@ pub spec fn Damage.is_in(self, history: History) -> Bool {
     and every zeros in @zeros { zeros.is_in(history) }
 }
 
+pub spec fn Damage.blames_own_output(self, history: History) -> Bool {
+  any overwrite in @overwrites { overwrite.blames_own_output(history) }
+}
+
 type Content = written(Move) | hole(Zeros)
 
 spec fn Content.is_in(self, history: History) -> Bool {
@@ -36,13 +40,20 @@ type Replay {
   relations: Map<(Size, Size), Relation> = Map(),  // A cache.
   size_since: Size = 0,                            // The sample at which the size last changed.
 }
-  claim @damage.is_in(@history)
+  claim @damage.is_in(@history) and not @damage.blames_own_output(@history)
+  claim every pair, relation in @relations {
+    @history.tracks.get(pair.0) is some(a)
+      and @history.tracks.get(pair.1) is some(b)
+      and relation.is_shown_by(a, b)
+  }
+
   claim every content: Content {
     if @contents.has(content) { content.is_in(@history) }
   }
 
 pub fn find(history: History) -> Damage {
   claim result.is_in(history)
+  claim not result.blames_own_output(history)
 
   var replay = Replay { history }
   for sample in 1..history.files.size { replay.advance_to(sample) }
@@ -103,6 +114,8 @@ fn Replay.distinct_writes(edit self, moves: [Move]) -> List<Move> {
 // Descriptors only count as independent from the sample that told them apart, since they may have
 // shared a position until one of them was reopened.
 fn Replay.is_from_another_position(edit self, earlier: Move, move: Move) -> Bool {
+  claim result == move.is_apart_from(earlier, @history)
+
   tracks = @history.tracks
   relation = @relations.get_or_insert_by((earlier.track, move.track), () => {
     positions.relation(tracks[earlier.track], tracks[move.track])
@@ -178,7 +191,7 @@ fn Replay.has_writer_at_end(self, sample: Size) -> Bool {
 }
 
 fn Replay.add(edit self, overwrite: Overwrite) {
-  proved require overwrite.is_in(@history)
+  proved require overwrite.is_in(@history) and not overwrite.blames_own_output(@history)
 
   track = overwrite.writer.track
   if @latest_overwrite.get(track) is some(index)

@@ -1,6 +1,7 @@
 // Suspected ranges, each with the readings behind it. Only this module can make one, so its claims
 // hold for every range that's reported.
 import ./history { History }
+import ./positions { never_open_together, told_apart }
 import ./readings { Mode, Offset }
 import ./spans { Span }
 import ./truncations
@@ -33,6 +34,14 @@ pub spec fn Move.is_in(self, history: History) -> Bool {
     and track.descriptor.mode == @mode
     and track.at(@from_sample)?.after == @from
     and track.at(@to_sample)?.after == @to
+}
+
+// Whether its descriptor was known to have another position than `earlier`'s by the time it ended.
+pub spec fn Move.is_apart_from(self, earlier: Move, history: History) -> Bool {
+  history.tracks.get(earlier.track) is some(a)
+    and history.tracks.get(@track) is some(b)
+    and (never_open_together(a, b)
+      or any sample in a.first_sample..=@to_sample { told_apart(a, b, sample) })
 }
 
 fn Move.joined(self, later: Move) -> Move? {
@@ -80,6 +89,11 @@ pub spec fn Overwrite.is_in(self, history: History) -> Bool {
   @writer.is_in(history) and @victim.is_in(history)
 }
 
+// Its victim was seen writing, but may have had the same position as its writer.
+pub spec fn Overwrite.blames_own_output(self, history: History) -> Bool {
+  @victim is :written(other) and not @writer.is_apart_from(other, history)
+}
+
 // The part of `suspect` that the readings support.
 pub fn Overwrite.supported(suspect: Span, writer: Move, victim: Victim) -> Overwrite? {
   claim if result is some(overwrite) { overwrite.writer == writer and overwrite.victim == victim }
@@ -110,6 +124,10 @@ pub fn Overwrite.joined(self, later: Overwrite) -> Overwrite? {
 
   claim every history: History {
     if result is some(both) and @is_in(history) and later.is_in(history) { both.is_in(history) }
+  }
+
+  claim every history: History {
+    if result is some(both) and both.blames_own_output(history) { @blames_own_output(history) }
   }
 
   if @span.end != later.span.start or @is_partial != later.is_partial { return none }

@@ -66,7 +66,8 @@ spec fn seen_moving_together(a: Track, b: Track, sample: Int) -> Bool {
 
 // The two readings have no offset in common.
 spec fn moved(track: Track, sample: Int) -> Bool {
-  track.at(sample - 1) is some(x)
+  sample >= 1
+    and track.at(sample - 1) is some(x)
     and track.at(sample) is some(y)
     and (x.before <= x.after < y.before <= y.after or y.before <= y.after < x.before <= x.after)
 }
