@@ -8,6 +8,7 @@ import ./history { History }
 import ./readings { Pid }
 import ./report
 import ./sampler { Sampler }
+import ./truncations
 import ./verdicts
 
 type Pids = List<Pid> where it.size > 0
@@ -55,6 +56,20 @@ fn run(path: Path, options: Options) -> u8 {
 }
 
 fn main() -> u8 {
+  // Writers that all append never get exit code 1.
+  claim if result == 1 {
+    any watch returned history { not verdicts.all_append_or_read(history) }
+  }
+
+  // A writer that was beyond the end always does, unless the report couldn't be printed.
+  claim every watch returned history {
+    every id in 0..history.tracks.size {
+      every sample in 0..history.files.size {
+        if truncations.was_beyond_end(history, id, sample) { result is 1 | 2 }
+      }
+    }
+  }
+
   options = cli.read<Options>("two-writers") catch e { return cli.report(e) }
   run(options.file.path(), options) catch e { io.report(2, "two-writers: {e}") }
 }

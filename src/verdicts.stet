@@ -1,7 +1,7 @@
 // Gathers what a history shows, and sums it up.
 import ./damage { Damage }
 import ./history { History }
-import ./positions
+import ./positions { are_writers, ever_told_apart }
 import ./truncations { Stranding }
 
 // Small files can be stored in their inode, with no blocks at all.
@@ -22,6 +22,24 @@ pub data Findings {
   is_incomplete: Bool,       // A process couldn't be fully examined.
 }
 
+// No descriptor writes at its own offset.
+pub spec fn all_append_or_read(history: History) -> Bool {
+  every track in history.tracks { track.descriptor.mode is not :write_only | :read_write }
+}
+
+spec fn are_rivals(history: History, first: Int, second: Int) -> Bool {
+  are_writers(history, first, second)
+    and ever_told_apart(history.tracks[first], history.tracks[second])
+}
+
+// Some sample tells it apart from another writer, and the first of the two is among those `done`.
+spec fn has_rival_among(history: History, id: Int, done: Int) -> Bool {
+  any other in 0..history.tracks.size {
+    (id < done and are_rivals(history, id, other))
+      or (other < done and are_rivals(history, other, id))
+  }
+}
+
 pub fn examine(history: History, is_incomplete: Bool) -> Findings {
   require history.files.size > 0
 
@@ -29,11 +47,45 @@ pub fn examine(history: History, is_incomplete: Bool) -> Findings {
   claim every id in result.colliding { not history.tracks[id].descriptor.mode.appends }
   claim every id in result.colliding { history.tracks[id].descriptor.mode.positioned }
 
+  // Any other is, exactly if some sample tells it apart from another writer.
+  claim every id, track in history.tracks {
+    if track.descriptor.mode is :write_only | :read_write {
+      result.colliding.has(id) == has_rival_among(history, id, history.tracks.size)
+    }
+  }
+
+  claim result.damage.is_in(history) and not result.damage.blames_own_output(history)
+  claim truncations.are_strandings_of(result.strandings, history)
+
+  // Writers that all append are accused of nothing, and leave nothing in doubt.
+  claim if all_append_or_read(history) {
+    result.verdict() == if is_incomplete { :inconclusive } else { :nothing_found }
+  }
+
   tracks = history.tracks
   var has_rival = List.filled(tracks.size, false), has_undecided_pair = false
   for id, track in tracks {
+    invariant if all_append_or_read(history) { not has_undecided_pair }
+    invariant has_rival.size == tracks.size
+    invariant every other in 0..tracks.size {
+      has_rival[other] == has_rival_among(history, other, id)
+    }
+
     peers = positions.later_peers(history, id)
-    for peer in peers.independent {
+    prove every other in 0..tracks.size {
+      are_rivals(history, id, other) == any peer in peers.independent { peer.track == other }
+    }
+
+    spec had_rival = has_rival
+    for done, peer in peers.independent {
+      invariant has_rival.size == tracks.size
+      invariant every other in 0..tracks.size {
+        has_rival[other]
+          == (had_rival[other]
+            or (other == id and done > 0)
+            or any at in 0..done { peers.independent[at].track == other })
+      }
+
       has_rival[id] = true
       has_rival[peer.track] = true
     }
@@ -45,6 +97,14 @@ pub fn examine(history: History, is_incomplete: Bool) -> Findings {
 
   var colliding = List<Size>()
   for id, track in tracks {
+    invariant every other in colliding {
+      0 <= other < id and tracks[other].descriptor.mode.positioned and has_rival[other]
+    }
+
+    invariant every other in 0..id {
+      if tracks[other].descriptor.mode.positioned and has_rival[other] { colliding.has(other) }
+    }
+
     if has_rival[id] and track.descriptor.mode.positioned { colliding.push(id) }
   }
 
@@ -60,6 +120,11 @@ pub fn examine(history: History, is_incomplete: Bool) -> Findings {
 }
 
 pub fn Findings.verdict(self) -> Verdict {
+  // The exit code is 1 exactly if the report accuses someone, and is never 0 while there's doubt.
+  claim (result.exit_code == 1)
+    == (@colliding.size + @strandings.size + @damage.overwrites.size + @damage.zeros.size > 0)
+  claim if @has_undecided_pair or @has_earlier_holes or @is_incomplete { result.exit_code != 0 }
+
   if not (@colliding.is_empty() and @strandings.is_empty() and @damage.is_empty()) {
     return :trouble
   }
