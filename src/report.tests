@@ -1,0 +1,120 @@
+import ./histories
+import ./readings { FileState, Mode, Offset }
+import ./verdicts
+
+fn report_on(history: History) -> Text {
+  describe(history, [Process(7)], verdicts.examine(history, false), false)
+}
+
+fn section_of(report: Str, title: Str) -> Text {
+  (_, some(rest)) = report.cut_text("\n{title}\n") else return ""
+  "{rest.cut_text("\n\n").0}"
+}
+
+// Each sample is the size, the disk space, and the two offsets that each descriptor was read at.
+fn busy(modes: [Mode], samples: [(Offset, Offset, List<(Offset, Offset)>)]) -> History {
+  var history = History()
+  for index, (size, allocated, offsets) in samples {
+    readings: List<Reading?> = offsets.map(((before, after)) => some(Reading { before, after }))
+    history.add(histories.sample(modes, FileState { time: 1s * index, size, allocated }, readings))
+  }
+
+  history
+}
+
+test "each pair of writers is shown with its own readings, from the sample that decided it" {
+  history = busy(
+    [:read_only, :write_only, :read_only, :write_only, :write_only],
+    [
+      (10, 10, [(0, 0), (10, 10), (0, 0), (10, 10), (10, 10)]),
+      (32, 32, [(0, 0), (30, 33), (0, 0), (31, 34), (10, 10)]),
+    ],
+  )
+
+  expect section_of(report_on(history), "Positions") == """
+      D2 seems to share one position with D4.
+        D2 moved 10 -> 30 then 33 and D4 moved 10 -> 31 then 34 (samples 1-2).
+      D2 is independent of D5.
+        D2 was at 30 then 33 and D5 was at 10 (sample 2).
+      D4 is independent of D5.
+        D4 was at 31 then 34 and D5 was at 10 (sample 2).
+    """
+}
+
+test "a range that grew over several samples cites the first and the last" {
+  history = histories.of_rows([:write_only], [(50, [10]), (50, [20]), (50, [30])])
+  expect section_of(report_on(history), "Probably overwritten") == """
+      Bytes 10-29 (20 bytes), by D1 (pid 7, fd 0).
+        The size was already 50 (sample 1).
+        D1 moved 10 -> 30 (samples 1-3).
+    """
+  expect verdicts.examine(history, false).verdict().exit_code == 1
+}
+
+test "a writer that has since written isn't said to be about to leave zeros" {
+  history = histories.of_rows([:write_only], [(0, [90]), (95, [95])])
+  expect section_of(report_on(history), "Beyond the end") == """
+      D1 (pid 7, fd 0) was beyond the end after a seek, or a truncation that wasn't seen.
+        It was at 90 and the size was 0 (sample 1).
+    """
+}
+
+test "a truncation that the size never showed cites the disk space" {
+  history = busy([:write_only], [(9000, 12288, [(9000, 9000)]), (9010, 4096, [(9010, 9010)])])
+  expect report_on(history).ends_with("""
+    Truncations
+      Probably truncated and regrown: disk space fell 12288 -> 4096 (samples 1-2).
+
+    Probably zeros
+      Bytes 4096-8999 (4,904 bytes), skipped by D1 (pid 7, fd 0).
+        A truncation left only 4096 bytes on disk (sample 2), so the zeros may start earlier.
+        D1 moved 9000 -> 9010 (samples 1-2).
+        The size became 9010 (sample 2).
+
+    Verdict
+      Probably wrote beyond the end, leaving zeros: D1.
+      Have every writer open the file with O_APPEND (>> in a shell).
+
+    """)
+}
+
+test "a file that began with at least a block missing cites its disk space" {
+  size = each(8191, 8192)
+  verdict = section_of(report_on(busy([:write_only], [(size, 4096, [(size, size)])])), "Verdict")
+  expect verdict.starts_with(
+    if size == 8192 {
+      "  The size was 8192, with only 4096 bytes on disk (sample 1).\n"
+    } else {
+      "  No sign of writers"
+    }
+  )
+}
+
+type Small = Int where 0 <= it <= 9
+
+// Any readings at all, as seeks and reopened descriptors could give.
+data WildSample { size: Small, allocated: Small, offsets: [(Small, Small)?; 4] }
+
+test "whatever is read, the report is made, and accuses no appender or reader" (
+  modes: [Mode; 4],
+  first: WildSample,
+  rest: List<WildSample>,
+) {
+  var history = History(), samples: List<WildSample> = [first]
+  samples += rest
+  for index, wild in samples {
+    readings =
+      wild.offsets.map(offsets => offsets.map(((before, after)) => Reading { before, after }))
+    file = FileState { time: 1s * index, size: wild.size, allocated: wild.allocated }
+    history.add(histories.sample(modes, file, readings))
+  }
+
+  report = report_on(history)
+  in_verdict = section_of(report, "Verdict").split_in(ascii_set(" ,.-")).list()
+  for id, track in history.tracks {
+    if track.descriptor.mode is :write_only | :read_write { continue }
+
+    // Only the accused are named with their process.
+    expect not report.contains("D{id + 1} (pid") and not in_verdict.has("D{id + 1}")
+  }
+}
