@@ -2,6 +2,7 @@
 //
 // Samples the descriptors that the processes hold on the file, and then reports on them.
 import cli
+import file_details
 import io
 import sockets
 import ./history { History }
@@ -10,6 +11,18 @@ import ./report
 import ./sampler { Sampler }
 import ./truncations
 import ./verdicts
+
+// Looking changes nothing. The limits in package.stet only go by how a file is opened, so they'd
+// still allow a lock on it, or a change to its times or permissions.
+claim never uses files except [
+  file_details.open_regular_file,
+  file_details.metadata_of,
+  io.File.stat,
+  io.stat,
+  io.exists,
+  io.read,
+  io.list_names,
+]
 
 type Pids = List<Pid> where it.size > 0
 type SampleCount = Int where it >= 1
