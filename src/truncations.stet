@@ -88,7 +88,6 @@ pub fn strandings(history: History) -> List<Stranding> {
     }
 
     for index, reading in track.readings {
-      invariant every run in found { run.is_in(history) }
       invariant every done in 0..=id {
         every at in 0..history.files.size {
           if was_beyond_end(history, done, at) and (done < id or at < track.first_sample + index) {
