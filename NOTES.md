@@ -4,6 +4,12 @@
 - Should the tool ask the kernel whether two descriptors share a position (`kcmp`)? The spec speaks
   only of offsets, so it doesn't. Independent writers that are level at every sample therefore seem
   to share a position, and aren't accused.
+- Is 250 ms long enough to wait for an unfinished write? A lone writer whose write stalls for longer
+  after growing the file, as with O_SYNC on a slow disk, is blamed for it, against rule 5. Its readings
+  are those of a writer that overwrites an unwatched process's line, so waiting longer would miss those.
+- Does breaking a lease count as a signal (rule 7)? If a process holds a write lease on the file, as a
+  file server may, the kernel sends it SIGIO when the tool opens the file, as for any reader. O_PATH
+  would avoid that, but needs foreign code.
 
 ## Rules that must always hold
 1. Writers that all append are never accused of overwriting each other.

@@ -13,7 +13,7 @@ import ./truncations
 import ./verdicts
 
 // Looking changes nothing. The limits in package.stet only go by how a file is opened, so they'd
-// still allow a lock on it, or a change to its times or permissions.
+// still allow a lock on it, which could hold up its writers.
 claim never uses files except [
   file_details.open_regular_file,
   file_details.metadata_of,
