@@ -6,7 +6,13 @@ import ./readings { Descriptor, FileState, Reading, Sample }
 pub data Track { descriptor: Descriptor, first_sample: Size, readings: List<Reading> }
 
 // The sample after its last.
-pub fn Track.end_sample(self) -> Int { @first_sample + @readings.size }
+pub fn Track.end_sample(self) -> Int {
+  claim every sample: Int {
+    (@at(sample) is not none) == (@first_sample <= sample < result)
+  }
+
+  @first_sample + @readings.size
+}
 
 pub fn Track.at(self, sample: Int) -> Reading? {
   claim if @first_sample <= sample < @first_sample + @readings.size {
