@@ -5,11 +5,12 @@
   only of offsets, so it doesn't. Independent writers that are level at every sample therefore seem
   to share a position, and aren't accused.
 - Is 250 ms long enough to wait for an unfinished write? A lone writer whose write stalls for longer
-  after growing the file, as with O_SYNC on a slow disk, is blamed for it, against rule 5. Its readings
-  are those of a writer that overwrites an unwatched process's line, so waiting longer would miss those.
-- Does breaking a lease count as a signal (rule 7)? If a process holds a write lease on the file, as a
-  file server may, the kernel sends it SIGIO when the tool opens the file, as for any reader. O_PATH
-  would avoid that, but needs foreign code.
+  after growing the file, as with O_SYNC on a slow disk, is blamed for it, against rule 5. Its
+  readings are those of a writer that overwrites an unwatched process's line, so waiting longer
+  would miss those.
+- Does breaking a lease count as a signal (rule 7)? If a process holds a write lease on the file, as
+  a file server may, the kernel sends it SIGIO when the tool opens the file, as for any reader.
+  O_PATH would avoid that, but needs foreign code.
 
 ## Rules that must always hold
 1. Writers that all append are never accused of overwriting each other.
@@ -25,7 +26,8 @@
 ## Other rules
 - The file is the one that FILE named at the start. It's followed through a rename or a removal, and
   a new file with its name isn't watched. It has to be a regular file that the user may read.
-- A process that's missing or can't be read is named in the report, and the others are still watched.
+- A process that's missing or can't be read is named in the report, and the others are still
+  watched.
 - Children aren't followed. A thread with its own table of descriptors has to be given by its id.
 - Sampling stops early at SIGINT or SIGTERM, or when every process has ended.
 - A descriptor that's absent from a sample, or changes its mode, comes back under a new ID.
