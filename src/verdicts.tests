@@ -26,6 +26,31 @@ test "a truncation that the size never showed is still trouble" {
   expect examine(kernel.history, false).verdict() == :trouble
 }
 
+test "zeros that no range accounts for aren't taken for a clean run" {
+  (size, cut_to, count) = each(
+    (20_000, 0, 12_000),   // A burst of output takes up most of the space that was freed.
+    (20_000, 12_000, 10),  // Less than half is cut off.
+  )
+
+  var kernel = Kernel(size)
+  kernel.open(:write_only, size)
+  kernel.sample()
+  kernel.truncate(cut_to)
+  kernel.write(0, count)
+  kernel.sample()
+  expect examine(kernel.history, false).verdict() == :inconclusive
+}
+
+test "nor are zeros from a writer that has gone by the next sample" {
+  var history = History()
+  reading = Reading { before: 20_000, after: 20_000 }
+  full = FileState { time: 0s, size: 20_000, allocated: 20_480 }
+  history.add(histories.sample([:write_only], full, [reading]))
+  sparse = FileState { time: 1s, size: 20_010, allocated: 4096 }
+  history.add(histories.sample([:write_only], sparse, [none]))
+  expect examine(history, false).verdict() == :inconclusive
+}
+
 test "a lone writer that starts its log again during a sample isn't blamed" {
   // In the second sample it rewinds, truncates and writes on, before or after the size is read.
   restart = each((100, 10, 20), (100, 100, 20))
