@@ -62,6 +62,13 @@ pub fn examine(history: History, is_incomplete: Bool) -> Findings {
     result.verdict() == if is_incomplete { :inconclusive } else { :nothing_found }
   }
 
+  // With any other writer, a file that ever had a block missing is never given a clean report.
+  claim every file in history.files {
+    if file.size - file.allocated >= 4096 and not all_append_or_read(history) {
+      result.verdict().exit_code != 0
+    }
+  }
+
   tracks = history.tracks
   var has_rival = List.filled(tracks.size, false), has_undecided_pair = false
   for id, track in tracks {
