@@ -286,9 +286,12 @@ fn verdict_lines(history: History, findings: Findings) -> List<Text> {
     lines.push("Probably wrote beyond the end, leaving zeros: {labels(tracks.keys().sorted())}.")
   }
 
-  if findings.has_earlier_holes {
-    file = history.files[0]
-    lines.push("The size was {file.size}, with only {file.allocated} bytes on disk (sample 1).")
+  // Holes that appeared during the run needn't be mentioned if ranges of zeros are listed.
+  if findings.sparse_sample is some(sample) and (sample == 0 or findings.damage.zeros.is_empty()) {
+    file = history.files[sample]
+    lines.push(
+      "The size was {file.size}, with only {file.allocated} bytes on disk (sample {sample + 1})."
+    )
     lines.push(
       "  Unless it's compressed, the rest is zeros, as after an earlier truncation under a"
     )

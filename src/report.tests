@@ -90,6 +90,12 @@ test "a file that began with at least a block missing cites its disk space" {
   )
 }
 
+test "so does one that loses a block later, if no range of zeros was found" {
+  history = busy([:write_only], [(8192, 8192, [(8192, 8192)]), (16384, 8192, [(16384, 16384)])])
+  expect section_of(report_on(history), "Verdict")
+    .starts_with("  The size was 16384, with only 8192 bytes on disk (sample 2).\n")
+}
+
 type Small = Int where 0 <= it <= 9
 
 // Any readings at all, as seeks and reopened descriptors could give.

@@ -18,7 +18,7 @@ pub data Findings {
   strandings: List<Stranding>,
   colliding: List<Size>,     // Tracks that don't append, and are independent of another writer.
   has_undecided_pair: Bool,  // Two writers would collide, unless they share a position.
-  has_earlier_holes: Bool,   // The file began sparse, and has a writer that could have done that.
+  sparse_sample: Int?,       // When the file first had holes, if a writer could have made them.
   is_incomplete: Bool,       // A process couldn't be fully examined.
 }
 
@@ -115,13 +115,14 @@ pub fn examine(history: History, is_incomplete: Bool) -> Findings {
     if has_rival[id] and track.descriptor.mode.positioned { colliding.push(id) }
   }
 
-  is_sparse = history.files[0].size - history.files[0].allocated >= smallest_hole
+  first_sparse = history.files.find_where(file => file.size - file.allocated >= smallest_hole)
+  has_positioned = tracks.any(track => track.descriptor.mode.positioned)
   Findings {
     damage: damage.find(history),
     strandings: truncations.strandings(history),
     colliding,
     has_undecided_pair,
-    has_earlier_holes: is_sparse and tracks.any(track => track.descriptor.mode.positioned),
+    sparse_sample: if has_positioned { first_sparse } else { none },
     is_incomplete,
   }
 }
@@ -130,13 +131,15 @@ pub fn Findings.verdict(self) -> Verdict {
   // The exit code is 1 exactly if the report accuses someone, and is never 0 while there's doubt.
   claim (result.exit_code == 1)
     == (@colliding.size + @strandings.size + @damage.overwrites.size + @damage.zeros.size > 0)
-  claim if @has_undecided_pair or @has_earlier_holes or @is_incomplete { result.exit_code != 0 }
+  claim if @has_undecided_pair or @sparse_sample is not none or @is_incomplete {
+    result.exit_code != 0
+  }
 
   if not (@colliding.is_empty() and @strandings.is_empty() and @damage.is_empty()) {
     return :trouble
   }
 
-  if @has_undecided_pair or @has_earlier_holes or @is_incomplete {
+  if @has_undecided_pair or @sparse_sample is not none or @is_incomplete {
     :inconclusive
   } else {
     :nothing_found
