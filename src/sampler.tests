@@ -1,5 +1,8 @@
 // These tests sample a fake disk, whose /proc is made of plain files.
 import system { FakeDisk }
+import unix { Metadata }
+import ./history { History }
+import ./truncations
 
 with Fs, Disk, FileInfo, FileControl = FakeDisk.new()
 
@@ -76,4 +79,19 @@ test "a process is incomplete if any part of it can't be read" {
   var sampler = Sampler.open("/log", [70])
   expect sampler.sampled_fds() == [] and not sampler.processes[0].has_ended
   expect sampler.processes[0].problem is some(problem) and problem.starts_with("{task}/{name}: ")
+}
+
+// The next look at the file finds some of its blocks uncounted, as ext4 has them during a flush.
+fn Sampler.uncount_blocks(self, count: Int) {
+  real = file_details.metadata_of(@file)
+  FileInfo.stat_of.answer_next(:ok(Metadata { ..real, blocks: max(real.blocks - count, 0) }))
+}
+
+test "a file that's being flushed isn't taken for one that was truncated" {
+  Fs.write_file("/log", "x".repeat(20_000))
+  var sampler = Sampler.open("/log", []), history = History()
+  history.add(sampler.sample())
+  sampler.uncount_blocks(32)
+  history.add(sampler.sample())
+  expect truncations.at(history, 1) is none
 }
