@@ -81,17 +81,42 @@ test "a process is incomplete if any part of it can't be read" {
   expect sampler.processes[0].problem is some(problem) and problem.starts_with("{task}/{name}: ")
 }
 
-// The next look at the file finds some of its blocks uncounted, as ext4 has them during a flush.
-fn Sampler.uncount_blocks(self, count: Int) {
+// The file with some of its blocks uncounted, as ext4 has them during a flush.
+fn Sampler.metadata_without(self, blocks: Int) -> Metadata {
   real = file_details.metadata_of(@file)
-  FileInfo.stat_of.answer_next(:ok(Metadata { ..real, blocks: max(real.blocks - count, 0) }))
+  Metadata { ..real, blocks: max(real.blocks - blocks, 0) }
 }
 
 test "a file that's being flushed isn't taken for one that was truncated" {
   Fs.write_file("/log", "x".repeat(20_000))
   var sampler = Sampler.open("/log", []), history = History()
   history.add(sampler.sample())
-  sampler.uncount_blocks(32)
+  FileInfo.stat_of.answer_next(:ok(sampler.metadata_without(32)))
   history.add(sampler.sample())
   expect truncations.at(history, 1) is none
+}
+
+type Looks = Int where 0 <= it <= 2
+
+// The file grows, and then the next few looks at it fall in a flush.
+data Flush { growth: u16, uncounted: u8, looks: Looks }
+
+test "however its flushes fall, a file that only grows is never truncated or sparse" (
+  flushes: List<Flush>,
+) {
+  Fs.files["/log"] = []
+  var sampler = Sampler.open("/log", []), history = History(), size = 0
+  for index, flush in flushes.first_items(6) {
+    size += flush.growth
+    Fs.write_file("/log", "x".repeat(size))
+    uncounted = sampler.metadata_without(flush.uncounted)
+    for _ in 0..flush.looks { FileInfo.stat_of.answer_next(:ok(uncounted)) }
+    history.add(sampler.sample())
+    file = history.files[index]
+    expect file.size == size and size - file.allocated < 4096
+    expect truncations.at(history, index) is none
+
+    // The flush is over by the next sample.
+    for _ in 0..flush.looks { _ = file_details.metadata_of(sampler.file) }
+  }
 }
