@@ -44,4 +44,6 @@
 - No overwriting is reported between two samples that have a truncation between them.
 - A truncation is inferred if the file's disk space falls by more than half while its size doesn't
   fall. A truncation alone doesn't change the exit code.
+- A sample in which disk space has gone missing is taken again, up to twice and 5 ms apart, since
+  ext4 counts too few blocks while it flushes a file.
 - Zeros that a watched writer later fills are left out, and filling them isn't overwriting.

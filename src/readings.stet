@@ -52,4 +52,9 @@ pub fn Reading.went_back(self) -> Bool { @after < @before }
 // The file at one sample. `time` counts from the run's start, and `allocated` is its disk space.
 pub data FileState { time: Duration, size: Offset, allocated: Offset }
 
+// Small files can be stored in their inode, with no blocks at all.
+const smallest_hole = 4096
+
+pub fn FileState.has_holes(self) -> Bool { @size - @allocated >= smallest_hole }
+
 pub data Sample { file: FileState, readings: Map<Descriptor, Reading> }

@@ -2,16 +2,23 @@
 import file_details
 import io
 import system { Stat }
+import tasks
 import ./processes { Process }
 import ./readings { Descriptor, FileState, Pid, Reading, Sample }
 
 const bytes_per_block = 512  // The unit of st_blocks.
+
+// While ext4 flushes a file, st_blocks leaves out the blocks that are being flushed. That lasts up
+// to about a millisecond, and a file that's synced after each write may soon be flushed again.
+const flush_pause = 5ms
+const max_retakes = 2
 
 pub type Sampler {
   identity: Stat,
   pub readonly processes: List<Process>,
   file: io.File,  // Held open, so that it can be followed through a rename or a removal.
   start: MonotonicTime,
+  latest: FileState = FileState { time: 0s, size: 0, allocated: 0 },
 }
 
 pub fn Sampler.open(path: Path, pids: [Pid]) -> Sampler {
@@ -20,7 +27,25 @@ pub fn Sampler.open(path: Path, pids: [Pid]) -> Sampler {
   Sampler { identity: file.stat(), processes, file, start: Clock.monotonic() }
 }
 
+// Disk space that goes missing is only believed if it stays missing.
 pub fn Sampler.sample(edit self) -> Sample {
+  var sample = @read_sample()
+  for _ in 0..max_retakes {
+    if not lost_space(@latest, sample.file) { break }
+    _ = tasks.sleep(flush_pause)
+    sample = @read_sample()
+  }
+
+  @latest = sample.file
+  sample
+}
+
+fn lost_space(before: FileState, after: FileState) -> Bool {
+  after.allocated < min(before.allocated, after.size)
+    or (after.has_holes() and not before.has_holes())
+}
+
+fn Sampler.read_sample(edit self) -> Sample {
   // The slow search comes first, so that the offsets are read close together.
   var found = List<(Int, Int)>()
   for owner in 0..@processes.size {

@@ -96,6 +96,18 @@ test "a file that's being flushed isn't taken for one that was truncated" {
   expect truncations.at(history, 1) is none
 }
 
+test "disk space that stays missing is recorded, and only waited for once" {
+  Fs.write_file("/log", "x".repeat(20_000))
+  var sampler = Sampler.open("/log", []), history = History()
+  history.add(sampler.sample())
+  sparse = sampler.metadata_without(32)
+  for _ in 0..4 { FileInfo.stat_of.answer_next(:ok(sparse)) }
+  for _ in 0..2 { history.add(sampler.sample()) }
+  expect truncations.at(history, 1) == :hidden and history.files[2].has_holes()
+  expect history.files[1].time - history.files[0].time >= 10ms
+  expect history.files[2].time - history.files[1].time < 1ms
+}
+
 type Looks = Int where 0 <= it <= 2
 
 // The file grows, and then the next few looks at it fall in a flush.

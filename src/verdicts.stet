@@ -4,9 +4,6 @@ import ./history { History }
 import ./positions { are_writers, ever_told_apart }
 import ./truncations { Stranding }
 
-// Small files can be stored in their inode, with no blocks at all.
-const smallest_hole = 4096
-
 pub table Verdict | exit_code: u8 | conclusion: Str {
   nothing_found   | 0             | "No sign of writers overwriting each other, or of one left beyond the end."
   trouble         | 1             | "Have every writer open the file with O_APPEND (>> in a shell)."
@@ -115,7 +112,7 @@ pub fn examine(history: History, is_incomplete: Bool) -> Findings {
     if has_rival[id] and track.descriptor.mode.positioned { colliding.push(id) }
   }
 
-  first_sparse = history.files.find_where(file => file.size - file.allocated >= smallest_hole)
+  first_sparse = history.files.find_where(file => file.has_holes())
   has_positioned = tracks.any(track => track.descriptor.mode.positioned)
   Findings {
     damage: damage.find(history),
