@@ -1,4 +1,4 @@
-import ./histories
+import ./histories { Row }
 import ./kernel { Kernel }
 import ./readings { Descriptor, FileState, Mode, Reading, Sample }
 
@@ -84,4 +84,20 @@ test "appenders and readers are never in trouble, whatever is read" (
   }
 
   expect examine(history, false).verdict() == :nothing_found
+}
+
+test "an idle writer that others have written past isn't taken for a clean run" {
+  var kernel = Kernel(100)
+  kernel.open(:write_only, 100)
+  kernel.sample()
+  kernel.append_unseen(10)  // As `echo line >> log` does, between two samples.
+  kernel.sample(4)
+  expect examine(kernel.history, false).verdict() == :inconclusive
+}
+
+test "nor is a writer that has started again at the top of what the last one wrote" {
+  var rows: List<Row> = [(0, [0, none]), (100, [100, none])]
+  rows.grow_by(3, (100, [none, 50]))
+  history = histories.of_rows([:write_only, :write_only], rows)
+  expect examine(history, false).verdict() == :inconclusive
 }
