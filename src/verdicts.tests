@@ -101,3 +101,50 @@ test "nor is a writer that has started again at the top of what the last one wro
   history = histories.of_rows([:write_only, :write_only], rows)
   expect examine(history, false).verdict() == :inconclusive
 }
+
+type Count = Int where 1 <= it <= 6
+
+type Step =
+  | open(Mode, at_end: Bool)
+  | dup(fd: u8)
+  | write(fd: u8, Count)
+  | append_unseen(Count)
+  | truncate(size: Count)
+  | sample
+
+test "after a clean report on a quiet file, no writer's next write does any harm" (
+  mode: Mode,
+  steps: List<Step>,
+) {
+  var kernel = Kernel(5), modes: List<Mode> = [mode]
+  kernel.open(mode, 5)
+  for step in steps {
+    match step {
+      :open(opened, at_end) => {
+        kernel.open(opened, if at_end { kernel.bytes.size } else { 0 })
+        modes.push(opened)
+      }
+      :dup(number) => {
+        fd = Int(number) % modes.size
+        kernel.dup(fd)
+        modes.push(modes[fd])
+      }
+      :write(number, count) => {
+        fd = Int(number) % modes.size
+        if modes[fd].writes() { kernel.write(fd, count) }
+      }
+      :append_unseen(count) => kernel.append_unseen(count)
+      :truncate(size) => kernel.truncate(size)
+      :sample => kernel.sample()
+    }
+  }
+
+  kernel.sample(4)
+  if examine(kernel.history, false).verdict() != :nothing_found { return }
+  for fd, held in modes {
+    if not held.writes() { continue }
+    var next = copy kernel
+    next.write(fd, 1)
+    expect next.overwritten == kernel.overwritten and next.bytes.size == kernel.bytes.size + 1
+  }
+}
