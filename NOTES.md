@@ -41,6 +41,8 @@
 - A size that's ahead of a writer may be its own unfinished write. It counts as someone else's bytes
   only if the writer is still behind it at the next sample, another writer stopped there, or it had
   been steady for 250 ms.
+- A writer that doesn't append is behind the end if the size was past its last offset for the last
+  250 ms, or since the run began. That makes the run inconclusive, and accuses nobody.
 - No overwriting is reported between two samples that have a truncation between them.
 - A truncation is inferred if the file's disk space falls by more than half while its size doesn't
   fall. A truncation alone doesn't change the exit code.

@@ -7,7 +7,7 @@ import ./spans { Span, SpanMap }
 import ./truncations
 
 // Linux pauses a heavy writer in the middle of a write for up to 200 ms at a time.
-const longest_write_pause = 250ms
+pub const longest_write_pause = 250ms
 
 pub data Damage { overwrites: List<Overwrite> = [], zeros: List<Zeros> = [] }
 

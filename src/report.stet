@@ -298,6 +298,15 @@ fn verdict_lines(history: History, findings: Findings) -> List<Text> {
     lines.push("  writer that doesn't append.")
   }
 
+  // Of two independent writers, one is nearly always behind, so it only matters if none is accused.
+  if findings.verdict() is not :trouble and findings.behind.first() is some(track) {
+    last = history.tracks[track].end_sample() - 1
+    offset = offset_text(reading_of(history, track, last))
+    size = history.files[last].size
+    lines.push("Behind the end, where a write would overwrite: {labels(findings.behind)}.")
+    lines.push("  {label(track)} was at {offset} and the size was {size} (sample {last + 1}).")
+  }
+
   if findings.has_undecided_pair {
     lines.push("Some writers are only safe if they share a position. Sample while they write.")
   }

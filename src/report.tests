@@ -96,6 +96,15 @@ test "so does one that loses a block later, if no range of zeros was found" {
     .starts_with("  The size was 16384, with only 8192 bytes on disk (sample 2).\n")
 }
 
+test "a writer that's left behind the end cites its last reading" {
+  history = histories.of_rows([:write_only], [(50, [10]), (60, [10]), (70, [none])])
+  expect section_of(report_on(history), "Verdict").starts_with("""
+      Behind the end, where a write would overwrite: D1.
+        D1 was at 10 and the size was 60 (sample 2).
+      Inconclusive.
+    """)
+}
+
 type Small = Int where 0 <= it <= 9
 
 // Any readings at all, as seeks and reopened descriptors could give.

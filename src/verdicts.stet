@@ -1,6 +1,6 @@
 // Gathers what a history shows, and sums it up.
 import ./damage { Damage }
-import ./history { History }
+import ./history { History, Track }
 import ./positions { are_writers, ever_told_apart }
 import ./truncations { Stranding }
 
@@ -14,6 +14,7 @@ pub data Findings {
   damage: Damage,
   strandings: List<Stranding>,
   colliding: List<Size>,     // Tracks that don't append, and are independent of another writer.
+  behind: List<Size>,        // Tracks that don't append, and were left short of the file's end.
   has_undecided_pair: Bool,  // Two writers would collide, unless they share a position.
   sparse_sample: Int?,       // When the file first had holes, if a writer could have made them.
   is_incomplete: Bool,       // A process couldn't be fully examined.
@@ -112,23 +113,45 @@ pub fn examine(history: History, is_incomplete: Bool) -> Findings {
     if has_rival[id] and track.descriptor.mode.positioned { colliding.push(id) }
   }
 
+  var behind = List<Size>()
+  for id, track in tracks {
+    invariant if all_append_or_read(history) { behind.is_empty() }
+
+    if track.descriptor.mode.positioned and stayed_behind(history, track) { behind.push(id) }
+  }
+
   first_sparse = history.files.find_where(file => file.has_holes())
   has_positioned = tracks.any(track => track.descriptor.mode.positioned)
   Findings {
     damage: damage.find(history),
     strandings: truncations.strandings(history),
     colliding,
+    behind,
     has_undecided_pair,
     sparse_sample: if has_positioned { first_sparse } else { none },
     is_incomplete,
   }
 }
 
+// Whether the size was past the track's last offset for longer than a write is taken to pause, or
+// else for the whole run until then. It may have been its own long write, so it's only a doubt.
+fn stayed_behind(history: History, track: Track) -> Bool {
+  last = track.end_sample() - 1
+  reading = track.readings[last - track.first_sample]
+  if reading.went_back() { return false }
+  for file in reverse history.files[..=last] {
+    if file.size <= reading.after { return false }
+    if history.files[last].time - file.time >= damage.longest_write_pause { break }
+  }
+
+  true
+}
+
 pub fn Findings.verdict(self) -> Verdict {
   // The exit code is 1 exactly if the report accuses someone, and is never 0 while there's doubt.
   claim (result.exit_code == 1)
     == (@colliding.size + @strandings.size + @damage.overwrites.size + @damage.zeros.size > 0)
-  claim if @has_undecided_pair or @sparse_sample is not none or @is_incomplete {
+  claim if @has_undecided_pair or @sparse_sample is not none or @behind.size > 0 or @is_incomplete {
     result.exit_code != 0
   }
 
@@ -136,7 +159,7 @@ pub fn Findings.verdict(self) -> Verdict {
     return :trouble
   }
 
-  if @has_undecided_pair or @sparse_sample is not none or @is_incomplete {
+  if @has_undecided_pair or @sparse_sample is not none or not @behind.is_empty() or @is_incomplete {
     :inconclusive
   } else {
     :nothing_found

@@ -102,6 +102,19 @@ test "nor is a writer that has started again at the top of what the last one wro
   expect examine(history, false).verdict() == :inconclusive
 }
 
+test "a size that's ahead of a writer is its own unfinished write, for less than 250 ms" {
+  (pause, verdict) = each((249ms, Verdict.nothing_found), (250ms, Verdict.inconclusive))
+  history = histories.of_rows([:write_only], [(100, [100]), (150, [100]), (160, [100])], pause)
+  expect examine(history, false).verdict() == verdict
+}
+
+test "a writer that rewinds during its last sample isn't left behind" {
+  var history = History()
+  file = FileState { time: 0s, size: 100, allocated: 100 }
+  history.add(histories.sample([:write_only], file, [Reading { before: 100, after: 20 }]))
+  expect examine(history, false).verdict() == :nothing_found
+}
+
 type Count = Int where 1 <= it <= 6
 
 type Step =
