@@ -148,6 +148,22 @@ class RealWriters(unittest.TestCase):
         child.kill()
         self.assertIn(f"{child.pid} ended while it was watched.", self.finish(tool, 0))
 
+    def test_a_writer_with_a_lease_is_not_signalled(self):
+        code = (
+            "import fcntl, sys\n"
+            "log = open(sys.argv[1], 'w')\n"
+            "fcntl.fcntl(log, fcntl.F_SETLEASE, fcntl.F_WRLCK)\n"
+            "print(flush=True)\n"
+            "sys.stdin.read()"
+        )
+        child = self.spawn(sys.executable, "-c", code, self.log, stdout=subprocess.PIPE)
+        child.stdout.readline()
+        tool = subprocess.run([PROGRAM, self.log, str(child.pid), "-n", "1"], capture_output=True)
+        child.communicate(timeout=60)
+        self.assertEqual(child.returncode, 0)
+        self.assertEqual(tool.returncode, 2)
+        self.assertIn(b"holds a write lease", tool.stderr)
+
     def test_a_thousand_descriptors(self):
         hard_limit = resource.getrlimit(resource.RLIMIT_NOFILE)[1]
         resource.setrlimit(resource.RLIMIT_NOFILE, (hard_limit, hard_limit))
