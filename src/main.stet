@@ -24,6 +24,9 @@ claim never uses files except [
   io.list_names,
 ]
 
+// Opening a file makes the kernel signal whoever holds a write lease on it, which may kill them.
+claim before file_details.open_regular_file(path) { sampler.has_write_lease(path) returned false }
+
 type Pids = List<Pid> where it.size > 0
 type SampleCount = Int where it >= 1
 type Interval = Duration where it > 0s, "must be more than 0"

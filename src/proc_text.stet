@@ -1,4 +1,4 @@
-// Parses the two kinds of file that are read from /proc. See proc(5).
+// Parses the files that are read from /proc. See proc(5).
 import ./readings { Mode, Offset }
 
 // The inode is none before Linux 5.14, and if it's too large for an Int.
@@ -38,4 +38,14 @@ pub fn parse_stat(text: [u8]) -> TaskStat? {
   flags = try (try fields.get(9 - 3)).to_u64()
   start_time = try (try fields.get(22 - 3)).to_u64()
   TaskStat { name: name.utf8_lossy(), start_time, is_exiting: (flags & pf_exiting) != 0 }
+}
+
+// The inodes that /proc/locks shows with a write lease, in lines such as
+// `1: LEASE  ACTIVE    WRITE 751 fe:00:9977857 0 EOF`. Only a lease or a delegation is ever ACTIVE.
+pub fn write_leased_inodes(locks: [u8]) -> List<Int> {
+  locks.split('\n').filter_map(line => {
+    [_, _, state, access, _, file, ..] = line.words().list() else return none
+    if state != "ACTIVE" or access != "WRITE" { return none }
+    (try file.cut_last(':').1).parse_digits(10)
+  })
 }

@@ -32,3 +32,16 @@ test "a process's name can't shift the fields of its stat" (name: Text, is_exiti
 test "a stat that's cut short is refused" {
   expect parse_stat(each("", "85 (bash", "85 (bash) S 84 85")) is none
 }
+
+test "of the locks, only write leases that still stand are listed" {
+  locks = """
+    1: POSIX  ADVISORY  WRITE 750 fe:00:11 0 EOF
+    2: LEASE  ACTIVE    WRITE 751 fe:00:12 0 EOF
+    3: LEASE  ACTIVE    READ 751 fe:00:13 0 EOF
+    4: LEASE  BREAKING  READ 751 fe:00:14 0 EOF
+    4: -> LEASE  BREAKER   WRITE 755 <none>:0 0 EOF
+    5: DELEG  ACTIVE    WRITE 752 103:02:15 0 EOF
+
+    """
+  expect write_leased_inodes(locks) == [12, 15]
+}

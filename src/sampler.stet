@@ -3,6 +3,7 @@ import file_details
 import io
 import system { Stat }
 import tasks
+import ./proc_text
 import ./processes { Process }
 import ./readings { Descriptor, FileState, Pid, Reading, Sample }
 
@@ -19,6 +20,13 @@ pub type Sampler {
   file: io.File,  // Held open, so that it can be followed through a rename or a removal.
   start: MonotonicTime,
   latest: FileState = FileState { time: 0s, size: 0, allocated: 0 },
+}
+
+// This goes by the inode alone, since on btrfs /proc/locks gives another device than stat does.
+pub fn has_write_lease(path: Path) -> Bool {
+  stat = io.stat(path) else return false
+  locks = io.read("/proc/locks") catch io.Error { reason: :missing, .. } { return false }
+  proc_text.write_leased_inodes(locks).has(stat.inode)
 }
 
 pub fn Sampler.open(path: Path, pids: [Pid]) -> Sampler {
