@@ -8,9 +8,9 @@
   after growing the file, as with O_SYNC on a slow disk, is blamed for it, against rule 5. Its
   readings are those of a writer that overwrites an unwatched process's line, so waiting longer
   would miss those.
-- Does breaking a lease count as a signal (rule 7)? If a process holds a write lease on the file, as
-  a file server may, the kernel sends it SIGIO when the tool opens the file, as for any reader.
-  O_PATH would avoid that, but needs foreign code.
+- Is it right to refuse a file that has a write lease, as a file server may hold? Opening it would
+  send the holder SIGIO (rule 7). And while the tool has the file open, nobody can take such a
+  lease. O_PATH would avoid both, but needs foreign code.
 
 ## Rules that must always hold
 1. Writers that all append are never accused of overwriting each other.

@@ -121,6 +121,27 @@ test "a wrong command line or file exits with 2" with scenarios {
   })
 }
 
+test "a file with a write lease isn't opened, though another file's lease is no matter"
+    with scenarios {
+  (leased, exit_code): (Path, Int) = each(("/log", 2), ("/other", 0))
+  with_machine(() => {
+    set_process(70, "dispatch")
+    open_file(70, 1, "/log", write_flags, 10)
+    main_host().run_function(() => {
+      {
+        stat = io.stat(leased) else panic("no such file")
+        io.save("/proc/locks", "1: LEASE  ACTIVE    WRITE 70 fe:00:{stat.inode} 0 EOF\n")
+      } catch e {
+        panic("{e}")
+      }
+    })
+
+    outcome = run_command("/log 70")
+    expect outcome.exit_code == exit_code
+    expect outcome.stderr.contains("holds a write lease") == (exit_code == 2)
+  })
+}
+
 // More than a run of one sample makes.
 const file_operations = 40
 

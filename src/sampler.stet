@@ -1,4 +1,5 @@
 // Takes samples of a file's size and of the descriptors that some processes hold on it.
+import error
 import file_details
 import io
 import system { Stat }
@@ -23,13 +24,17 @@ pub type Sampler {
 }
 
 // This goes by the inode alone, since on btrfs /proc/locks gives another device than stat does.
-pub fn has_write_lease(path: Path) -> Bool {
+fn has_write_lease(path: Path) -> Bool {
   stat = io.stat(path) else return false
   locks = io.read("/proc/locks") catch io.Error { reason: :missing, .. } { return false }
   proc_text.write_leased_inodes(locks).has(stat.inode)
 }
 
 pub fn Sampler.open(path: Path, pids: [Pid]) -> Sampler {
+  if has_write_lease(path) {
+    fail error.other("a process holds a write lease on the file, and opening it would signal them")
+  }
+
   file = file_details.open_regular_file(path)
   processes = Set.of(pids).map(pid => Process(pid))
   Sampler { identity: file.stat(), processes, file, start: Clock.monotonic() }
