@@ -81,6 +81,24 @@ test "a process is incomplete if any part of it can't be read" {
   expect sampler.processes[0].problem is some(problem) and problem.starts_with("{task}/{name}: ")
 }
 
+// Each thread's stat counts all of the process's threads, even those that are exiting.
+fn set_thread(thread: Int, is_exiting: Bool, thread_count: Int) {
+  flags = if is_exiting { 4 } else { 0 }
+  Fs.write_file(
+    "/proc/70/task/{thread}/stat",
+    "{thread} (dispatch) S 1 1 1 0 -1 {flags} 0 0 0 0 0 0 0 0 20 0 {thread_count} 0 500 0\n",
+  )
+}
+
+test "a process hasn't ended if its one live thread began after the threads were listed" {
+  start_process()
+  var sampler = Sampler.open("/log", [70])
+  _ = sampler.sample()
+  set_thread(70, is_exiting: true, thread_count: 2)
+  _ = sampler.sample()
+  expect not sampler.processes[0].has_ended
+}
+
 // The file with some of its blocks uncounted, as ext4 has them during a flush.
 fn Sampler.metadata_without(self, blocks: Int) -> Metadata {
   real = file_details.metadata_of(@file)
