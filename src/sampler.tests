@@ -99,6 +99,37 @@ test "a process hasn't ended if its one live thread began after the threads were
   expect not sampler.processes[0].has_ended
 }
 
+// What a sample can see of the thread that's running, once the main one has exited. Unless it's
+// `running`, it has just handed over to a thread that the listing missed.
+type Worker = running | exiting | gone | unlisted
+
+test "however its threads come and go, a process is watched until the last has ended" (
+  workers: List<Worker>,
+) {
+  start_process()
+  open_file(1, "/log")
+  var sampler = Sampler.open("/log", [70])
+  expect sampler.sampled_fds() == [1]
+  set_thread(70, is_exiting: true, thread_count: 2)
+  io.remove("/proc/70/task/70/fd/1")  // A thread that has exited lists no descriptors.
+  for worker in workers {
+    if worker is not :unlisted { io.make_folders("/proc/70/task/71/fd") }
+    if worker is :running | :exiting {
+      set_thread(71, is_exiting: worker is :exiting, thread_count: 2)
+      Fs.write_file("/proc/70/task/71/fdinfo/1", "pos:\t0\nflags:\t01\n")
+      file_details.make_symlink("/log", "/proc/70/task/71/fd/1")
+    }
+
+    expect sampler.sampled_fds().has(1) == (worker is :running)
+    expect not sampler.processes[0].has_ended
+    io.remove_tree("/proc/70/task/71")
+  }
+
+  set_thread(70, is_exiting: true, thread_count: 1)
+  expect sampler.sampled_fds() == [] and sampler.processes[0].has_ended
+  expect sampler.processes[0].problem is none
+}
+
 // The file with some of its blocks uncounted, as ext4 has them during a flush.
 fn Sampler.metadata_without(self, blocks: Int) -> Metadata {
   real = file_details.metadata_of(@file)
