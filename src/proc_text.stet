@@ -5,7 +5,7 @@ import ./readings { Mode, Offset }
 pub data FdInfo { offset: Offset, mode: Mode, inode: Int? }
 
 // The start time tells a process from a later one that reuses its id.
-pub data TaskStat { name: Text, start_time: u64, is_exiting: Bool }
+pub data TaskStat { name: Text, start_time: u64, is_exiting: Bool, thread_count: u64 }
 
 const pf_exiting = 0x4
 
@@ -36,8 +36,10 @@ pub fn parse_stat(text: [u8]) -> TaskStat? {
   // proc(5) numbers the fields from 1, and the first after the name is field 3.
   fields = tail.words().list()
   flags = try (try fields.get(9 - 3)).to_u64()
+  thread_count = try (try fields.get(20 - 3)).to_u64()
   start_time = try (try fields.get(22 - 3)).to_u64()
-  TaskStat { name: name.utf8_lossy(), start_time, is_exiting: (flags & pf_exiting) != 0 }
+  is_exiting = (flags & pf_exiting) != 0
+  TaskStat { name: name.utf8_lossy(), start_time, is_exiting, thread_count }
 }
 
 // The inodes that /proc/locks shows with a write lease, in lines such as

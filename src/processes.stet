@@ -72,8 +72,8 @@ fn Process.list_descriptors(edit self) -> List<Text> {
   io.list_names("/proc/{@pid}/task/{thread}/fd")
 }
 
-// Returns a thread that still has the descriptors, and the main thread's stat. The main thread can
-// exit before the others, and then lists no descriptors.
+// Returns the thread to read the descriptors through, and the main thread's stat, or none if the
+// process has ended. The main thread can exit before the others, and then lists no descriptors.
 fn Process.find_live_thread(self) -> (Pid, TaskStat)? {
   main = try read_stat(@pid, @pid)
   if @start_time is some(time) and time != main.start_time { return none }
@@ -86,7 +86,8 @@ fn Process.find_live_thread(self) -> (Pid, TaskStat)? {
     if is_running(@pid, thread) { return (thread, main) }
   }
 
-  none
+  // A thread may have started another and ended since the listing, so the next sample looks again.
+  if main.thread_count > 1 { (@pid, main) } else { none }
 }
 
 fn Process.note_failure(edit self, failure: io.Error) {
