@@ -165,6 +165,11 @@ test "each appender is named for its own bytes" {
   expect blame(histories.of_rows(modes, rows)) == [(0, 10, 0, 2), (10, 20, 0, 1)]
 }
 
+test "a writer that stops where an appender did has overwritten its line" {
+  history = histories.of_rows([:write_only, :append_only], [(0, [0, 0]), (20, [20, 20])])
+  expect blame(history) == [(0, 20, 0, 1)]
+}
+
 test "an appender's move isn't cited for bytes from before it began" {
   // It had written 5 bytes since the first size was read.
   rows: List<Row> = [(0, [0, 5]), (20, [0, 20]), (20, [20, 20])]
