@@ -2,12 +2,16 @@
 
 ## Open questions
 - Should the tool ask the kernel whether two descriptors share a position (`kcmp`)? The spec speaks
-  only of offsets, so it doesn't. Independent writers that are level at every sample therefore seem
-  to share a position, and aren't accused.
-- Is 250 ms long enough to wait for an unfinished write? A lone writer whose write stalls for longer
-  after growing the file, as with O_SYNC on a slow disk, is blamed for it, against rule 5. Its
-  readings are those of a writer that overwrites an unwatched process's line, so waiting longer
-  would miss those.
+  only of offsets, so it doesn't. Independent writers that are level at every sample therefore get
+  exit code 0, though half their lines are lost. And two that were told apart and then joined by
+  `dup2` are accused of all that they write afterwards, against rule 5.
+- Is 250 ms the right wait for an unfinished write? It's wrong both ways, since the readings are the
+  same. A lone writer whose write stalls for longer is blamed for it, against rule 5, as happens at
+  `nice 19` on a busy core. And an unseen writer's line is missed, with exit code 0, if a longer one
+  covers it before two samples 250 ms apart have shown it. Reading whether the writer's threads are
+  asleep would tell many of these apart.
+- Should a run be inconclusive if no descriptor is found, or if FILE's name passes to a new file?
+  Today both can give exit code 0, even if the writers overwrite each other in the new file.
 - Is it right to refuse a file that has a write lease, as a file server may hold? Opening it would
   send the holder SIGIO (rule 7). And while the tool has the file open, nobody can take such a
   lease. O_PATH would avoid both, but needs foreign code.
