@@ -71,7 +71,6 @@ pub fn examine(history: History, is_incomplete: Bool) -> Findings {
   var has_rival = List.filled(tracks.size, false), has_undecided_pair = false
   for id, track in tracks {
     invariant if all_append_or_read(history) { not has_undecided_pair }
-    invariant has_rival.size == tracks.size
     invariant every other in 0..tracks.size {
       has_rival[other] == has_rival_among(history, other, id)
     }
@@ -83,7 +82,6 @@ pub fn examine(history: History, is_incomplete: Bool) -> Findings {
 
     spec had_rival = has_rival
     for done, peer in peers.independent {
-      invariant has_rival.size == tracks.size
       invariant every other in 0..tracks.size {
         has_rival[other]
           == (had_rival[other]
@@ -106,6 +104,7 @@ pub fn examine(history: History, is_incomplete: Bool) -> Findings {
       0 <= other < id and tracks[other].descriptor.mode.positioned and has_rival[other]
     }
 
+    // The prover can find this half itself. It says that no such writer is left out.
     invariant every other in 0..id {
       if tracks[other].descriptor.mode.positioned and has_rival[other] { colliding.has(other) }
     }
