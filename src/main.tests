@@ -11,8 +11,8 @@ fn with_machine(scene: fn()) {
   scenarios.run(main, autostart: false, files: [("/log", "0123456789"), ("/other", "")], scene)
 }
 
-fn set_process(pid: Int, name: Str, start_time: Int = 500, flags: Int = 0) {
-  stat = "{pid} ({name}) S 1 1 1 0 -1 {flags} 0 0 0 0 0 0 0 0 20 0 1 0 {start_time} 0\n"
+fn set_process(pid: Int, name: Str, start_time: Int = 500, flags: Int = 0, state: Str = "S") {
+  stat = "{pid} ({name}) {state} 1 1 1 0 -1 {flags} 0 0 0 0 0 0 0 0 20 0 1 0 {start_time} 0\n"
   write_file("/proc/{pid}/task/{pid}/stat", stat)
 }
 
@@ -386,6 +386,26 @@ test "a stretch of zeros cites its readings" with scenarios {
           D1 moved 90 -> 95 (samples 2-3).
           The size became 95 (sample 3).
       """)
+  })
+}
+
+// A writer is at 40 while the size is 49, for some samples 100 ms apart. Then it moves to 80.
+fn pass_a_size(state: Str, samples: Int) -> CommandResult {
+  set_process(70, "dispatch", state: state)
+  open_file(70, 1, "/log", write_flags, 40)
+  write_file("/log", "x".repeat(49))
+  tool = start_command("/log 70 -n {samples + 1}")
+  scenarios.wait(100ms * samples - 50ms)
+  main_host().edit_disk(disk => disk.write_file("/log", "x".repeat(80)))
+  set_offset(70, 1, write_flags, 80)
+  exit_code = tool.wait_for_exit(1m) else panic("the tool didn't end")
+  CommandResult { exit_code, stdout: tool.stdout(), stderr: tool.stderr() }
+}
+
+test "a writer that waits a second for a core or the disk isn't accused" with scenarios {
+  with_machine(() => {
+    outcome = pass_a_size(each("R", "D"), samples: 10)
+    expect outcome.exit_code == 3 and not outcome.stdout.contains("Probably overwritten")
   })
 }
 

@@ -130,6 +130,20 @@ class RealWriters(unittest.TestCase):
         pids = self.busy_writers([self.open(os.O_APPEND), self.open(os.O_APPEND)])
         self.finish(self.start(pids, 200), 0)
 
+    def test_a_lone_writer_that_is_starved_of_its_core(self):
+        core = min(os.sched_getaffinity(0))
+        start = f"import os, signal\nsignal.alarm(60)\nos.sched_setaffinity(0, [{core}])\n"
+        for _ in range(2):
+            self.spawn(sys.executable, "-c", start + "while True: pass")
+        fd = self.open()
+        loop = "os.nice(19)\nwhile True: os.write(1, b'x' * 99 + b'\\n')"
+        writer = self.spawn(sys.executable, "-c", start + loop, stdout=fd)
+        wait_until(lambda: os.fstat(fd).st_size > 0)
+        tool = self.start([writer.pid], 80, "100ms")
+        report = tool.communicate(timeout=60)[0]
+        self.assertNotIn("Probably overwritten", report)
+        self.assertIn(tool.returncode, (0, 3), report)  # It depends on where the writes stall.
+
     def test_a_process_whose_main_thread_has_exited(self):
         code = (
             "import ctypes, sys, threading\n"
