@@ -3,6 +3,7 @@ import system { FakeDisk }
 import unix { Metadata }
 import ./history { History }
 import ./truncations
+import ./verdicts
 
 with Fs, Disk, FileInfo, FileControl = FakeDisk.new()
 
@@ -180,4 +181,74 @@ test "however its flushes fall, a file that only grows is never truncated or spa
     // The flush is over by the next sample.
     for _ in 0..flush.looks { _ = file_details.metadata_of(sampler.file) }
   }
+}
+
+// Two processes that write at one position. The first has two threads, and always holds the file.
+const threads = [(70, 70), (70, 72), (71, 71)]
+
+type Thread = Int where 0 <= it <= 2
+type Count = Int where 1 <= it <= 4
+
+// How a thread can look while it's in a write.
+table Busy   | state: Str {
+  running    | "R"
+  on_disk    | "D"
+  unreadable | ""
+}
+
+// One write, and how many samples are taken after each time that it grows the file, and after it
+// ends. The second process may only hold the file while it writes.
+data SlowWrite { thread: Thread, busy: Busy, stalls: (Count, Count?), rest: Count?, closes: Bool }
+
+fn set_state(thread: Thread, state: Str) {
+  (pid, id) = threads[thread]
+  Fs.write_file(
+    "/proc/{pid}/task/{id}/stat",
+    "{id} (dispatch) {state} 1 1 1 0 -1 0 0 0 0 0 0 0 0 0 20 0 1 0 500 0\n",
+  )
+}
+
+fn set_shared_offset(offset: Int) {
+  for pid in [70, 71] {
+    Fs.write_file("/proc/{pid}/task/{pid}/fdinfo/1", "pos:\t{offset}\nflags:\t01\n")
+  }
+}
+
+fn Sampler.add_samples(edit self, edit history: History, count: Int) {
+  for _ in 0..count {
+    history.add(@sample())
+    _ = tasks.sleep(100ms)
+  }
+}
+
+test "however slow its writes are, and whichever thread makes them, one position isn't accused" (
+  writes: List<SlowWrite>,
+) {
+  start_process()
+  open_file(1, "/log")
+  io.make_folders("/proc/71/task/71/fd")
+  for thread in 0..threads.size { set_state(thread, "S") }
+  set_shared_offset(0)
+  var sampler = Sampler.open("/log", [70, 71]), history = History(), size = 0
+  second_link: Path = "/proc/71/task/71/fd/1"
+  for write in writes.first_items(4) {
+    if write.thread == 2 and not io.exists(second_link) {
+      file_details.make_symlink("/log", second_link)
+    }
+
+    set_state(write.thread, write.busy.state)
+    for samples in [write.stalls.0, write.stalls.1 else 0] {
+      if samples > 0 { size += 10 }
+      Fs.write_file("/log", "x".repeat(size))
+      sampler.add_samples(edit history, samples)
+    }
+
+    set_shared_offset(size)
+    set_state(write.thread, "S")
+    if write.closes { io.remove(second_link) }
+    sampler.add_samples(edit history, write.rest else 0)
+  }
+
+  sampler.add_samples(edit history, 1)
+  expect verdicts.examine(history, false).verdict() != :trouble
 }
