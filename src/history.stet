@@ -1,5 +1,5 @@
 // Every reading of a run. Samples and tracks are known by their indexes here.
-import ./readings { Descriptor, FileState, Reading, Sample }
+import ./readings { Descriptor, FileState, Pid, Reading, Sample }
 
 // One descriptor over an unbroken run of samples. If it's missing from a sample or changes its
 // mode, it may have been reopened, so it starts a new track.
@@ -26,6 +26,7 @@ pub fn Track.at(self, sample: Int) -> Reading? {
 
 pub type History {
   pub readonly files: List<FileState> = [],  // One for each sample.
+  pub readonly asleep: List<Set<Pid>> = [],  // Likewise.
   pub readonly tracks: List<Track> = [],
   open_tracks: List<List<Size>> = [],  // Those with a reading, for each sample.
   latest_track: Map<Descriptor, Size> = Map(),
@@ -55,6 +56,7 @@ pub fn History.add(edit self, sample: Sample) {
 
   @open_tracks.push(open)
   @files.push(sample.file)
+  @asleep.push(sample.asleep)
 }
 
 pub fn History.open_at(self, sample: Int) -> [Size] { @open_tracks[sample] }

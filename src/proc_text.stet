@@ -4,8 +4,23 @@ import ./readings { Mode, Offset }
 // The inode is none before Linux 5.14, and if it's too large for an Int.
 pub data FdInfo { offset: Offset, mode: Mode, inode: Int? }
 
+pub type Activity = asleep | awake | exited
+
+// A thread that's running, or waiting for a core or the disk, may be in the middle of a write.
+table activity_of(state: Str) -> Activity {
+  "S" or "T" or "t" => :asleep
+  "Z" or "X"        => :exited
+  else              => :awake
+}
+
 // The start time tells a process from a later one that reuses its id.
-pub data TaskStat { name: Text, start_time: u64, is_exiting: Bool, thread_count: u64 }
+pub data TaskStat {
+  name: Text,
+  activity: Activity,
+  start_time: u64,
+  is_exiting: Bool,
+  thread_count: u64,
+}
 
 const pf_exiting = 0x4
 
@@ -35,11 +50,12 @@ pub fn parse_stat(text: [u8]) -> TaskStat? {
 
   // proc(5) numbers the fields from 1, and the first after the name is field 3.
   fields = tail.words().list()
+  activity = activity_of(try (try fields.get(3 - 3)).utf8())
   flags = try (try fields.get(9 - 3)).to_u64()
   thread_count = try (try fields.get(20 - 3)).to_u64()
   start_time = try (try fields.get(22 - 3)).to_u64()
   is_exiting = (flags & pf_exiting) != 0
-  TaskStat { name: name.utf8_lossy(), start_time, is_exiting, thread_count }
+  TaskStat { name: name.utf8_lossy(), activity, start_time, is_exiting, thread_count }
 }
 
 // The inodes that /proc/locks shows with a write lease, in lines such as

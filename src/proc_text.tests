@@ -26,8 +26,13 @@ test "damaged fdinfo is refused" {
 test "a process's name can't shift the fields of its stat" (name: Text, is_exiting: Bool) {
   flags = if is_exiting { 4194372 } else { 4194368 }
   text = "85 (a) Z ({name}) S 84 85 27 0 -1 {flags} 686 104 0 66 0 0 4098 106 20 0 1 0 45840 52\n"
-  expect parse_stat(text)
-    == TaskStat { name: "a) Z ({name}", start_time: 45840, is_exiting, thread_count: 1 }
+  expect parse_stat(text) == TaskStat {
+    name: "a) Z ({name}",
+    activity: :asleep,
+    start_time: 45840,
+    is_exiting,
+    thread_count: 1,
+  }
 }
 
 test "a stat that's cut short is refused" {

@@ -58,6 +58,17 @@ pub fn Process.inspect(edit self, fd: Int, file: Stat) -> FdInfo? {
   if info.inode is some(inode) and inode != file.inode { none } else { info }
 }
 
+// Whether each thread that's left is sleeping or stopped. One that can't be read may be neither.
+// If it has just gone, Linux may also have left another out of the listing.
+pub fn Process.is_asleep(self) -> Bool {
+  if @has_ended { return true }
+  list_threads(@pid).all(thread => {
+    read_stat(@pid, thread) is some(stat) and stat.activity is :asleep | :exited
+  }) catch _ {
+    false
+  }
+}
+
 fn Process.list_descriptors(edit self) -> List<Text> {
   if @has_ended { return [] }
   some((thread, main)) = @find_live_thread() else {
@@ -78,11 +89,8 @@ fn Process.find_live_thread(self) -> (Pid, TaskStat)? {
   main = try read_stat(@pid, @pid)
   if @start_time is some(time) and time != main.start_time { return none }
   if not main.is_exiting { return (@pid, main) }
-  threads = io.list_names("/proc/{@pid}/task") catch io.Error { reason: :missing, .. } {
-    return none
-  }
-
-  for thread in threads.filter_map(name => Pid.of(try name.to_int())) {
+  threads = list_threads(@pid) catch io.Error { reason: :missing, .. } { return none }
+  for thread in threads {
     if is_running(@pid, thread) { return (thread, main) }
   }
 
@@ -96,6 +104,10 @@ fn Process.note_failure(edit self, failure: io.Error) {
   // Linux denies access to a thread that's exiting, which has nothing left to miss.
   is_gone = (not is_running(@pid, @thread)) catch _ { false }
   if not is_gone { @problem = failure.unquoted() }
+}
+
+fn list_threads(pid: Pid) -> List<Pid> {
+  io.list_names("/proc/{pid}/task").filter_map(name => Pid.of(try name.to_int()))
 }
 
 fn is_running(pid: Pid, thread: Pid) -> Bool {

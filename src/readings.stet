@@ -49,6 +49,9 @@ pub data Reading { before: Offset, after: Offset }
 // If so, it doesn't say where the offset was meanwhile, which may have been lower than either.
 pub fn Reading.went_back(self) -> Bool { @after < @before }
 
+// Whether the size was ahead of the offset, and still was once it had been read.
+pub fn Reading.is_behind(self, size: Offset) -> Bool { not @went_back() and @after < size }
+
 // The file at one sample. `time` counts from the run's start, and `allocated` is its disk space.
 pub data FileState { time: Duration, size: Offset, allocated: Offset }
 
@@ -57,4 +60,9 @@ const smallest_hole = 4096
 
 pub fn FileState.has_holes(self) -> Bool { @size - @allocated >= smallest_hole }
 
-pub data Sample { file: FileState, readings: Map<Descriptor, Reading> }
+pub data Sample {
+  file: FileState,
+  readings: Map<Descriptor, Reading>,
+  // The processes that slept while a writer was behind the size. It's empty if no writer was.
+  asleep: Set<Pid> = Set(),
+}

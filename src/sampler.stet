@@ -6,7 +6,7 @@ import system { Stat }
 import tasks
 import ./proc_text
 import ./processes { Process }
-import ./readings { Descriptor, FileState, Pid, Reading, Sample }
+import ./readings { Descriptor, FileState, Offset, Pid, Reading, Sample }
 
 const bytes_per_block = 512  // The unit of st_blocks.
 
@@ -70,16 +70,46 @@ fn Sampler.read_sample(edit self) -> Sample {
   second_pass = found.map(((owner, fd)) => @processes[owner].inspect(fd, @identity))
 
   // A descriptor that was closed or replaced meanwhile has no reading in this sample.
-  var readings = Map<Descriptor, Reading>()
+  var readings = Map<Descriptor, Reading>(), behind = List<Behind>()
   for index, (owner, fd) in found {
     before = first_pass[index] else continue
     after = second_pass[index] else continue
     if before.mode != after.mode or not @processes[owner].holds(fd, @identity) { continue }
     descriptor = Descriptor { pid: @processes[owner].pid, fd, mode: after.mode }
-    readings[descriptor] = Reading { before: before.offset, after: after.offset }
+    reading = Reading { before: before.offset, after: after.offset }
+    readings[descriptor] = reading
+    if after.mode.positioned and reading.is_behind(file.size) {
+      behind.push(Behind { owner, fd, offset: after.offset })
+    }
   }
 
-  Sample { file, readings }
+  Sample { file, readings, asleep: @find_sleepers(behind) }
+}
+
+// A writer whose offset is short of the size that was just read.
+data Behind { owner: Int, fd: Int, offset: Offset }
+
+// The order matters. If a write had grown the file when the size was read, and its process is
+// asleep after that, then the write has ended, and an offset that's read later still has moved.
+fn Sampler.find_sleepers(edit self, behind: [Behind]) -> Set<Pid> {
+  if behind.is_empty() { return Set() }
+  var asleep = Set<Pid>()
+  for process in @processes {
+    if process.is_asleep() {
+      asleep.add(process.pid)
+    } else if process.problem is not none {
+      return Set()  // It may be writing through a descriptor that was missed, at any position.
+    }
+  }
+
+  for writer in behind {
+    edit process = @processes[writer.owner]
+    if asleep.has(process.pid) and process.inspect(writer.fd, @identity)?.offset != writer.offset {
+      _ = asleep.swap_remove(process.pid)
+    }
+  }
+
+  asleep
 }
 
 fn Sampler.file_state(self) -> FileState {

@@ -214,6 +214,51 @@ fn set_shared_offset(offset: Int) {
   }
 }
 
+// The first process holds the file at 0, and the size is ahead of it.
+fn start_writer_behind() {
+  start_process()
+  open_file(1, "/log")
+  Fs.write_file("/log", "a line\n")
+}
+
+test "a process is asleep if each of its threads is sleeping, stopped or has exited" {
+  start_writer_behind()
+  state = each("S", "T", "t", "Z", "X", "R", "D", "I", "P", "")
+  set_state(1, "S")
+  set_state(each(0, 1), state)
+  var sampler = Sampler.open("/log", [70])
+  expect sampler.sample().asleep.has(70) == (state is "S" | "T" | "t" | "Z" | "X")
+}
+
+test "a process isn't asleep if a thread's state is denied, or has gone since the listing" {
+  start_writer_behind()
+  io.make_folders("/proc/70/task/72")
+  if each(false, true) {
+    set_state(1, "S")
+    Fs.denied = ["/proc/70/task/72/stat"]
+  }
+
+  var sampler = Sampler.open("/log", [70])
+  expect sampler.sample().asleep.is_empty() and sampler.processes[0].problem is none
+}
+
+test "nobody counts as asleep while a process whose descriptors can't be read is awake" {
+  start_writer_behind()
+  (state, asleep): (Str, List<Pid>) = each(("S", [70, 71, 99]), ("R", []))
+  set_state(2, state)
+  io.make_folders("/proc/71/task/71/fd")
+  Fs.denied = ["/proc/71/task/71/fd"]
+  var sampler = Sampler.open("/log", [70, 71, 99])  // The last one is missing.
+  expect sampler.sample().asleep.keys() == asleep
+}
+
+test "threads aren't looked at unless a writer is behind" {
+  start_process()
+  open_file(1, "/log")
+  var sampler = Sampler.open("/log", [70])
+  expect sampler.sample().asleep.is_empty()
+}
+
 fn Sampler.add_samples(edit self, edit history: History, count: Int) {
   for _ in 0..count {
     history.add(@sample())
