@@ -5,11 +5,6 @@
   only of offsets, so it doesn't. Independent writers that are level at every sample therefore get
   exit code 0, though half their lines are lost. And two that were told apart and then joined by
   `dup2` are accused of all that they write afterwards, against rule 5.
-- Is 250 ms the right wait for an unfinished write? It's wrong both ways, since the readings are the
-  same. A lone writer whose write stalls for longer is blamed for it, against rule 5, as happens at
-  `nice 19` on a busy core. And an unseen writer's line is missed, with exit code 0, if a longer one
-  covers it before two samples 250 ms apart have shown it. Reading whether the writer's threads are
-  asleep would tell many of these apart.
 - Should a run be inconclusive if no descriptor is found, or if FILE's name passes to a new file?
   Today both can give exit code 0, even if the writers overwrite each other in the new file.
 - Is it right to refuse a file that has a write lease, as a file server may hold? Opening it would
@@ -20,9 +15,10 @@
 1. Writers that all append are never accused of overwriting each other.
 2. Every descriptor on my file is found, whichever hard link opened it, and none on another file.
 3. A shared position is only suggested after the offsets were seen moving together.
-4. Every suspected range cites readings that were really taken, and lies within what they show.
+4. Every suspected range, probable or possible, cites readings that were really taken, lies within
+   what they show, and is never put down to an appender.
 5. A writer on its own, or writers that take turns at one position, aren't blamed for their own
-   output, however busy they are while they're read.
+   output, however busy they are while they're read, and however slow a write of theirs is.
 6. A writer is said to be beyond the end exactly when it doesn't append and its offset is past the
    file's size.
 7. Looking changes nothing: the tool writes to no file and signals no process.
@@ -43,8 +39,13 @@
 - A writer that goes back over what it was seen to write isn't accused. One that writes over what
   was already in the file is, even if it's the only writer.
 - A size that's ahead of a writer may be its own unfinished write. It counts as someone else's bytes
-  only if the writer is still behind it at the next sample, another writer stopped there, or it had
-  been steady for 250 ms.
+  if the writer is still behind it at the next sample, or another writer stopped there. Otherwise
+  README.md's two signs decide.
+- A thread that has exited doesn't keep its process awake. A process whose offset moves while the
+  threads are read isn't asleep.
+- A process may share a writer's position if, at any sample that showed the size, it had a
+  descriptor that hadn't yet been told apart from the writer's. One that couldn't be fully examined
+  may share any position.
 - A writer that doesn't append is behind the end if the size was past its last offset for the last
   250 ms, or since the run began. That makes the run inconclusive, and accuses nobody.
 - No overwriting is reported between two samples that have a truncation between them.

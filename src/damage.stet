@@ -3,25 +3,34 @@
 import ./evidence { Move, Overwrite, Victim, Zeros }
 import ./history { History }
 import ./positions { Relation }
+import ./readings { Pid }
 import ./spans { Span, SpanMap }
 import ./truncations
 
-// Linux pauses a heavy writer in the middle of a write for up to 200 ms at a time.
+// Linux pauses a heavy writer in the middle of a write for up to 200 ms at a time. One that has to
+// wait for a core or the disk can take longer.
 pub const longest_write_pause = 250ms
 
-pub data Damage { overwrites: List<Overwrite> = [], zeros: List<Zeros> = [] }
+pub data Damage {
+  overwrites: List<Overwrite> = [],
+  possible_overwrites: List<Overwrite> = [],  // These accuse nobody.
+  zeros: List<Zeros> = [],
+}
 
-pub fn Damage.is_empty(self) -> Bool { @overwrites.is_empty() and @zeros.is_empty() }
+pub fn Damage.accuses_anyone(self) -> Bool { not (@overwrites.is_empty() and @zeros.is_empty()) }
 
 // Every range cites only readings that were taken.
 pub spec fn Damage.is_in(self, history: History) -> Bool {
   (every overwrite in @overwrites { overwrite.is_in(history) })
+    and (every overwrite in @possible_overwrites { overwrite.is_in(history) })
     and every zeros in @zeros { zeros.is_in(history) }
 }
 
 pub spec fn Damage.blames_own_output(self, history: History) -> Bool {
   any overwrite in @overwrites { overwrite.blames_own_output(history) }
 }
+
+type Likelihood = probable | possible
 
 type Content = written(Move) | hole(Zeros)
 
@@ -111,18 +120,22 @@ fn Replay.distinct_writes(edit self, moves: [Move]) -> List<Move> {
   writes.sorted_by(write => -write.from)
 }
 
-// Descriptors only count as independent from the sample that told them apart, since they may have
-// shared a position until one of them was reopened.
 fn Replay.is_from_another_position(edit self, earlier: Move, move: Move) -> Bool {
   claim result == move.is_apart_from(earlier, @history)
 
+  @are_apart_by(earlier.track, move.track, move.to_sample)
+}
+
+// Descriptors only count as independent from the sample that told them apart, since they may have
+// shared a position until one of them was reopened.
+fn Replay.are_apart_by(edit self, first: Size, second: Size, sample: Int) -> Bool {
   tracks = @history.tracks
-  relation = @relations.get_or_insert_by((earlier.track, move.track), () => {
-    positions.relation(tracks[earlier.track], tracks[move.track])
+  relation = @relations.get_or_insert_by((first, second), () => {
+    positions.relation(tracks[first], tracks[second])
   })
 
   match relation {
-    :independent(since) => since <= move.to_sample
+    :independent(since) => since <= sample
     :not_concurrent => true
     :shared(_) | :undecided => false
   }
@@ -151,36 +164,79 @@ fn Replay.record_write(edit self, write: Move) {
 
   span = Span { start: write.from, end: write.to }
   for piece in @contents.pieces(span) {
-    victim: Victim = match piece.value {
-      some(:written(other)) if @is_from_another_position(other, write) => :written(other)
-      some(_) => continue  // Its own output, or a hole.
-      none => @existing_bytes(write) else continue
+    match piece.value {
+      some(:written(other)) if @is_from_another_position(other, write) => {
+        @add(Overwrite.supported(piece.span, write, :written(other)) else continue)
+      }
+      some(_) => {}  // Its own output, or a hole.
+      none => @record_existing_bytes(piece.span, write)
     }
-
-    if Overwrite.supported(piece.span, write, victim) is some(overwrite) { @add(overwrite) }
   }
 
   @contents.put(span, :written(write))
 }
 
-// Linux grows a file before it advances the writer's offset. So a size that's a little ahead of a
-// writer may only be its own unfinished write, and it takes one more sign to trust it.
-fn Replay.existing_bytes(self, write: Move) -> Victim? {
-  claim if result is some(victim) { victim is :existing(_, _) and victim.is_in(@history) }
+// Nobody was seen to write `span`, so only the size can show that it held something.
+fn Replay.record_existing_bytes(edit self, span: Span, write: Move) {
+  proved require write.is_in(@history)
 
+  victim = Victim.existing(write.from_sample, @history.files[write.from_sample].size)
+  overwrite = Overwrite.supported(span, write, victim) else return
+  match @judge_size_ahead_of(write) else return {
+    :probable => @add(overwrite)
+    :possible => @damage.possible_overwrites.push(overwrite)
+  }
+}
+
+// Linux grows a file before it advances the writer's offset. So a size that's a little ahead of a
+// writer may only be its own unfinished write, and it takes other signs to trust it.
+fn Replay.judge_size_ahead_of(edit self, write: Move) -> Likelihood? {
   sample = write.from_sample
   file = @history.files[sample]
-  if file.size <= write.from { return none }
 
   // It may have truncated the file as it rewound, after the size was read.
   if @history.tracks[write.track].at(sample) is some(start) and start.went_back() { return none }
   is_still_behind = write.to < file.size
+  if is_still_behind or @has_writer_at_end(sample) { return :probable }
   was_steady = file.time - @history.files[@size_since].time >= longest_write_pause
-  if is_still_behind or was_steady or @has_writer_at_end(sample) {
-    :existing(sample, file.size)
-  } else {
-    none
+  likelihood(was_steady, @slept_behind_size(write))
+}
+
+table likelihood(was_steady: Bool, was_asleep: Bool) -> Likelihood? {
+  true  | true  => :probable
+  true  | false => :possible
+  false | _     => none
+}
+
+// Whether some sample showed the size ahead of the writer while nobody was writing at its position.
+fn Replay.slept_behind_size(edit self, write: Move) -> Bool {
+  history = @history
+  track = history.tracks[write.track]
+  first = max(@size_since, track.first_sample)
+  sharers = @possible_sharers(write.track, first, write.from_sample)
+  for sample in first..=write.from_sample {
+    reading = track.readings[sample - track.first_sample]
+    if reading.is_behind(history.files[sample].size) and history.asleep[sample].has_all(sharers) {
+      return true
+    }
   }
+
+  false
+}
+
+// The processes that may have had the writer's position at any of these samples, including its own.
+// One sample isn't enough to go by, since it can miss a descriptor that's being written through.
+fn Replay.possible_sharers(edit self, writer: Size, first: Size, last: Size) -> Set<Pid> {
+  history = @history
+  var sharers = Set<Pid>()
+  for sample in first..=last {
+    for id in history.open_at(sample) {
+      pid = history.tracks[id].descriptor.pid
+      if not sharers.has(pid) and not @are_apart_by(id, writer, sample) { sharers.add(pid) }
+    }
+  }
+
+  sharers
 }
 
 fn Replay.has_writer_at_end(self, sample: Size) -> Bool {

@@ -1,6 +1,6 @@
 import ./histories { Row }
 import ./kernel { Kernel }
-import ./readings { Descriptor, FileState, Mode, Offset, Reading, Sample }
+import ./readings { Descriptor, FileState, Mode, Offset, Pid, Reading, Sample }
 
 type Fd = Int where 0 <= it <= 3
 type Count = Int where 1 <= it <= 6
@@ -99,7 +99,7 @@ test "a write that's caught halfway doesn't overwrite itself" {
     })
   }
 
-  expect find(history).overwrites.is_empty()
+  expect find(history) == Damage {}
 }
 
 // Each range's start and end, its writer, and its victim unless the bytes were already there.
@@ -135,12 +135,88 @@ test "a writer that goes back over what it was seen to write isn't accused" {
   expect blame(histories.of_rows([:write_only], [(0, [0]), (20, [20]), (20, [5]), (20, [9])])) == []
 }
 
-test "a size that's ahead of a writer is someone else's once it has been steady for 250 ms" {
+test "a size ahead of a sleeping writer is someone else's once it has been steady for 250 ms" {
   (pause, is_accused) = each((200ms, false), (249ms, false), (250ms, true))
   earlier_size = each(100, 900)  // It may have risen to 150, or have been cut back to it.
   rows: List<Row> = [(earlier_size, [100]), (150, [100]), (150, [100]), (200, [200])]
   expect blame(histories.of_rows([:write_only], rows, pause))
     == if is_accused { [(100, 150, 0, none)] } else { [] }
+}
+
+// One sample: the size, the offsets of processes 1 and 2, and those that are asleep.
+type Look = (Offset, Offset?, Offset?, List<Pid>)
+
+// The samples are 100 ms apart. Returns the probable ranges and the possible ones.
+fn judged(looks: [Look], second_mode: Mode = :write_only) -> (List<Span>, List<Span>) {
+  var history = History()
+  for index, (size, first, second, asleep) in looks {
+    var readings = Map<Descriptor, Reading>()
+    for (pid, mode, offset) in [(1, Mode.write_only, first), (2, second_mode, second)] {
+      at = offset else continue
+      readings[Descriptor { pid, fd: 1, mode }] = Reading { before: at, after: at }
+    }
+
+    file = FileState { time: 100ms * index, size, allocated: size }
+    history.add(Sample { file, readings, asleep: Set.of(asleep) })
+  }
+
+  damage = find(history)
+  (damage.overwrites.map(found => found.span), damage.possible_overwrites.map(found => found.span))
+}
+
+const line = Span { start: 40, end: 49 }
+
+test "one sample asleep is enough, if it showed the size ahead of the writer" {
+  var looks: List<Look> = [(49, 49, none, [])]
+  looks.grow_by(3, (49, 40, none, []))
+  looks.push((80, 80, none, []))
+  sleepy = each(0..looks.size)
+  looks[sleepy].3 = [1]
+  expect judged(looks) == if 1 <= sleepy <= 3 { ([line], []) } else { ([], [line]) }
+}
+
+test "sleep behind an earlier size doesn't count" {
+  var looks: List<Look> = [(45, 40, none, [1])]
+  looks.grow_by(4, (49, 40, none, []))
+  expect judged(looks + [(80, 80, none, [1])]) == ([], [line])
+}
+
+test "another process has to be asleep too, exactly if it may share the position" {
+  (mode, offset, may_share): (Mode, Offset?, Bool) = each(
+    (:write_only, 40, true),
+    (:write_only, 10, false),
+    (:append_only, 40, false),
+    (:read_only, 40, false),
+    (:write_only, none, false),
+  )
+
+  asleep: List<Pid> = each([1], [1, 2])
+  var looks: List<Look> = List.filled(4, (49, 40, offset, asleep))
+  looks.push((80, 80, offset, []))  // Telling them apart only now is too late.
+  expect judged(looks, mode)
+    == if may_share and asleep == [1] { ([], [line]) } else { ([line], []) }
+}
+
+test "a busy reader doesn't matter, even if it had the file open first" {
+  var looks: List<Look> = List.filled(3, (49, none, 0, []))
+  expect judged(looks + [(49, 40, 0, [1]), (80, 80, 0, [])], :read_only) == ([line], [])
+}
+
+test "two processes at one position have to be asleep at the same sample" {
+  var looks: List<Look> = List.filled(2, (49, 40, 40, [1]))
+  looks.grow_by(2, (49, 40, 40, [2]))
+  expect judged(looks + [(80, 80, 80, [1, 2])]) == ([], [line])
+}
+
+test "a busy process's write isn't blamed on a sleeper because one sample missed its descriptor" {
+  var looks: List<Look> = List.filled(4, (49, 40, 40, [1]))
+  looks[each(0..4)].2 = none
+  expect judged(looks + [(80, 80, 80, [1, 2])]) == ([], [line])
+}
+
+test "a writer that's awake is still accused on the other grounds" {
+  expect judged([(60, 40, none, []), (60, 49, none, [])]) == ([line], [])
+  expect judged([(49, 40, 49, []), (80, 80, 49, [])]) == ([line], [])
 }
 
 test "it's someone else's at once if the writer is still behind it at the next sample" {
@@ -313,7 +389,7 @@ test "one position isn't blamed, even if its writes stall and its descriptors co
 }
 
 // Any readings at all, as seeks and reopened descriptors could give.
-data WildSample { size: Small, allocated: Small, offsets: [(Small, Small)?; 3] }
+data WildSample { size: Small, allocated: Small, offsets: [(Small, Small)?; 3], is_asleep: Bool }
 
 fn was_read(history: History, move: Move) -> Bool {
   track = history.tracks[move.track]
@@ -332,11 +408,12 @@ test "whatever is read, each range cites readings that were taken" (samples: Lis
     }
 
     file = FileState { time: 1s * history.files.size, size: wild.size, allocated: wild.allocated }
-    history.add(Sample { file, readings })
+    asleep: List<Pid> = if wild.is_asleep { [7] } else { [] }
+    history.add(Sample { file, readings, asleep: Set.of(asleep) })
   }
 
   damage = find(history)
-  for overwrite in damage.overwrites {
+  for overwrite in damage.overwrites + damage.possible_overwrites {
     expect was_read(history, overwrite.writer)
     match overwrite.victim {
       :written(other) => expect was_read(history, other)

@@ -5,14 +5,13 @@ import ./readings { Descriptor, FileState, Mode, Offset, Reading, Sample }
 // One sample: the size, and each descriptor's offset, or none if it isn't open.
 pub type Row = (Offset, List<Offset?>)
 
-// The file has no holes, and nothing moves during a sample.
+// The file has no holes, and the process sleeps through each sample.
 pub fn of_rows(modes: [Mode], rows: [Row], interval: Duration = 100ms) -> History {
   var history = History()
   for index, (size, offsets) in rows {
     readings = offsets.map(offset => offset.map(at => Reading { before: at, after: at }))
-    history.add(
-      sample(modes, FileState { time: interval * index, size, allocated: size }, readings)
-    )
+    file = FileState { time: interval * index, size, allocated: size }
+    history.add(Sample { ..sample(modes, file, readings), asleep: Set.of([7]) })
   }
 
   history

@@ -51,7 +51,7 @@ pub fn Kernel.append_unseen(edit self, count: Size) { @bytes.grow_by(count, :ori
 
 pub fn Kernel.truncate(edit self, size: Size) { @bytes.truncate(size) }
 
-// Samples are 100 ms apart, and disk space is allocated by the byte.
+// Samples are 100 ms apart and find the process asleep, and disk space is allocated by the byte.
 pub fn Kernel.sample(edit self, times: Int = 1) {
   for _ in 0..times {
     var readings = Map<Descriptor, Reading>()
@@ -62,6 +62,6 @@ pub fn Kernel.sample(edit self, times: Int = 1) {
 
     allocated = @bytes.count(byte => byte != :hole)
     file = FileState { time: 100ms * @history.files.size, size: @bytes.size, allocated }
-    @history.add(Sample { file, readings })
+    @history.add(Sample { file, readings, asleep: Set.of([7]) })
   }
 }

@@ -389,13 +389,13 @@ test "a stretch of zeros cites its readings" with scenarios {
   })
 }
 
-// A writer is at 40 while the size is 49, for some samples 100 ms apart. Then it moves to 80.
+// A writer is at 40 while the size is 49, for some samples a second apart. Then it moves to 80.
 fn pass_a_size(state: Str, samples: Int) -> CommandResult {
   set_process(70, "dispatch", state: state)
   open_file(70, 1, "/log", write_flags, 40)
   write_file("/log", "x".repeat(49))
-  tool = start_command("/log 70 -n {samples + 1}")
-  scenarios.wait(100ms * samples - 50ms)
+  tool = start_command("/log 70 -n {samples + 1} -i 1s")
+  scenarios.wait(1s * samples - 500ms)
   main_host().edit_disk(disk => disk.write_file("/log", "x".repeat(80)))
   set_offset(70, 1, write_flags, 80)
   exit_code = tool.wait_for_exit(1m) else panic("the tool didn't end")
@@ -404,8 +404,33 @@ fn pass_a_size(state: Str, samples: Int) -> CommandResult {
 
 test "a writer that waits a second for a core or the disk isn't accused" with scenarios {
   with_machine(() => {
-    outcome = pass_a_size(each("R", "D"), samples: 10)
+    outcome = pass_a_size(each("R", "D"), samples: 2)
     expect outcome.exit_code == 3 and not outcome.stdout.contains("Probably overwritten")
+  })
+}
+
+test "one that sleeps or is stopped for that second is accused" with scenarios {
+  with_machine(() => {
+    outcome = pass_a_size(each("S", "T"), samples: 2)
+    expect outcome.exit_code == 1 and not outcome.stdout.contains("Possibly")
+    expect outcome.stdout.contains("Probably overwritten\n  Bytes 40-48 (9 bytes), by D1")
+  })
+}
+
+test "a possible range cites its readings, and is inconclusive" with scenarios {
+  with_machine(() => {
+    expect pass_a_size("R", samples: 2).stdout.ends_with("""
+      Possibly overwritten
+        Bytes 40-48 (9 bytes), by D1 (pid 70, fd 1).
+          The size was already 49 (sample 2).
+          D1 moved 40 -> 80 (samples 2-3).
+
+      Verdict
+        Possibly overwritten: 1 range.
+        Inconclusive.
+        At risk if anything else writes to the file or truncates it: D1.
+
+      """)
   })
 }
 

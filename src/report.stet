@@ -27,6 +27,10 @@ pub fn describe(
     "Probably overwritten",
     findings.damage.overwrites.flat_map(found => overwrite_lines(history, found)),
   )
+  text += section(
+    "Possibly overwritten",
+    findings.damage.possible_overwrites.flat_map(found => overwrite_lines(history, found)),
+  )
   text += section("Truncations", truncation_lines(history))
   text += section(
     "Beyond the end",
@@ -274,6 +278,11 @@ fn verdict_lines(history: History, findings: Findings) -> List<Text> {
     lines.push(
       "Probably overwritten: {findings.damage.overwrites.size.with_noun("range", "ranges")}."
     )
+  }
+
+  if not findings.damage.possible_overwrites.is_empty() {
+    count = findings.damage.possible_overwrites.size.with_noun("range", "ranges")
+    lines.push("Possibly overwritten: {count}.")
   }
 
   if not findings.strandings.is_empty() {

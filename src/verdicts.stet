@@ -150,17 +150,19 @@ pub fn Findings.verdict(self) -> Verdict {
   // The exit code is 1 exactly if the report accuses someone, and is never 0 while there's doubt.
   claim (result.exit_code == 1)
     == (@colliding.size + @strandings.size + @damage.overwrites.size + @damage.zeros.size > 0)
+  claim if @damage.possible_overwrites.size > 0 { result.exit_code != 0 }
   claim if @has_undecided_pair or @sparse_sample is not none or @behind.size > 0 or @is_incomplete {
     result.exit_code != 0
   }
 
-  if not (@colliding.is_empty() and @strandings.is_empty() and @damage.is_empty()) {
+  if not @colliding.is_empty() or not @strandings.is_empty() or @damage.accuses_anyone() {
     return :trouble
   }
 
-  if @has_undecided_pair or @sparse_sample is not none or not @behind.is_empty() or @is_incomplete {
-    :inconclusive
-  } else {
-    :nothing_found
-  }
+  is_in_doubt = not @damage.possible_overwrites.is_empty()
+    or @has_undecided_pair
+    or @sparse_sample is not none
+    or not @behind.is_empty()
+    or @is_incomplete
+  if is_in_doubt { :inconclusive } else { :nothing_found }
 }

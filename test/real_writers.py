@@ -144,6 +144,38 @@ class RealWriters(unittest.TestCase):
         self.assertNotIn("Probably overwritten", report)
         self.assertIn(tool.returncode, (0, 3), report)  # It depends on where the writes stall.
 
+    def cover_a_line(self, wait, exit_code):
+        """A writer at 40 waits for a second while a line is appended, and then writes 40 bytes."""
+        code = (
+            "import os, select, signal, sys\n"
+            "signal.alarm(60)\n"
+            "os.write(1, b'a' * 40)\n"
+            f"while not select.select([0], [], [], {wait})[0]: pass\n"
+            "os.write(1, b'b' * 40)\n"
+            "sys.stdin.read()"
+        )
+        fd = self.open()
+        writer = self.spawn(sys.executable, "-c", code, stdout=fd)
+        wait_until(lambda: os.lseek(fd, 0, os.SEEK_CUR) == 40)
+        tool = self.start([writer.pid], 20_000)
+        os.write(self.open(os.O_APPEND), b"job done\n")
+        let_it_sample(tool)
+        time.sleep(1)
+        let_it_sample(tool)
+        print(file=writer.stdin, flush=True)
+        wait_until(lambda: os.lseek(fd, 0, os.SEEK_CUR) == 80)
+        let_it_sample(tool)
+        tool.terminate()
+        return self.finish(tool, exit_code)
+
+    def test_a_writer_that_slept_behind_a_line(self):
+        report = self.cover_a_line(wait=None, exit_code=1)
+        self.assertEqual(ranges(report, "Probably overwritten"), [(40, 49)])
+
+    def test_a_writer_that_computed_behind_a_line(self):
+        report = self.cover_a_line(wait=0, exit_code=3)
+        self.assertEqual(ranges(report, "Possibly overwritten"), [(40, 49)])
+
     def test_a_process_whose_main_thread_has_exited(self):
         code = (
             "import ctypes, sys, threading\n"
