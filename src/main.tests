@@ -434,6 +434,19 @@ test "a possible range cites its readings, and is inconclusive" with scenarios {
   })
 }
 
+test "a line that a sleeping writer soon covers isn't cleared" with scenarios {
+  with_machine(() => {
+    outcome = pass_a_size("S", samples: 1)
+    expect outcome.exit_code == 3 and not outcome.stdout.contains("Probably")
+    expect outcome.stdout.contains("""
+      Possibly overwritten
+        Bytes 40-48 (9 bytes), by D1 (pid 70, fd 1).
+          The size was already 49 (sample 1).
+          D1 moved 40 -> 80 (samples 1-2).
+      """)
+  })
+}
+
 test "a reader that goes away ends the tool quietly" with scenarios {
   with_machine(() => {
     tool = start_command("/log 70")

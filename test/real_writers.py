@@ -34,13 +34,26 @@ def state(pid):
     return contents(f"/proc/{pid}/stat").rpartition(b")")[2].split()[0]
 
 
+def reads(tool):
+    return int(re.search(rb"syscr: (\d+)", contents(f"/proc/{tool.pid}/io"))[1])
+
+
 def let_it_sample(tool):
     """Waits for far more reads than it takes to start, or to sample a few descriptors."""
-    def reads():
-        return int(re.search(rb"syscr: (\d+)", contents(f"/proc/{tool.pid}/io"))[1])
+    target = reads(tool) + 200
+    wait_until(lambda: reads(tool) >= target)
 
-    target = reads() + 200
-    wait_until(lambda: reads() >= target)
+
+def let_it_sample_once(tool):
+    """Waits for the tool to read something and then rest, as it does between slow samples."""
+    def rests():
+        count = reads(tool)
+        time.sleep(0.2)
+        return reads(tool) == count and state(tool.pid) == b"S"
+
+    earlier = reads(tool)
+    wait_until(lambda: reads(tool) > earlier)
+    wait_until(rests)
 
 
 class RealWriters(unittest.TestCase):
@@ -67,9 +80,9 @@ class RealWriters(unittest.TestCase):
         self.assertEqual(tool.returncode, exit_code, report)
         return report
 
-    def watch(self, *steps, exit_code):
+    def watch(self, *steps, exit_code, pid=ME):
         """Takes the steps in this process, with samples before and after each."""
-        tool = self.start([ME], 20_000)
+        tool = self.start([pid], 20_000)
         for step in steps:
             let_it_sample(tool)
             step()
@@ -144,37 +157,47 @@ class RealWriters(unittest.TestCase):
         self.assertNotIn("Probably overwritten", report)
         self.assertIn(tool.returncode, (0, 3), report)  # It depends on where the writes stall.
 
-    def cover_a_line(self, wait, exit_code):
-        """A writer at 40 waits for a second while a line is appended, and then writes 40 bytes."""
+    def writer_behind_a_line(self, wait):
+        """Starts a writer at 40, and appends 9 bytes. Returns its id, and how to make it write 40."""
         code = (
             "import os, select, signal, sys\n"
             "signal.alarm(60)\n"
             "os.write(1, b'a' * 40)\n"
             f"while not select.select([0], [], [], {wait})[0]: pass\n"
             "os.write(1, b'b' * 40)\n"
-            "sys.stdin.read()"
+            "signal.pause()"
         )
         fd = self.open()
         writer = self.spawn(sys.executable, "-c", code, stdout=fd)
         wait_until(lambda: os.lseek(fd, 0, os.SEEK_CUR) == 40)
-        tool = self.start([writer.pid], 20_000)
+        if wait is None:
+            wait_until(lambda: state(writer.pid) == b"S")
         os.write(self.open(os.O_APPEND), b"job done\n")
-        let_it_sample(tool)
-        time.sleep(1)
-        let_it_sample(tool)
-        print(file=writer.stdin, flush=True)
-        wait_until(lambda: os.lseek(fd, 0, os.SEEK_CUR) == 80)
-        let_it_sample(tool)
-        tool.terminate()
-        return self.finish(tool, exit_code)
+
+        def cover():
+            print(file=writer.stdin, flush=True)
+            wait_until(lambda: os.lseek(fd, 0, os.SEEK_CUR) == 80)
+
+        return writer.pid, cover
+
+    def cover_after_a_second(self, wait, exit_code):
+        pid, cover = self.writer_behind_a_line(wait)
+        return self.watch(lambda: time.sleep(1), cover, exit_code=exit_code, pid=pid)
 
     def test_a_writer_that_slept_behind_a_line(self):
-        report = self.cover_a_line(wait=None, exit_code=1)
+        report = self.cover_after_a_second(wait=None, exit_code=1)
         self.assertEqual(ranges(report, "Probably overwritten"), [(40, 49)])
 
     def test_a_writer_that_computed_behind_a_line(self):
-        report = self.cover_a_line(wait=0, exit_code=3)
+        report = self.cover_after_a_second(wait=0, exit_code=3)
         self.assertEqual(ranges(report, "Possibly overwritten"), [(40, 49)])
+
+    def test_a_line_that_only_one_sample_shows(self):
+        pid, cover = self.writer_behind_a_line(wait=None)
+        tool = self.start([pid], 2, "2s")
+        let_it_sample_once(tool)
+        cover()
+        self.assertEqual(ranges(self.finish(tool, 3), "Possibly overwritten"), [(40, 49)])
 
     def test_a_process_whose_main_thread_has_exited(self):
         code = (
