@@ -20,8 +20,12 @@ fn four_descriptors(appends: [Bool; 3]) -> Kernel {
 
 // Each byte that's reported, with the position that's accused of overwriting it.
 fn accusations(kernel: Kernel) -> List<(Int, Int)> {
+  bytes_of(kernel, find(kernel.history).overwrites)
+}
+
+fn bytes_of(kernel: Kernel, overwrites: [Overwrite]) -> List<(Int, Int)> {
   var bytes = List<(Int, Int)>()
-  for overwrite in find(kernel.history).overwrites {
+  for overwrite in overwrites {
     position = kernel.position_of[overwrite.writer.track]
 
     // Of a partial range, only the end of the appender's last write is known to be lost.
@@ -43,6 +47,27 @@ test "with a sample after each write, exactly the overwritten bytes are reported
   }
 
   expect accusations(kernel).sorted() == kernel.overwritten.sorted()
+}
+
+type Addition = watched(Write) | unwatched(Count)
+
+test "whoever wrote a byte, and however soon it's lost, it's listed if a sample showed it" (
+  appends: [Bool; 3],
+  additions: List<(Addition, Count)>,
+) {
+  var kernel = four_descriptors(appends)
+  for (addition, samples) in additions {
+    match addition {
+      :watched(write) => kernel.write(write.fd, write.count)
+      :unwatched(count) => kernel.append_unseen(count)
+    }
+
+    kernel.sample(samples)
+  }
+
+  damage = find(kernel.history)
+  listed = bytes_of(kernel, damage.overwrites + damage.possible_overwrites)
+  expect listed.sorted() == kernel.overwritten.sorted()
 }
 
 test "however writes fall between samples, a reported byte was overwritten" (
