@@ -204,8 +204,8 @@ fn Replay.judge_size_ahead_of(edit self, write: Move) -> Likelihood? {
 
 table likelihood(was_steady: Bool, was_asleep: Bool) -> Likelihood? {
   true  | true  => :probable
-  true  | false => :possible
-  false | _     => none
+  false | false => none
+  _     | _     => :possible
 }
 
 // Whether some sample showed the size ahead of the writer while nobody was writing at its position.

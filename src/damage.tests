@@ -222,6 +222,15 @@ test "another process has to be asleep too, exactly if it may share the position
     == if may_share and asleep == [1] { ([], [line]) } else { ([line], []) }
 }
 
+test "one sign makes a range possible, and with neither nothing is said" {
+  (samples, asleep, ranges): (Size, List<Pid>, (List<Span>, List<Span>)) =
+    each((4, [1], ([line], [])), (4, [], ([], [line])), (3, [1], ([], [line])), (3, [], ([], [])))
+
+  var looks: List<Look> = [(40, 40, none, [1])]
+  looks.grow_by(samples, (49, 40, none, asleep))
+  expect judged(looks + [(80, 80, none, [1])]) == ranges
+}
+
 test "a busy reader doesn't matter, even if it had the file open first" {
   var looks: List<Look> = List.filled(3, (49, none, 0, []))
   expect judged(looks + [(49, 40, 0, [1]), (80, 80, 0, [])], :read_only) == ([line], [])

@@ -447,6 +447,35 @@ test "a line that a sleeping writer soon covers isn't cleared" with scenarios {
   })
 }
 
+// The state of a write that takes the file from 10 bytes to 30.
+fn set_write(has_ended: Bool) {
+  main_host().edit_disk(disk => disk.write_file("/log", "x".repeat(30)))
+  set_offset(70, 1, write_flags, if has_ended { 30 } else { 10 })
+  set_process(70, "dispatch", state: if has_ended { "S" } else { "R" })
+}
+
+test "a write that begins or ends during a sample isn't taken for a line" with scenarios {
+  with_machine(() => {
+    set_process(70, "dispatch")
+    open_file(70, 1, "/log", write_flags, 10)
+    has_begun = each(false, true)
+    if has_begun { set_write(has_ended: false) }
+    tool = start_command("/log 70 -n 2 -i 1s")
+    operation = each(1..=file_operations)
+    (_, changed) = sim.pause_at_file_operation(
+      operation,
+      1m,
+      () => scenarios.wait(500ms),
+      _ => set_write(has_ended: has_begun),
+    )
+
+    if operation == 1 { expect changed is not none }
+    if operation == file_operations { expect changed is none }
+    set_write(has_ended: true)
+    expect tool.wait_for_exit(1m) == 0 and not tool.stdout().contains("overwritten")
+  })
+}
+
 test "a reader that goes away ends the tool quietly" with scenarios {
   with_machine(() => {
     tool = start_command("/log 70")

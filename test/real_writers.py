@@ -199,6 +199,15 @@ class RealWriters(unittest.TestCase):
         cover()
         self.assertEqual(ranges(self.finish(tool, 3), "Possibly overwritten"), [(40, 49)])
 
+    def test_a_lone_writer_that_naps_after_each_line(self):
+        loop = (
+            "import os, signal, time\n"
+            "signal.alarm(60)\n"
+            "while True: os.write(1, b'a line\\n'); time.sleep(0.0002)"
+        )
+        writer = self.spawn(sys.executable, "-c", loop, stdout=self.open())
+        self.assertNotIn("overwritten", self.finish(self.start([writer.pid], 3000, "1ms"), 0))
+
     def test_a_process_whose_main_thread_has_exited(self):
         code = (
             "import ctypes, sys, threading\n"
