@@ -100,6 +100,76 @@ test "a process that's missing or can't be read is named, and the exit code is 3
   })
 }
 
+test "a run that finds only a reader, or nothing, is inconclusive" with scenarios {
+  (target, flags): (Path, Str) = each(("/log", "0100000"), ("/other", write_flags))
+  with_machine(() => {
+    set_process(70, "dispatch")
+    open_file(70, 1, target, flags, 10)
+    outcome = run_command("/log 70 -n 2")
+    expect outcome.exit_code == 3
+    expect outcome.stdout.contains("D1  70   dispatch  1   read") == (flags != write_flags)
+    expect outcome.stdout.ends_with(
+      "Verdict\n  No writer was found on the file.\n  Inconclusive.\n"
+    )
+  })
+}
+
+test "a run whose processes are missing says first that it found no writer" with scenarios {
+  with_machine(() => {
+    write_file("/depot.log", "parcel 17 delivered\n")
+    expect run_command("/depot.log 4194305 -n 1") == CommandResult {
+      exit_code: 3,
+      stdout: """
+        1 sample over 0.0s. Size 20 -> 20.
+
+        Descriptors
+          None was found on the file.
+
+        Processes
+          4194305 couldn't be fully examined: no such process is running
+
+        Verdict
+          No writer was found on the file.
+          Some descriptors may have been missed.
+          Inconclusive.
+
+        """,
+    }
+
+    write_file("/logs/empty.log", "")
+    expect run_command("/logs/empty.log 4194305 4194306 4194305 -n 3") == CommandResult {
+      exit_code: 3,
+      stdout: """
+        1 sample over 0.0s. Size 0 -> 0.
+
+        Descriptors
+          None was found on the file.
+
+        Processes
+          4194305 couldn't be fully examined: no such process is running
+          4194306 couldn't be fully examined: no such process is running
+
+        Verdict
+          No writer was found on the file.
+          Some descriptors may have been missed.
+          Inconclusive.
+
+        """,
+    }
+  })
+}
+
+test "a file that's missing or is a folder is still an error" with scenarios {
+  with_machine(() => {
+    write_file("/depot.log.1", "van 4 left\n")
+    write_file("/logs/depot.log", "van 4 left\n")
+    for (file, reason) in [("/depot.log", "depot.log"), ("/logs", "folder")] {
+      outcome = run_command("{file} 4194305")
+      expect outcome.exit_code == 2 and outcome.stdout == "" and outcome.stderr.contains(reason)
+    }
+  })
+}
+
 test "a process's name can't control the terminal" with scenarios {
   with_machine(() => {
     set_process(70, "a\u{1b}[2J\nb")
