@@ -86,6 +86,11 @@ fn main() -> u8 {
     }
   }
 
+  // A run only gets exit code 0 if it watched a writer.
+  claim every watch returned history {
+    if result == 0 { verdicts.shows_a_writer(history) }
+  }
+
   options = cli.read<Options>("two-writers") catch e { return cli.report(e) }
   run(options.file.path(), options) catch e { io.report(2, "two-writers: {e}") }
 }

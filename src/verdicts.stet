@@ -25,6 +25,10 @@ pub spec fn all_append_or_read(history: History) -> Bool {
   every track in history.tracks { track.descriptor.mode is not :write_only | :read_write }
 }
 
+pub spec fn shows_a_writer(history: History) -> Bool {
+  any track in history.tracks { track.descriptor.mode is not :no_access | :read_only }
+}
+
 spec fn are_rivals(history: History, first: Int, second: Int) -> Bool {
   are_writers(history, first, second)
     and ever_told_apart(history.tracks[first], history.tracks[second])
