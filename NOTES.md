@@ -5,8 +5,8 @@
   only of offsets, so it doesn't. Independent writers that are level at every sample therefore get
   exit code 0, though half their lines are lost. And two that were told apart and then joined by
   `dup2` are accused of all that they write afterwards, against rule 5.
-- Should a run be inconclusive if no descriptor is found, or if FILE's name passes to a new file?
-  Today both can give exit code 0, even if the writers overwrite each other in the new file.
+- Should a run be inconclusive if FILE's name passes to a new file?
+  Today that can give exit code 0, even if the writers overwrite each other in the new file.
 - Is it right to refuse a file that has a write lease, as a file server may hold? Opening it would
   send the holder SIGIO (rule 7). And while the tool has the file open, nobody can take such a
   lease. O_PATH would avoid both, but needs foreign code.
@@ -22,6 +22,7 @@
 6. A writer is said to be beyond the end exactly when it doesn't append and its offset is past the
    file's size.
 7. Looking changes nothing: the tool writes to no file and signals no process.
+8. Exit code 0 means that a writer was watched.
 
 ## Other rules
 - The file is the one that FILE named at the start. It's followed through a rename or a removal, and

@@ -228,6 +228,18 @@ fn sample_during(operation: Int, arguments: Str, change: fn()) -> CommandResult 
   outcome
 }
 
+// Nothing went wrong, though the run is inconclusive if it was too late to see the one writer.
+fn expect_no_problem(outcome: CommandResult) {
+  if outcome.stdout.contains("D1 at 10\n") {
+    expect outcome.exit_code == 0
+  } else {
+    expect outcome.exit_code == 3
+    expect outcome.stdout.ends_with(
+      "Verdict\n  No writer was found on the file.\n  Inconclusive.\n"
+    )
+  }
+}
+
 test "a descriptor that's replaced during a sample never gives another file's offset"
     with scenarios {
   with_machine(() => {
@@ -239,7 +251,8 @@ test "a descriptor that's replaced during a sample never gives another file's of
       open_file(70, 1, "/other", write_flags, 777)
     })
 
-    expect outcome.exit_code == 0 and not outcome.stdout.contains("777")
+    expect_no_problem(outcome)
+    expect not outcome.stdout.contains("777")
     if operation == file_operations { expect outcome.stdout.contains("D1 at 10\n") }
   })
 }
@@ -248,7 +261,7 @@ test "a descriptor that's closed during a sample is no problem" with scenarios {
   with_machine(() => {
     set_process(70, "dispatch")
     open_file(70, 1, "/log", write_flags, 10)
-    expect sample_during(each(1..=file_operations), "70", () => close_file(70, 1)).exit_code == 0
+    expect_no_problem(sample_during(each(1..=file_operations), "70", () => close_file(70, 1)))
   })
 }
 
@@ -296,7 +309,7 @@ test "a process that starts to exit during a sample is no problem" with scenario
 
     // If it had gone before it was first looked at, it's missing.
     was_missing = outcome.stdout.contains("no such process is running")
-    expect outcome.exit_code == if was_missing { 3 } else { 0 }
+    if was_missing { expect outcome.exit_code == 3 } else { expect_no_problem(outcome) }
   })
 }
 

@@ -270,6 +270,7 @@ fn zeros_lines(history: History, zeros: Zeros) -> List<Text> {
 
 fn verdict_lines(history: History, findings: Findings) -> List<Text> {
   var lines = List<Text>()
+  if not findings.has_writer { lines.push("No writer was found on the file.") }
   if not findings.colliding.is_empty() {
     lines.push("Set up to overwrite another writer's output: {labels(findings.colliding)}.")
   }

@@ -17,6 +17,7 @@ pub data Findings {
   behind: List<Size>,        // Tracks that don't append, and were left short of the file's end.
   has_undecided_pair: Bool,  // Two writers would collide, unless they share a position.
   sparse_sample: Int?,       // When the file first had holes, if a writer could have made them.
+  has_writer: Bool,          // Some sample found a descriptor that can write.
   is_incomplete: Bool,       // A process couldn't be fully examined.
 }
 
@@ -58,10 +59,13 @@ pub fn examine(history: History, is_incomplete: Bool) -> Findings {
 
   claim result.damage.is_in(history) and not result.damage.blames_own_output(history)
   claim truncations.are_strandings_of(result.strandings, history)
+  claim result.has_writer == shows_a_writer(history)
 
-  // Writers that all append are accused of nothing, and leave nothing in doubt.
+  // Writers that all append are accused of nothing, and leave nothing in doubt if they were
+  // watched.
   claim if all_append_or_read(history) {
-    result.verdict() == if is_incomplete { :inconclusive } else { :nothing_found }
+    result.verdict()
+      == if is_incomplete or not shows_a_writer(history) { :inconclusive } else { :nothing_found }
   }
 
   // With any other writer, a file that ever had a block missing is never given a clean report.
@@ -132,6 +136,7 @@ pub fn examine(history: History, is_incomplete: Bool) -> Findings {
     behind,
     has_undecided_pair,
     sparse_sample: if has_positioned { first_sparse } else { none },
+    has_writer: tracks.any(track => track.descriptor.mode.writes()),
     is_incomplete,
   }
 }
@@ -154,7 +159,7 @@ pub fn Findings.verdict(self) -> Verdict {
   // The exit code is 1 exactly if the report accuses someone, and is never 0 while there's doubt.
   claim (result.exit_code == 1)
     == (@colliding.size + @strandings.size + @damage.overwrites.size + @damage.zeros.size > 0)
-  claim if @damage.possible_overwrites.size > 0 { result.exit_code != 0 }
+  claim if @damage.possible_overwrites.size > 0 or not @has_writer { result.exit_code != 0 }
   claim if @has_undecided_pair or @sparse_sample is not none or @behind.size > 0 or @is_incomplete {
     result.exit_code != 0
   }
@@ -167,6 +172,7 @@ pub fn Findings.verdict(self) -> Verdict {
     or @has_undecided_pair
     or @sparse_sample is not none
     or not @behind.is_empty()
+    or not @has_writer
     or @is_incomplete
   if is_in_doubt { :inconclusive } else { :nothing_found }
 }

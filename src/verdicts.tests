@@ -83,7 +83,9 @@ test "appenders and readers are never in trouble, whatever is read" (
     history.add(Sample { file, readings })
   }
 
-  expect examine(history, false).verdict() == :nothing_found
+  has_appender = looks.any(look => look.readings[0] is not none or look.readings[1] is not none)
+  expect examine(history, false).verdict()
+    == if has_appender { :nothing_found } else { :inconclusive }
 }
 
 test "an idle writer that others have written past isn't taken for a clean run" {
