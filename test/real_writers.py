@@ -103,6 +103,23 @@ class RealWriters(unittest.TestCase):
         self.assertEqual(contents("rotated"), b"b" * 60 + b"a" * 40)
         self.assertEqual(ranges(report, "Probably overwritten"), [(0, 60)])
 
+    def test_a_rename_that_leaves_the_name_unused(self):
+        self.open(os.O_APPEND)
+        self.watch(lambda: os.rename(self.log, "renamed"), exit_code=0)
+
+    def test_a_new_file_takes_the_name(self):
+        self.open(os.O_APPEND)
+        report = self.watch(lambda: os.rename(self.log, "old"), self.open, exit_code=3)
+        self.assertIn("The name passed to another file, which wasn't watched (sample ", report)
+
+    def test_the_name_is_a_link_that_is_pointed_elsewhere(self):
+        self.open(os.O_APPEND, "monday")
+        self.open(os.O_APPEND, "tuesday")
+        os.symlink("monday", self.log)
+        os.symlink(os.path.abspath("tuesday"), "next")
+        report = self.watch(lambda: os.rename("next", self.log), exit_code=3)
+        self.assertIn("The name passed to another file", report)
+
     def test_megabytes_of_zeros(self):
         fd = self.open()
         os.write(fd, b"x" * 3_000_000)
