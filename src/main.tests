@@ -629,3 +629,18 @@ test "a rotation is mentioned beside an accusation, which keeps its exit code" w
     expect outcome.exit_code == 1 and outcome.stdout.contains("wasn't watched (sample 2).")
   })
 }
+
+test "whatever happens to the name, a run is clean exactly if it never led to another file" (
+  drawn: List<NameChange>,
+) with scenarios {
+  changes = drawn.first_items(5)
+  with_machine(() => {
+    outcome = watch_name(changes)
+    if changes.find_where(change => change is :new_file | :new_folder | :link_to_other)
+        is some(at) {
+      expect outcome.exit_code == 3 and outcome.stdout.contains("watched (sample {at + 2}).")
+    } else {
+      expect outcome.exit_code == 0 and not outcome.stdout.contains("another file")
+    }
+  })
+}
