@@ -5,8 +5,6 @@
   only of offsets, so it doesn't. Independent writers that are level at every sample therefore get
   exit code 0, though half their lines are lost. And two that were told apart and then joined by
   `dup2` are accused of all that they write afterwards, against rule 5.
-- Should a run be inconclusive if FILE's name passes to a new file?
-  Today that can give exit code 0, even if the writers overwrite each other in the new file.
 - Is it right to refuse a file that has a write lease, as a file server may hold? Opening it would
   send the holder SIGIO (rule 7). And while the tool has the file open, nobody can take such a
   lease. O_PATH would avoid both, but needs foreign code.
@@ -22,11 +20,14 @@
 6. A writer is said to be beyond the end exactly when it doesn't append and its offset is past the
    file's size.
 7. Looking changes nothing: the tool writes to no file and signals no process.
-8. Exit code 0 means that a writer was watched.
+8. Exit code 0 means that a writer was watched, and that the name was never seen to lead to another
+   file.
 
 ## Other rules
 - The file is the one that FILE named at the start. It's followed through a rename or a removal, and
   a new file with its name isn't watched. It has to be a regular file that the user may read.
+- The name leads to another file if, with links followed, it has another device or inode, even a
+  folder's. A name that can't be followed, as in a folder that's now denied, counts as unused.
 - A process that's missing or can't be read is named in the report, and the others are still
   watched.
 - Children aren't followed. A thread with its own table of descriptors has to be given by its id.

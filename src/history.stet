@@ -28,7 +28,8 @@ pub type History {
   pub readonly files: List<FileState> = [],  // One for each sample.
   pub readonly asleep: List<Set<Pid>> = [],  // Likewise.
   pub readonly tracks: List<Track> = [],
-  open_tracks: List<List<Size>> = [],  // Those with a reading, for each sample.
+  pub readonly name_passed_at: Size? = none,  // When the name first led to another file.
+  open_tracks: List<List<Size>> = [],         // Those with a reading, for each sample.
   latest_track: Map<Descriptor, Size> = Map(),
 }
   // Each track has a reading, and none for a sample that wasn't taken.
@@ -42,6 +43,7 @@ pub type History {
 pub fn History.new() -> History { History {} }
 
 pub fn History.add(edit self, sample: Sample) {
+  if sample.name_leads_elsewhere and @name_passed_at is none { @name_passed_at = @files.size }
   var open = List<Size>()
   for descriptor, reading in sample.readings {
     if @latest_track.get(descriptor) is some(id) and @tracks[id].end_sample() == @files.size {

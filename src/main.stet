@@ -86,9 +86,9 @@ fn main() -> u8 {
     }
   }
 
-  // A run only gets exit code 0 if it watched a writer.
+  // A run only gets exit code 0 if it watched a writer, and the name never led to another file.
   claim every watch returned history {
-    if result == 0 { verdicts.shows_a_writer(history) }
+    if result == 0 { verdicts.watched_the_log(history) }
   }
 
   options = cli.read<Options>("two-writers") catch e { return cli.report(e) }

@@ -65,4 +65,5 @@ pub data Sample {
   readings: Map<Descriptor, Reading>,
   // The processes that slept while a writer was behind the size. It's empty if no writer was.
   asleep: Set<Pid> = Set(),
+  name_leads_elsewhere: Bool = false,  // The name that the file was given by leads to another.
 }

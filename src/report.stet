@@ -321,6 +321,10 @@ fn verdict_lines(history: History, findings: Findings) -> List<Text> {
     lines.push("Some writers are only safe if they share a position. Sample while they write.")
   }
 
+  if findings.name_passed_at is some(sample) {
+    lines.push("The name passed to another file, which wasn't watched (sample {sample + 1}).")
+  }
+
   if findings.is_incomplete { lines.push("Some descriptors may have been missed.") }
   lines.push(findings.verdict().conclusion)
 

@@ -16,6 +16,7 @@ const flush_pause = 5ms
 const max_retakes = 2
 
 pub type Sampler {
+  path: Path,
   identity: Stat,
   pub readonly processes: List<Process>,
   file: io.File,  // Held open, so that it can be followed through a rename or a removal.
@@ -37,7 +38,7 @@ pub fn Sampler.open(path: Path, pids: [Pid]) -> Sampler {
 
   file = file_details.open_regular_file(path)
   processes = Set.of(pids).map(pid => Process(pid))
-  Sampler { identity: file.stat(), processes, file, start: Clock.monotonic() }
+  Sampler { path, identity: file.stat(), processes, file, start: Clock.monotonic() }
 }
 
 // Disk space that goes missing is only believed if it stays missing.
@@ -50,7 +51,13 @@ pub fn Sampler.sample(edit self) -> Sample {
   }
 
   @latest = sample.file
-  sample
+  Sample { ..sample, name_leads_elsewhere: @name_leads_elsewhere() }
+}
+
+// A name that can't be followed, such as a loop of links, isn't seen to lead anywhere.
+fn Sampler.name_leads_elsewhere(self) -> Bool {
+  named = io.stat(@path) catch _ { return false }
+  named is some(stat) and not stat.is_same_file(@identity)
 }
 
 fn lost_space(before: FileState, after: FileState) -> Bool {

@@ -38,6 +38,17 @@ test "descriptors are found through any hard link, in order, and none on another
   expect sampler.sampled_fds() == [0, 2, 10] and sampler.processes[0].problem is none
 }
 
+test "a name that can't be followed doesn't stop the sampling" {
+  start_process()
+  file_details.make_hard_link("/log", "/kept")
+  open_file(1, "/kept")
+  var sampler = Sampler.open("/log", [70])
+  io.remove("/log")
+  file_details.make_symlink("/log", "/log")
+  sample = sampler.sample()
+  expect sample.readings.size == 1 and not sample.name_leads_elsewhere
+}
+
 test "the same inode number on another device is another file" {
   start_process()
   var sampler = Sampler.open("/log", [70])

@@ -18,6 +18,7 @@ pub data Findings {
   has_undecided_pair: Bool,  // Two writers would collide, unless they share a position.
   sparse_sample: Int?,       // When the file first had holes, if a writer could have made them.
   has_writer: Bool,          // Some sample found a descriptor that can write.
+  name_passed_at: Size?,     // When the file's name first led to another, which wasn't watched.
   is_incomplete: Bool,       // A process couldn't be fully examined.
 }
 
@@ -26,8 +27,12 @@ pub spec fn all_append_or_read(history: History) -> Bool {
   every track in history.tracks { track.descriptor.mode is not :write_only | :read_write }
 }
 
-pub spec fn shows_a_writer(history: History) -> Bool {
+spec fn shows_a_writer(history: History) -> Bool {
   any track in history.tracks { track.descriptor.mode is not :no_access | :read_only }
+}
+
+pub spec fn watched_the_log(history: History) -> Bool {
+  shows_a_writer(history) and history.name_passed_at is none
 }
 
 spec fn are_rivals(history: History, first: Int, second: Int) -> Bool {
@@ -60,12 +65,13 @@ pub fn examine(history: History, is_incomplete: Bool) -> Findings {
   claim result.damage.is_in(history) and not result.damage.blames_own_output(history)
   claim truncations.are_strandings_of(result.strandings, history)
   claim result.has_writer == shows_a_writer(history)
+  claim result.name_passed_at == history.name_passed_at
 
   // Writers that all append are accused of nothing, and leave nothing in doubt if they were
   // watched.
   claim if all_append_or_read(history) {
     result.verdict()
-      == if is_incomplete or not shows_a_writer(history) { :inconclusive } else { :nothing_found }
+      == if is_incomplete or not watched_the_log(history) { :inconclusive } else { :nothing_found }
   }
 
   // With any other writer, a file that ever had a block missing is never given a clean report.
@@ -137,6 +143,7 @@ pub fn examine(history: History, is_incomplete: Bool) -> Findings {
     has_undecided_pair,
     sparse_sample: if has_positioned { first_sparse } else { none },
     has_writer: tracks.any(track => track.descriptor.mode.writes()),
+    name_passed_at: history.name_passed_at,
     is_incomplete,
   }
 }
@@ -159,7 +166,10 @@ pub fn Findings.verdict(self) -> Verdict {
   // The exit code is 1 exactly if the report accuses someone, and is never 0 while there's doubt.
   claim (result.exit_code == 1)
     == (@colliding.size + @strandings.size + @damage.overwrites.size + @damage.zeros.size > 0)
-  claim if @damage.possible_overwrites.size > 0 or not @has_writer { result.exit_code != 0 }
+  claim if @damage.possible_overwrites.size > 0 or not @has_writer or @name_passed_at is not none {
+    result.exit_code != 0
+  }
+
   claim if @has_undecided_pair or @sparse_sample is not none or @behind.size > 0 or @is_incomplete {
     result.exit_code != 0
   }
@@ -173,6 +183,7 @@ pub fn Findings.verdict(self) -> Verdict {
     or @sparse_sample is not none
     or not @behind.is_empty()
     or not @has_writer
+    or @name_passed_at is not none
     or @is_incomplete
   if is_in_doubt { :inconclusive } else { :nothing_found }
 }
