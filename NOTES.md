@@ -1,10 +1,6 @@
 # Notes
 
 ## Open questions
-- Should the tool ask the kernel whether two descriptors share a position (`kcmp`)? The spec speaks
-  only of offsets, so it doesn't. Independent writers that are level at every sample therefore get
-  exit code 0, though half their lines are lost. And two that were told apart and then joined by
-  `dup2` are accused of all that they write afterwards, against rule 5.
 - Is it right to refuse a file that has a write lease, as a file server may hold? Opening it would
   send the holder SIGIO (rule 7). And while the tool has the file open, nobody can take such a
   lease. O_PATH would avoid both, but needs foreign code.

@@ -350,10 +350,19 @@ test "writers that move together seem to share a position" with scenarios {
 
         Verdict
           No sign of writers overwriting each other, or of one left beyond the end.
+          Only safe if they really share a position: D1, D2.
           At risk if anything else writes to the file or truncates it: D1, D2.
 
         """,
     }
+  })
+}
+
+test "appenders that move together are safe either way" with scenarios {
+  with_machine(() => {
+    outcome = watch_pair((append_flags, append_flags), [(10, 10, 10), (30, 30, 30)])
+    expect outcome.exit_code == 0 and outcome.stdout.contains("D1 seems to share one position")
+    expect not outcome.stdout.contains("Only safe")
   })
 }
 

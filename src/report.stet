@@ -328,6 +328,11 @@ fn verdict_lines(history: History, findings: Findings) -> List<Text> {
   if findings.is_incomplete { lines.push("Some descriptors may have been missed.") }
   lines.push(findings.verdict().conclusion)
 
+  // Independent writers in lockstep have the same readings, and lose lines.
+  if findings.verdict() is not :trouble and not findings.sharing.is_empty() {
+    lines.push("Only safe if they really share a position: {labels(findings.sharing)}.")
+  }
+
   var at_risk = List<Size>()
   for id, track in history.tracks {
     if track.descriptor.mode.positioned { at_risk.push(id) }

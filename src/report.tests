@@ -105,6 +105,24 @@ test "a writer that's left behind the end cites its last reading" {
     """)
 }
 
+test "an inconclusive verdict names just the writers that seem to share a position" {
+  modes: List<Mode> = [:write_only, :write_only, :write_only]
+  history = histories.of_rows(modes, [(0, [0, 0, none]), (10, [10, 10, 10])])
+  expect section_of(report_on(history), "Verdict").ends_with("""
+      Inconclusive.
+      Only safe if they really share a position: D1, D2.
+      At risk if anything else writes to the file or truncates it: D1-D3.
+
+    """)
+}
+
+test "a verdict with exit code 1 leaves that line out" {
+  modes: List<Mode> = [:write_only, :write_only, :write_only]
+  report = report_on(histories.of_rows(modes, [(0, [0, 0, 0]), (10, [10, 10, 0])]))
+  expect report.contains("D1 seems to share one position with D2.")
+  expect not report.contains("Only safe")
+}
+
 type Small = Int where 0 <= it <= 9
 
 // Any readings at all, as seeks and reopened descriptors could give.

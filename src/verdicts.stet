@@ -14,6 +14,7 @@ pub data Findings {
   damage: Damage,
   strandings: List<Stranding>,
   colliding: List<Size>,     // Tracks that don't append, and are independent of another writer.
+  sharing: List<Size>,       // Tracks that don't append, and seem to share a position.
   behind: List<Size>,        // Tracks that don't append, and were left short of the file's end.
   has_undecided_pair: Bool,  // Two writers would collide, unless they share a position.
   sparse_sample: Int?,       // When the file first had holes, if a writer could have made them.
@@ -83,6 +84,7 @@ pub fn examine(history: History, is_incomplete: Bool) -> Findings {
 
   tracks = history.tracks
   var has_rival = List.filled(tracks.size, false), has_undecided_pair = false
+  var sharing = Set<Size>()
   for id, track in tracks {
     invariant if all_append_or_read(history) { not has_undecided_pair }
     invariant every other in 0..tracks.size {
@@ -105,6 +107,12 @@ pub fn examine(history: History, is_incomplete: Bool) -> Findings {
 
       has_rival[id] = true
       has_rival[peer.track] = true
+    }
+
+    // Descriptors that share a position have the same mode.
+    if track.descriptor.mode.positioned and not peers.shared.is_empty() {
+      sharing.add(id)
+      sharing.extend(peers.shared.map(peer => peer.track))
     }
 
     if peers.undecided.any(other => positions.could_collide(track, tracks[other])) {
@@ -139,6 +147,7 @@ pub fn examine(history: History, is_incomplete: Bool) -> Findings {
     damage: damage.find(history),
     strandings: truncations.strandings(history),
     colliding,
+    sharing: sharing.keys().sorted(),
     behind,
     has_undecided_pair,
     sparse_sample: if has_positioned { first_sparse } else { none },

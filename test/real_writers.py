@@ -156,6 +156,14 @@ class RealWriters(unittest.TestCase):
         report = self.finish(self.start(self.busy_writers([self.open()] * 2), 200), 0)
         self.assertIn("D1 seems to share one position with D2.", report)
 
+    def test_independent_writers_in_lockstep(self):
+        fds = [self.open(), self.open()]
+        tool = self.start([ME], 2, "2s")
+        let_it_sample_once(tool)
+        for fd in fds:
+            os.write(fd, b"ten bytes\n")
+        self.assertIn("Only safe if they really share a position: D1, D2.", self.finish(tool, 0))
+
     def test_busy_appenders(self):
         pids = self.busy_writers([self.open(os.O_APPEND), self.open(os.O_APPEND)])
         self.finish(self.start(pids, 200), 0)
