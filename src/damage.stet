@@ -4,6 +4,7 @@ import ./evidence { Move, Overwrite, Victim, Zeros }
 import ./history { History }
 import ./positions { Relation }
 import ./readings { Pid }
+import ./slow_writes { has_sharers, may_share, rules_out_own_write, slept_behind }
 import ./spans { Span, SpanMap }
 import ./truncations
 
@@ -30,6 +31,10 @@ pub spec fn Damage.blames_own_output(self, history: History) -> Bool {
   any overwrite in @overwrites { overwrite.blames_own_output(history) }
 }
 
+pub spec fn Damage.blames_slow_write(self, history: History) -> Bool {
+  any overwrite in @overwrites { overwrite.blames_slow_write(history) }
+}
+
 type Likelihood = probable | possible
 
 type Content = written(Move) | hole(Zeros)
@@ -50,6 +55,7 @@ type Replay {
   size_since: Size = 0,                            // The sample at which the size last changed.
 }
   claim @damage.is_in(@history) and not @damage.blames_own_output(@history)
+  claim not @damage.blames_slow_write(@history)
   claim every pair, relation in @relations {
     @history.tracks.get(pair.0) is some(a)
       and @history.tracks.get(pair.1) is some(b)
@@ -60,17 +66,40 @@ type Replay {
     if @contents.has(content) { content.is_in(@history) }
   }
 
+spec fn Replay.has_same_size_until(self, last: Int) -> Bool {
+  every sample in @size_since..=last {
+    @history.files.get(sample)?.size == @history.files.get(last)?.size
+  }
+}
+
+// A forward move over the one step that's being replayed.
+spec fn Replay.is_next(self, write: Move) -> Bool {
+  write.is_in(@history)
+    and write.from < write.to
+    and write.to_sample == write.from_sample + 1
+    and @has_same_size_until(write.from_sample)
+}
+
 pub fn find(history: History) -> Damage {
   claim result.is_in(history)
   claim not result.blames_own_output(history)
+  claim not result.blames_slow_write(history)
 
   var replay = Replay { history }
-  for sample in 1..history.files.size { replay.advance_to(sample) }
+  for sample in 1..history.files.size {
+    invariant replay.has_same_size_until(sample - 1)
+
+    replay.advance_to(sample)
+  }
+
   replay.close_contents()
   replay.damage
 }
 
 fn Replay.advance_to(edit self, sample: Size) {
+  proved require @has_same_size_until(sample - 1)
+  claim @has_same_size_until(sample)
+
   moves = @history.open_at(sample).filter_map(track => Move.into(@history, track, sample))
   writes = @distinct_writes(moves)
   if truncations.at(@history, sample) is none {
@@ -109,7 +138,7 @@ fn Replay.record_holes(edit self, sample: Size) {
 // One forward move for each position that doesn't append. Whoever started furthest on probably
 // reached any common bytes first, and so comes first.
 fn Replay.distinct_writes(edit self, moves: [Move]) -> List<Move> {
-  claim every write in result { moves.has(write) }
+  claim every write in result { moves.has(write) and write.from <= write.to }
 
   var writes = List<Move>()
   for move in moves {
@@ -160,7 +189,7 @@ fn Replay.record_appends(edit self, moves: [Move], writes: [Move]) {
 }
 
 fn Replay.record_write(edit self, write: Move) {
-  proved require write.is_in(@history)
+  proved require @is_next(write)
 
   span = Span { start: write.from, end: write.to }
   for piece in @contents.pieces(span) {
@@ -178,7 +207,7 @@ fn Replay.record_write(edit self, write: Move) {
 
 // Nobody was seen to write `span`, so only the size can show that it held something.
 fn Replay.record_existing_bytes(edit self, span: Span, write: Move) {
-  proved require write.is_in(@history)
+  proved require @is_next(write)
 
   victim = Victim.existing(write.from_sample, @history.files[write.from_sample].size)
   overwrite = Overwrite.supported(span, write, victim) else return
@@ -191,6 +220,16 @@ fn Replay.record_existing_bytes(edit self, span: Span, write: Move) {
 // Linux grows a file before it advances the writer's offset. So a size that's a little ahead of a
 // writer may only be its own unfinished write, and it takes other signs to trust it.
 fn Replay.judge_size_ahead_of(edit self, write: Move) -> Likelihood? {
+  proved require @is_next(write)
+  claim if result == :probable {
+    rules_out_own_write(
+      @history,
+      @history.tracks[write.track],
+      write.from_sample,
+      @history.files[write.from_sample].size,
+    )
+  }
+
   sample = write.from_sample
   file = @history.files[sample]
 
@@ -210,6 +249,18 @@ table likelihood(was_steady: Bool, was_asleep: Bool) -> Likelihood? {
 
 // Whether some sample showed the size ahead of the writer while nobody was writing at its position.
 fn Replay.slept_behind_size(edit self, write: Move) -> Bool {
+  proved require @is_next(write)
+  claim if result {
+    any seen in 0..=write.from_sample {
+      slept_behind(
+        @history,
+        @history.tracks[write.track],
+        seen,
+        @history.files[write.from_sample].size,
+      )
+    }
+  }
+
   history = @history
   track = history.tracks[write.track]
   first = max(@size_since, track.first_sample)
@@ -227,10 +278,31 @@ fn Replay.slept_behind_size(edit self, write: Move) -> Bool {
 // The processes that may have had the writer's position at any of these samples, including its own.
 // One sample isn't enough to go by, since it can miss a descriptor that's being written through.
 fn Replay.possible_sharers(edit self, writer: Size, first: Size, last: Size) -> Set<Pid> {
+  require writer < @history.tracks.size
+  claim every sample in first..=last {
+    has_sharers(result, @history, @history.tracks[writer], sample)
+  }
+
   history = @history
   var sharers = Set<Pid>()
-  for sample in first..=last {
-    for id in history.open_at(sample) {
+  for sample in first..last + 1 {
+    invariant every done in first..sample {
+      has_sharers(sharers, history, history.tracks[writer], done)
+    }
+
+    open = history.open_at(sample)
+    for index, id in open {
+      invariant every done in first..sample {
+        has_sharers(sharers, history, history.tracks[writer], done)
+      }
+
+      invariant every at in 0..index {
+        history.tracks.get(open[at]) is some(track)
+          and if may_share(track, history.tracks[writer], sample) {
+            sharers.has(track.descriptor.pid)
+          }
+      }
+
       pid = history.tracks[id].descriptor.pid
       if not sharers.has(pid) and not @are_apart_by(id, writer, sample) { sharers.add(pid) }
     }
@@ -248,6 +320,7 @@ fn Replay.has_writer_at_end(self, sample: Size) -> Bool {
 
 fn Replay.add(edit self, overwrite: Overwrite) {
   proved require overwrite.is_in(@history) and not overwrite.blames_own_output(@history)
+  proved require not overwrite.blames_slow_write(@history)
 
   track = overwrite.writer.track
   if @latest_overwrite.get(track) is some(index)

@@ -3,6 +3,7 @@
 import ./history { History }
 import ./positions { never_open_together, told_apart }
 import ./readings { Mode, Offset }
+import ./slow_writes { rules_out_own_write }
 import ./spans { Span }
 import ./truncations
 
@@ -21,6 +22,7 @@ pub type Move {
 pub fn Move.into(history: History, track: Size, sample: Size) -> Move? {
   require track < history.tracks.size and sample >= 1
   claim if result is some(move) { move.is_in(history) and move.to_sample == sample }
+  claim if result is some(move) { move.from_sample == sample - 1 and move.from != move.to }
 
   from = (try history.tracks[track].at(sample - 1)).after
   to = (try history.tracks[track].at(sample)).after
@@ -92,6 +94,13 @@ pub spec fn Overwrite.is_in(self, history: History) -> Bool {
 // Its victim was seen writing, but may have had the same position as its writer.
 pub spec fn Overwrite.blames_own_output(self, history: History) -> Bool {
   @victim is :written(other) and not @writer.is_apart_from(other, history)
+}
+
+// It cites a size that may have been an unfinished write at its writer's own position.
+pub spec fn Overwrite.blames_slow_write(self, history: History) -> Bool {
+  @victim is :existing(sample, size)
+    and history.tracks.get(@writer.track) is some(writer)
+    and not rules_out_own_write(history, writer, sample, size)
 }
 
 // The part of `suspect` that the readings support.

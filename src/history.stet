@@ -35,6 +35,12 @@ pub type History {
   // Each track has a reading, and none for a sample that wasn't taken.
   claim every track in @tracks { track.first_sample < track.end_sample() <= @files.size }
 
+  // No track is left out of a sample at which it has a reading.
+  claim @open_tracks.size == @files.size
+  claim every id, track in @tracks {
+    every sample in track.first_sample..track.end_sample() { @open_tracks[sample].has(id) }
+  }
+
   // Tracks are in the order they began.
   claim every later in 0..@tracks.size {
     every id in 0..later { @tracks[id].first_sample <= @tracks[later].first_sample }
@@ -61,4 +67,10 @@ pub fn History.add(edit self, sample: Sample) {
   @asleep.push(sample.asleep)
 }
 
-pub fn History.open_at(self, sample: Int) -> [Size] { @open_tracks[sample] }
+pub fn History.open_at(self, sample: Int) -> [Size] {
+  claim every id, track in @tracks {
+    if track.at(sample) is not none { result.has(id) }
+  }
+
+  @open_tracks[sample]
+}

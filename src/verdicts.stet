@@ -64,6 +64,7 @@ pub fn examine(history: History, is_incomplete: Bool) -> Findings {
   }
 
   claim result.damage.is_in(history) and not result.damage.blames_own_output(history)
+  claim not result.damage.blames_slow_write(history)
   claim truncations.are_strandings_of(result.strandings, history)
   claim result.has_writer == shows_a_writer(history)
   claim result.name_passed_at == history.name_passed_at

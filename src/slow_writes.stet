@@ -1,0 +1,39 @@
+// What it takes to tell a size that's ahead of a writer from its own slow write, in terms of the
+// readings alone. These are only for the claims, and mustn't call the code that they judge.
+import ./history { History, Track }
+import ./positions { told_apart }
+import ./readings { Pid }
+
+// While a write is unfinished, its offset hasn't moved, nobody has reached the size that it made,
+// and its thread is awake. The readings show that one of those wasn't so.
+pub spec fn rules_out_own_write(history: History, writer: Track, sample: Int, size: Int) -> Bool {
+  (writer.at(sample) is some(from)
+      and writer.at(sample + 1) is some(to)
+      and from.after < to.after < size)
+    or (any track in history.tracks {
+      track.descriptor.mode is not :no_access | :read_only and track.at(sample)?.before == size
+    })
+    or any seen in 0..=sample { slept_behind(history, writer, seen, size) }
+}
+
+// The sample showed the size ahead of the writer, and each process was asleep that had a descriptor
+// which hadn't been told apart from it. That includes its own.
+pub spec fn slept_behind(history: History, writer: Track, sample: Int, size: Int) -> Bool {
+  history.files.get(sample)?.size == size
+    and writer.at(sample) is some(reading)
+    and reading.before <= reading.after < size
+    and history.asleep.get(sample) is some(asleep)
+    and has_sharers(asleep, history, writer, sample)
+}
+
+pub spec fn has_sharers(pids: Set<Pid>, history: History, writer: Track, sample: Int) -> Bool {
+  every track in history.tracks {
+    if may_share(track, writer, sample) { pids.has(track.descriptor.pid) }
+  }
+}
+
+pub spec fn may_share(track: Track, writer: Track, sample: Int) -> Bool {
+  track.at(sample) is not none
+    and writer.at(sample) is not none
+    and every earlier in track.first_sample..=sample { not told_apart(track, writer, earlier) }
+}
