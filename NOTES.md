@@ -1,9 +1,9 @@
 # Notes
 
 ## Open questions
-- Is it right to refuse a file that has a write lease, as a file server may hold? Opening it would
-  send the holder SIGIO (rule 7). And while the tool has the file open, nobody can take such a
-  lease. O_PATH would avoid both, but needs foreign code.
+- Should the two signs also be looked for at earlier sizes that the same move passed? Only the last
+  size is judged. So a line that a sleeping writer covers can still be missed, if a sample catches
+  that very write after it has grown the file.
 
 ## Rules that must always hold
 1. Writers that all append are never accused of overwriting each other.
