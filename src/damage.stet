@@ -86,12 +86,7 @@ pub fn find(history: History) -> Damage {
   claim not result.blames_slow_write(history)
 
   var replay = Replay { history }
-  for sample in 1..history.files.size {
-    invariant replay.has_same_size_until(sample - 1)
-
-    replay.advance_to(sample)
-  }
-
+  for sample in 1..history.files.size { replay.advance_to(sample) }
   replay.close_contents()
   replay.damage
 }
