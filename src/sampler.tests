@@ -211,12 +211,11 @@ table Busy   | state: Str {
 // ends. The second process may only hold the file while it writes.
 data SlowWrite { thread: Thread, busy: Busy, stalls: (Count, Count?), rest: Count?, closes: Bool }
 
+// With no state, the stat can't be parsed.
 fn set_state(thread: Thread, state: Str) {
   (pid, id) = threads[thread]
-  Fs.write_file(
-    "/proc/{pid}/task/{id}/stat",
-    "{id} (dispatch) {state} 1 1 1 0 -1 0 0 0 0 0 0 0 0 0 20 0 1 0 500 0\n",
-  )
+  stat = "{id} (dispatch) {state} 1 1 1 0 -1 0 0 0 0 0 0 0 0 0 20 0 1 0 500 0\n"
+  Fs.write_file("/proc/{pid}/task/{id}/stat", if state == "" { "nonsense" } else { stat[..] })
 }
 
 fn set_shared_offset(offset: Int) {
@@ -306,5 +305,6 @@ test "however slow its writes are, and whichever thread makes them, one position
   }
 
   sampler.add_samples(edit history, 1)
+  expect sampler.processes.all(process => not process.has_ended)
   expect verdicts.examine(history, false).verdict() != :trouble
 }
