@@ -1,9 +1,7 @@
 # Notes
 
 ## Open questions
-- Should the two signs also be looked for at earlier sizes that the same move passed? Only the last
-  size is judged. So a line that a sleeping writer covers can still be missed, if a sample catches
-  that very write after it has grown the file.
+None.
 
 ## Rules that must always hold
 1. Writers that all append are never accused of overwriting each other.
@@ -18,6 +16,11 @@
 7. Looking changes nothing: the tool writes to no file and signals no process.
 8. Exit code 0 means that a writer was watched, and that the name was never seen to lead to another
    file.
+9. If a process that's to be watched holds the file throughout a sample, it's listed, or the report
+   says that descriptors may have been missed.
+10. Two processes' readings never join under one descriptor ID.
+11. Unrelated processes that can be examined and never hold the file change no finding, however fast
+    they come and go.
 
 ## Other rules
 - The file is the one that FILE named at the start. It's followed through a rename or a removal, and
@@ -26,8 +29,23 @@
   folder's. A name that can't be followed, as in a folder that's now denied, counts as unused.
 - A process that's missing or can't be read is named in the report, and the others are still
   watched.
-- Children aren't followed. A thread with its own table of descriptors has to be given by its id.
-- Sampling stops early at SIGINT or SIGTERM, or when every process has ended.
+- With no PID every process is watched, and with `--children` the given ones and their descendants.
+  Each sample looks afresh, and never finds the tool itself, a thread or a kernel thread.
+- A thread with its own table of descriptors has to be given by its id. Children belong to the
+  process, so `--children` finds none under the id of a thread other than the main one.
+- A process that reuses a PID is another process. They're told apart by their start times.
+- A found process that's a zombie, or ends while it's read, hasn't been missed.
+- Under `--children`, a process whose parent can't be read may be a descendant, so it counts as one
+  that couldn't be fully examined.
+- If /proc can't be listed, or shows no process, descriptors may have been missed.
+- Descriptors first seen in one sample are numbered by given PIDs first, then by rising PID.
+- "Processes" has the given processes first, and then those that held the file, as they were found.
+  Its last line counts processes, so a PID that was reused can be there twice.
+- In a command, a character is a Unicode code point. Line separators and direction marks count as
+  control characters, bytes that aren't UTF-8 show as U+FFFD, and empty arguments at the end are
+  left out.
+- Sampling stops early at SIGINT or SIGTERM, or, if PIDs were given, when every watched process has
+  ended.
 - A descriptor that's absent from a sample, or changes its mode, comes back under a new ID.
 - An offset that goes back during a sample isn't compared with that sample's size, since the writer
   may have started its log again meanwhile. One that stays beyond the end shows at the next sample.
