@@ -3,7 +3,7 @@
 import ./evidence { Move, Overwrite, Victim, Zeros }
 import ./history { History }
 import ./positions { Relation }
-import ./readings { Pid }
+import ./readings { ProcessId }
 import ./slow_writes { has_sharers, may_share, rules_out_own_write, slept_behind }
 import ./spans { Span, SpanMap }
 import ./truncations
@@ -272,14 +272,14 @@ fn Replay.slept_behind_size(edit self, write: Move) -> Bool {
 
 // The processes that may have had the writer's position at any of these samples, including its own.
 // One sample isn't enough to go by, since it can miss a descriptor that's being written through.
-fn Replay.possible_sharers(edit self, writer: Size, first: Size, last: Size) -> Set<Pid> {
+fn Replay.possible_sharers(edit self, writer: Size, first: Size, last: Size) -> Set<ProcessId> {
   require writer < @history.tracks.size
   claim every sample in first..=last {
     has_sharers(result, @history, @history.tracks[writer], sample)
   }
 
   history = @history
-  var sharers = Set<Pid>()
+  var sharers = Set<ProcessId>()
   for sample in first..last + 1 {
     invariant every done in first..sample {
       has_sharers(sharers, history, history.tracks[writer], done)
@@ -294,12 +294,12 @@ fn Replay.possible_sharers(edit self, writer: Size, first: Size, last: Size) -> 
       invariant every at in 0..index {
         history.tracks.get(open[at]) is some(track)
           and if may_share(track, history.tracks[writer], sample) {
-            sharers.has(track.descriptor.pid)
+            sharers.has(track.descriptor.process)
           }
       }
 
-      pid = history.tracks[id].descriptor.pid
-      if not sharers.has(pid) and not @are_apart_by(id, writer, sample) { sharers.add(pid) }
+      process = history.tracks[id].descriptor.process
+      if not sharers.has(process) and not @are_apart_by(id, writer, sample) { sharers.add(process) }
     }
   }
 

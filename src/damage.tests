@@ -1,6 +1,6 @@
 import ./histories { Row }
 import ./kernel { Kernel }
-import ./readings { Descriptor, FileState, Mode, Offset, Pid, Reading, Sample }
+import ./readings { Descriptor, FileState, Mode, Offset, Pid, Pid, Reading, Sample }
 
 type Fd = Int where 0 <= it <= 3
 type Count = Int where 1 <= it <= 6
@@ -115,7 +115,7 @@ test "a line is reported even if the process that added it isn't watched" {
 }
 
 test "a write that's caught halfway doesn't overwrite itself" {
-  descriptor = Descriptor { pid: 7, fd: 1, mode: :write_only }
+  descriptor = Descriptor { process: ProcessId { pid: 7 }, fd: 1, mode: :write_only }
   var history = History()
   for index, (size, offset) in [(40, 0), (150, 100), (150, 100), (290, 200), (300, 300)] {
     history.add(Sample {
@@ -178,11 +178,14 @@ fn judged(looks: [Look], second_mode: Mode = :write_only) -> (List<Span>, List<S
     var readings = Map<Descriptor, Reading>()
     for (pid, mode, offset) in [(1, Mode.write_only, first), (2, second_mode, second)] {
       at = offset else continue
-      readings[Descriptor { pid, fd: 1, mode }] = Reading { before: at, after: at }
+      readings[Descriptor { process: ProcessId { pid }, fd: 1, mode }] = Reading {
+        before: at,
+        after: at,
+      }
     }
 
     file = FileState { time: 100ms * index, size, allocated: size }
-    history.add(Sample { file, readings, asleep: Set.of(asleep) })
+    history.add(Sample { file, readings, asleep: Set.of(asleep.map(pid => ProcessId { pid })) })
   }
 
   damage = find(history)
@@ -377,7 +380,7 @@ test "one position that keeps writing during its samples does no damage" (gaps: 
     readings = Map.of(
       [0, 1],
       fd => (
-        Descriptor { pid: 7, fd, mode: :write_only },
+        Descriptor { process: ProcessId { pid: 7 }, fd, mode: :write_only },
         Reading { before: seen[fd], after: seen[fd + 3] },
       ),
     )
@@ -438,12 +441,12 @@ test "whatever is read, each range cites readings that were taken" (samples: Lis
     var readings = Map<Descriptor, Reading>()
     for fd, mode in [Mode.write_only, Mode.read_write, Mode.append_only] {
       (before, after) = wild.offsets[fd] else continue
-      readings[Descriptor { pid: 7, fd, mode }] = Reading { before, after }
+      readings[Descriptor { process: ProcessId { pid: 7 }, fd, mode }] = Reading { before, after }
     }
 
     file = FileState { time: 1s * history.files.size, size: wild.size, allocated: wild.allocated }
     asleep: List<Pid> = if wild.is_asleep { [7] } else { [] }
-    history.add(Sample { file, readings, asleep: Set.of(asleep) })
+    history.add(Sample { file, readings, asleep: Set.of(asleep.map(pid => ProcessId { pid })) })
   }
 
   damage = find(history)

@@ -1,5 +1,5 @@
 // Every reading of a run. Samples and tracks are known by their indexes here.
-import ./readings { Descriptor, FileState, Pid, Reading, Sample }
+import ./readings { Descriptor, FileState, ProcessId, Reading, Sample }
 
 // One descriptor over an unbroken run of samples. If it's missing from a sample or changes its
 // mode, it may have been reopened, so it starts a new track.
@@ -25,8 +25,8 @@ pub fn Track.at(self, sample: Int) -> Reading? {
 }
 
 pub type History {
-  pub readonly files: List<FileState> = [],  // One for each sample.
-  pub readonly asleep: List<Set<Pid>> = [],  // Likewise.
+  pub readonly files: List<FileState> = [],        // One for each sample.
+  pub readonly asleep: List<Set<ProcessId>> = [],  // Likewise.
   pub readonly tracks: List<Track> = [],
   pub readonly name_passed_at: Size? = none,  // When the name first led to another file.
   open_tracks: List<List<Size>> = [],         // Those with a reading, for each sample.

@@ -1,7 +1,7 @@
 // A model of Linux for tests: one file that remembers who wrote each byte, and the open file
 // descriptions on it. It follows write(2) and truncate(2), and uses none of the analysis.
 import ./history { History }
-import ./readings { Descriptor, FileState, Mode, Reading, Sample }
+import ./readings { Descriptor, FileState, Mode, ProcessId, Reading, Sample }
 
 pub type Byte = hole | original | by(position: Int)
 
@@ -57,11 +57,14 @@ pub fn Kernel.sample(edit self, times: Int = 1) {
     var readings = Map<Descriptor, Reading>()
     for fd, id in @position_of {
       Position { mode, offset } = @positions[id]
-      readings[Descriptor { pid: 7, fd, mode }] = Reading { before: offset, after: offset }
+      readings[Descriptor { process: ProcessId { pid: 7 }, fd, mode }] = Reading {
+        before: offset,
+        after: offset,
+      }
     }
 
     allocated = @bytes.count(byte => byte != :hole)
     file = FileState { time: 100ms * @history.files.size, size: @bytes.size, allocated }
-    @history.add(Sample { file, readings, asleep: Set.of([7]) })
+    @history.add(Sample { file, readings, asleep: Set.of([ProcessId { pid: 7 }]) })
   }
 }

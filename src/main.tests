@@ -257,6 +257,19 @@ test "a descriptor that's replaced during a sample never gives another file's of
   })
 }
 
+test "a process that takes over an id during a sample never gives its offset" with scenarios {
+  with_machine(() => {
+    set_process(70, "dispatch")
+    open_file(70, 1, "/log", append_flags, 10)
+    outcome = sample_during(each(1..=file_operations), "70", () => {
+      set_process(70, "stranger", start_time: 900)
+      set_offset(70, 1, append_flags, 777)
+    })
+
+    expect outcome.stdout.contains("777") == outcome.stdout.contains("stranger")
+  })
+}
+
 test "a descriptor that's closed during a sample is no problem" with scenarios {
   with_machine(() => {
     set_process(70, "dispatch")

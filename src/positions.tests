@@ -1,8 +1,8 @@
-import ./readings { Descriptor, Mode, Offset }
+import ./readings { Descriptor, Mode, Offset, ProcessId }
 
 fn busy(readings: [(Offset, Offset)], mode: Mode = :write_only, first_sample: Size = 0) -> Track {
   Track {
-    descriptor: Descriptor { pid: 7, fd: 1, mode },
+    descriptor: Descriptor { process: ProcessId { pid: 7 }, fd: 1, mode },
     first_sample,
     readings: readings.map(((before, after)) => Reading { before, after }),
   }

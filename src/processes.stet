@@ -3,7 +3,7 @@
 import io
 import system { Stat }
 import ./proc_text { FdInfo, TaskStat }
-import ./readings { Pid }
+import ./readings { Pid, ProcessId }
 
 pub type Process {
   pub readonly pid: Pid,
@@ -15,6 +15,18 @@ pub type Process {
 }
 
 pub fn Process.new(pid: Pid) -> Process { Process { pid, thread: pid } }
+
+pub fn Process.id(self) -> ProcessId { ProcessId { pid: @pid, start_time: @start_time else 0 } }
+
+// If so, all that has been read under its PID was its own.
+pub fn Process.still_has_its_pid(edit self) -> Bool {
+  main = read_stat(@pid, @pid) catch e {
+    @note_failure(e)
+    return false
+  }
+
+  main is some(stat) and stat.start_time == @start_time
+}
 
 // The numbers of the descriptors that it holds on `file`.
 pub fn Process.descriptors_on(edit self, file: Stat) -> List<Int> {

@@ -40,7 +40,10 @@ pub fn Mode.of_flags(flags: u32) -> Mode {
   }
 }
 
-pub data Descriptor { pid: Pid, fd: Int, mode: Mode }
+// The start time tells a process from a later one that reuses its PID.
+pub data ProcessId { pid: Pid, start_time: u64 = 0 }
+
+pub data Descriptor { process: ProcessId, fd: Int, mode: Mode }
 
 // Writers keep running while they're sampled, so each offset is read twice: once before the file's
 // size and once after it. Unless it went back, it lay between the two when the size was read.
@@ -64,6 +67,6 @@ pub data Sample {
   file: FileState,
   readings: Map<Descriptor, Reading>,
   // The processes that slept while a writer was behind the size. It's empty if no writer was.
-  asleep: Set<Pid> = Set(),
+  asleep: Set<ProcessId> = Set(),
   name_leads_elsewhere: Bool = false,  // The name that the file was given by leads to another.
 }

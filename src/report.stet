@@ -52,7 +52,7 @@ fn label(track: Int) -> Text { "D{track + 1}" }
 
 fn full_label(history: History, track: Int) -> Text {
   descriptor = history.tracks[track].descriptor
-  "{label(track)} (pid {descriptor.pid}, fd {descriptor.fd})"
+  "{label(track)} (pid {descriptor.process.pid}, fd {descriptor.fd})"
 }
 
 // Shortens each run of three or more tracks, since a server may have hundreds of workers.
@@ -94,14 +94,14 @@ fn summary(history: History) -> Text {
 
 fn descriptor_lines(history: History, processes: [Process]) -> List<Text> {
   if history.tracks.is_empty() { return ["None was found on the file."] }
-  names = Map.of(processes, process => (process.pid, process.name))
+  names = Map.of(processes, process => (process.id(), process.name))
   var rows: List<List<Text>> = [["ID", "PID", "PROCESS", "FD", "MODE", "SAMPLES", "OFFSET"]]
   for id, track in history.tracks {
     descriptor = track.descriptor
     rows.push([
       label(id),
-      "{descriptor.pid}",
-      names.get(descriptor.pid) else panic("only the given processes are sampled"),
+      "{descriptor.process.pid}",
+      names.get(descriptor.process) else panic("only the given processes are sampled"),
       "{descriptor.fd}",
       descriptor.mode.label,
       "{track.first_sample + 1}-{track.end_sample()}",

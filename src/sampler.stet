@@ -6,7 +6,7 @@ import system { Stat }
 import tasks
 import ./proc_text
 import ./processes { Process }
-import ./readings { Descriptor, FileState, Offset, Pid, Reading, Sample }
+import ./readings { Descriptor, FileState, Offset, Pid, ProcessId, Reading, Sample }
 
 const bytes_per_block = 512  // The unit of st_blocks.
 
@@ -76,13 +76,17 @@ fn Sampler.read_sample(edit self) -> Sample {
   file = @file_state()
   second_pass = found.map(((owner, fd)) => @processes[owner].inspect(fd, @identity))
 
-  // A descriptor that was closed or replaced meanwhile has no reading in this sample.
+  // A descriptor that was closed or replaced meanwhile has no reading in this sample, and nor has
+  // one whose PID may have passed to another process.
+  var owners = Set.of(found.map(((owner, _)) => owner))
+  owners.retain(owner => @processes[owner].still_has_its_pid())
   var readings = Map<Descriptor, Reading>(), behind = List<Behind>()
   for index, (owner, fd) in found {
+    if not owners.has(owner) { continue }
     before = first_pass[index] else continue
     after = second_pass[index] else continue
     if before.mode != after.mode or not @processes[owner].holds(fd, @identity) { continue }
-    descriptor = Descriptor { pid: @processes[owner].pid, fd, mode: after.mode }
+    descriptor = Descriptor { process: @processes[owner].id(), fd, mode: after.mode }
     reading = Reading { before: before.offset, after: after.offset }
     readings[descriptor] = reading
     if after.mode.positioned and reading.is_behind(file.size) {
@@ -98,12 +102,12 @@ data Behind { owner: Int, fd: Int, offset: Offset }
 
 // The order matters. If a write had grown the file when the size was read, and its process is
 // asleep after that, then the write has ended, and an offset that's read later still has moved.
-fn Sampler.find_sleepers(edit self, behind: [Behind]) -> Set<Pid> {
+fn Sampler.find_sleepers(edit self, behind: [Behind]) -> Set<ProcessId> {
   if behind.is_empty() { return Set() }
-  var asleep = Set<Pid>()
+  var asleep = Set<ProcessId>()
   for process in @processes {
     if process.is_asleep() {
-      asleep.add(process.pid)
+      asleep.add(process.id())
     } else if process.problem is not none {
       return Set()  // It may be writing through a descriptor that was missed, at any position.
     }
@@ -111,8 +115,8 @@ fn Sampler.find_sleepers(edit self, behind: [Behind]) -> Set<Pid> {
 
   for writer in behind {
     edit process = @processes[writer.owner]
-    if asleep.has(process.pid) and process.inspect(writer.fd, @identity)?.offset != writer.offset {
-      _ = asleep.swap_remove(process.pid)
+    if asleep.has(process.id()) and process.inspect(writer.fd, @identity)?.offset != writer.offset {
+      _ = asleep.swap_remove(process.id())
     }
   }
 

@@ -237,7 +237,7 @@ test "a process is asleep if each of its threads is sleeping, stopped or has exi
   set_state(1, "S")
   set_state(each(0, 1), state)
   var sampler = Sampler.open("/log", [70])
-  expect sampler.sample().asleep.has(70) == (state is "S" | "T" | "t" | "Z" | "X")
+  expect sampler.sample().asleep.any(id => id.pid == 70) == (state is "S" | "T" | "t" | "Z" | "X")
 }
 
 test "a process isn't asleep if a thread's state is denied, or has gone since the listing" {
@@ -259,7 +259,7 @@ test "nobody counts as asleep while a process whose descriptors can't be read is
   io.make_folders("/proc/71/task/71/fd")
   Fs.denied = ["/proc/71/task/71/fd"]
   var sampler = Sampler.open("/log", [70, 71, 99])  // The last one is missing.
-  expect sampler.sample().asleep.keys() == asleep
+  expect sampler.sample().asleep.map(id => id.pid) == asleep
 }
 
 test "threads aren't looked at unless a writer is behind" {

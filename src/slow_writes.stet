@@ -2,7 +2,7 @@
 // readings alone. These are only for the claims, and mustn't call the code that they judge.
 import ./history { History, Track }
 import ./positions { told_apart }
-import ./readings { Pid }
+import ./readings { ProcessId }
 
 // While a write is unfinished, its offset hasn't moved, nobody has reached the size that it made,
 // and its thread is awake. The readings show that one of those wasn't so.
@@ -26,9 +26,14 @@ pub spec fn slept_behind(history: History, writer: Track, sample: Int, size: Int
     and has_sharers(asleep, history, writer, sample)
 }
 
-pub spec fn has_sharers(pids: Set<Pid>, history: History, writer: Track, sample: Int) -> Bool {
+pub spec fn has_sharers(
+  processes: Set<ProcessId>,
+  history: History,
+  writer: Track,
+  sample: Int,
+) -> Bool {
   every track in history.tracks {
-    if may_share(track, writer, sample) { pids.has(track.descriptor.pid) }
+    if may_share(track, writer, sample) { processes.has(track.descriptor.process) }
   }
 }
 

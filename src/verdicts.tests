@@ -1,6 +1,6 @@
 import ./histories { Row }
 import ./kernel { Kernel }
-import ./readings { Descriptor, FileState, Mode, Reading, Sample }
+import ./readings { Descriptor, FileState, Mode, ProcessId, Reading, Sample }
 
 test "holes from before the first sample only matter if a writer doesn't append" {
   (mode, verdict) =
@@ -9,7 +9,10 @@ test "holes from before the first sample only matter if a writer doesn't append"
   history.add(Sample {
     file: FileState { time: 0s, size: 5_000_000, allocated: 4096 },
     readings: Map.of_pairs([
-      (Descriptor { pid: 7, fd: 1, mode }, Reading { before: 5_000_000, after: 5_000_000 }),
+      (
+        Descriptor { process: ProcessId { pid: 7 }, fd: 1, mode },
+        Reading { before: 5_000_000, after: 5_000_000 },
+      ),
     ]),
   })
 
@@ -76,7 +79,8 @@ test "appenders and readers are never in trouble, whatever is read" (
   for look in looks {
     var readings = Map<Descriptor, Reading>()
     for fd, mode in [Mode.append_only, Mode.read_append, Mode.read_only] {
-      readings[Descriptor { pid: 7, fd, mode }] = look.readings[fd] else continue
+      readings[Descriptor { process: ProcessId { pid: 7 }, fd, mode }] =
+        look.readings[fd] else continue
     }
 
     file = FileState { time: 1s * history.files.size, size: look.size, allocated: look.allocated }
