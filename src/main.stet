@@ -1,4 +1,4 @@
-// two-writers FILE PID...
+// two-writers FILE [PID...]
 //
 // Samples the descriptors that the processes hold on the file, and then reports on them.
 import cli
@@ -8,6 +8,7 @@ import sockets
 import ./history { History }
 import ./readings { Pid }
 import ./report
+import ./roster { Scope }
 import ./sampler { Sampler }
 import ./truncations
 import ./verdicts
@@ -27,14 +28,13 @@ claim never uses files except [
 // Opening a file makes the kernel signal whoever holds a write lease on it, which may kill them.
 claim before file_details.open_regular_file(path) { sampler.has_write_lease(path) returned false }
 
-type Pids = List<Pid> where it.size > 0
 type SampleCount = Int where it >= 1
 type Interval = Duration where it > 0s, "must be more than 0"
 
 // Finds processes that are set up to overwrite each other's output in FILE.
 data Options {
   file: cli.File,
-  pids: Pids,
+  pids: List<Pid>,             // the processes to watch; with none, every process
   samples: SampleCount = 50,   // how many samples to take; Ctrl-C reports early
   interval: Interval = 100ms,  // how long to wait between samples
   readings: Bool,              // also print every reading
@@ -44,15 +44,17 @@ Options is cli.Cli {
   file as "FILE", pids as "PID", samples as "-n --samples", interval as "-i --interval"
 }
 
+fn Options.scope(self) -> Scope {
+  if @pids.is_empty() { :everyone } else { :given }
+}
+
 // Stops early at a signal, or once no process is left.
 fn watch(edit sampler: Sampler, samples: SampleCount, interval: Interval) -> History {
   sockets.receive_signals([:int, :term], signals => {
     var history = History()
     loop {
       history.add(sampler.sample())
-      if history.files.size == samples or sampler.processes.all(process => process.has_ended) {
-        break
-      }
+      if history.files.size == samples or sampler.roster.has_ended() { break }
 
       if signals.next(wait: interval) is not none { break }
     }
@@ -62,11 +64,10 @@ fn watch(edit sampler: Sampler, samples: SampleCount, interval: Interval) -> His
 }
 
 fn run(path: Path, options: Options) -> u8 {
-  var sampler = Sampler.open(path, options.pids)
+  var sampler = Sampler.open(path, options.pids, options.scope())
   history = watch(edit sampler, options.samples, options.interval)
-  is_incomplete = sampler.processes.any(process => process.problem is not none)
-  findings = verdicts.examine(history, is_incomplete)
-  text = report.describe(history, sampler.processes, findings, options.readings)
+  findings = verdicts.examine(history, sampler.roster.is_incomplete())
+  text = report.describe(history, sampler.roster, findings, options.readings)
   io.with_stdout(add => add(text))
   findings.verdict().exit_code
 }

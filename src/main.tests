@@ -181,7 +181,7 @@ test "a process's name can't control the terminal" with scenarios {
 test "a wrong command line or file exits with 2" with scenarios {
   with_machine(() => {
     for arguments in [
-      "", "/log", "/log 0", "/log x", "/log 2147483648", "/log 1 -n 0", "/log 1 -i 0s", "/ 1",
+      "", "/log 0", "/log x", "/log 2147483648", "/log 1 -n 0", "/log 1 -i 0s", "/ 1",
     ] {
       expect run_command(arguments).exit_code == 2
     }
@@ -664,5 +664,174 @@ test "whatever happens to the name, a run is clean exactly if it never led to an
     } else {
       expect outcome.exit_code == 0 and not outcome.stdout.contains("another file")
     }
+  })
+}
+
+// From here on, the tool finds the processes itself.
+
+const read_flags = "0100000"
+const kernel_thread_flag = 0x20_0000
+
+// The tool is process 99, and has the log open.
+fn with_tool_in_proc(scene: fn()) {
+  with_machine(() => {
+    set_process(99, "two-writers")
+    open_file(99, 3, "/log", read_flags, 0)
+    write_file("/proc/self/stat", "99 (two-writers) R")
+    scene()
+  })
+}
+
+fn end_process(pid: Int) {
+  main_host().run_function(() => io.remove_tree("/proc/{pid}") catch e { panic("{e}") })
+}
+
+fn deny(pid: Int, name: Str) {
+  main_host()
+    .run_function(() => io.make_folders("/proc/{pid}/task/{pid}/fd") catch e { panic("{e}") })
+  main_host().edit_disk(disk => disk.denied.push("/proc/{pid}/task/{pid}/{name}"))
+}
+
+// Runs the tool, and calls `step` after each sample but the last, with its number.
+fn watch_steps(arguments: Str, samples: Int, step: fn(Int)) -> CommandResult {
+  tool = start_command("{arguments} -n {samples} -i 1s")
+  scenarios.wait(500ms)
+  for sample in 1..samples {
+    step(sample)
+    scenarios.wait(1s)
+  }
+
+  exit_code = tool.wait_for_exit(1m) else panic("the tool didn't end")
+  CommandResult { exit_code, stdout: tool.stdout(), stderr: tool.stderr() }
+}
+
+fn section(outcome: CommandResult, title: Str) -> List<Text> {
+  (_, some(rest)) = outcome.stdout.cut_text("\n{title}\n") else return []
+  rest.cut_text("\n\n").0.lines().map(line => "{line.trim_start()}")
+}
+
+// Each row of "Descriptors", with one space between its cells.
+fn rows(outcome: CommandResult) -> List<Text> {
+  section(outcome, "Descriptors")[1..].map(line => line.words().list().join(" "))
+}
+
+test "with no PID, a missing file, a folder or no file is an error" with scenarios {
+  with_tool_in_proc(() => {
+    write_file("/here/depot.log.1", "van 4 left\n")
+    write_file("/here/logs/depot.log", "van 4 left\n")
+    for (arguments, reason) in [("depot.log", "depot.log"), ("logs -n 1", "folder"), ("", "FILE")] {
+      outcome = run_command(arguments)
+      expect outcome.exit_code == 2 and outcome.stdout == "" and outcome.stderr.contains(reason)
+    }
+  })
+}
+
+test "with no PID and no holder, every sample is taken and the tool isn't found" with scenarios {
+  with_tool_in_proc(() => {
+    expect run_command("/log -n 3") == CommandResult {
+      exit_code: 3,
+      stdout: """
+        3 samples over 0.2s. Size 10 -> 10.
+
+        Descriptors
+          None was found on the file.
+
+        Verdict
+          No writer was found on the file.
+          Inconclusive.
+
+        """,
+    }
+  })
+}
+
+test "a job that starts during the run is found, and accused unless it appends" with scenarios {
+  (flags, mode) = each((write_flags, "write"), (append_flags, "append"))
+  with_tool_in_proc(() => {
+    set_process(70, "dispatch")
+    open_file(70, 1, "/log", append_flags, 10)
+    outcome = watch_steps("/log", 5, sample => {
+      set_process(200 + sample, "unrelated")
+      end_process(199 + sample)
+      if sample == 2 {
+        set_process(60, "export")
+        open_file(60, 3, "/log", flags, 0)
+      }
+
+      if sample == 3 { set_offset(60, 3, flags, 5) }
+      if sample == 4 { end_process(60) }
+    })
+
+    expect rows(outcome)
+      == ["D1 70 dispatch 1 append 1-5 10 -> 10", "D2 60 export 3 {mode} 3-4 0 -> 5"]
+    expect section(outcome, "Processes") == ["60 ended while it was watched."]
+    expect outcome.exit_code == if mode == "write" { 1 } else { 0 }
+    expect section(outcome, "Probably overwritten")
+        .has("Bytes 0-4 (5 bytes), by D2 (pid 60, fd 3).")
+      == (mode == "write")
+  })
+}
+
+test "a process that reuses a PID is found at once, under its own ID" with scenarios {
+  with_tool_in_proc(() => {
+    set_process(700, "first")
+    open_file(700, 3, "/log", append_flags, 500)
+    outcome = watch_steps("/log", 2, _ => {
+      set_process(700, "second", start_time: 900)
+      set_offset(700, 3, append_flags, 900)
+    })
+
+    expect rows(outcome)
+      == ["D1 700 first 3 append 1-1 500 -> 500", "D2 700 second 3 append 2-2 900 -> 900"]
+    expect section(outcome, "Processes") == ["700 ended while it was watched."]
+  })
+}
+
+test "those that deny access share a line, without kernel threads or zombies" with scenarios {
+  (count, line) = each(
+    (1, "1 other process couldn't be fully examined: 1."),
+    (5, "5 other processes couldn't be fully examined: 1, 20, 31, 412, 977."),
+    (7, "7 other processes couldn't be fully examined: 1, 20, 31, 412, 977 and 2 more."),
+  )
+
+  with_tool_in_proc(() => {
+    set_process(70, "dispatch")
+    open_file(70, 1, "/log", append_flags, 10)
+    for pid in [1, 20, 31, 412, 977, 1200, 1300].first_items(count) {
+      set_process(pid, "private")
+      deny(pid, if pid is 31 | 412 { "stat" } else { "fd" })
+    }
+
+    for pid in 100..140 {
+      set_process(pid, "kworker", flags: kernel_thread_flag)
+      deny(pid, "fd")
+    }
+
+    set_process(5, "zombie", flags: exiting_flag, state: "Z")
+    deny(5, "fd")
+    outcome = run_command("/log -n 3")
+    expect outcome.exit_code == 3 and section(outcome, "Processes") == [line]
+    expect section(outcome, "Verdict")
+      == ["Some descriptors may have been missed.", "Inconclusive."]
+  })
+}
+
+test "if the processes can't be listed, descriptors may have been missed" with scenarios {
+  with_machine(() => {
+    fault = each("missing", "empty", "denied")
+    if fault != "missing" { write_file("/proc/version", "") }
+    outcome = if fault == "denied" {
+      set_process(70, "dispatch")
+      watch_steps("/log", 3, sample => {
+        main_host().edit_disk(disk => {
+          disk.denied = if sample == 1 { ["/proc"] } else { [] }
+        })
+      })
+    } else {
+      run_command("/log -n 3")
+    }
+
+    expect outcome.exit_code == 3 and outcome.stdout.starts_with("3 samples")
+    expect section(outcome, "Verdict").has("Some descriptors may have been missed.")
   })
 }

@@ -19,10 +19,12 @@ pub data TaskStat {
   activity: Activity,
   start_time: u64,
   is_exiting: Bool,
+  is_kernel_thread: Bool,
   thread_count: u64,
 }
 
 const pf_exiting = 0x4
+const pf_kthread = 0x20_0000
 
 // The number on the first line of an fdinfo file that starts with `label`.
 fn fdinfo_number(text: [u8], label: Str, radix: Int) -> Int? {
@@ -55,7 +57,15 @@ pub fn parse_stat(text: [u8]) -> TaskStat? {
   thread_count = try (try fields.get(20 - 3)).to_u64()
   start_time = try (try fields.get(22 - 3)).to_u64()
   is_exiting = (flags & pf_exiting) != 0
-  TaskStat { name: name.utf8_lossy(), activity, start_time, is_exiting, thread_count }
+  is_kernel_thread = (flags & pf_kthread) != 0
+  TaskStat {
+    name: name.utf8_lossy(),
+    activity,
+    start_time,
+    is_exiting,
+    is_kernel_thread,
+    thread_count,
+  }
 }
 
 // The inodes that /proc/locks shows with a write lease, in lines such as

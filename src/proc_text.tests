@@ -31,6 +31,7 @@ test "a process's name can't shift the fields of its stat" (name: Text, is_exiti
     activity: :asleep,
     start_time: 45840,
     is_exiting,
+    is_kernel_thread: false,
     thread_count: 1,
   }
 }

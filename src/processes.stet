@@ -7,14 +7,25 @@ import ./readings { Pid, ProcessId }
 
 pub type Process {
   pub readonly pid: Pid,
+  pub readonly is_given: Bool,
   pub readonly name: Text = "",
+  pub readonly is_listed: Bool = false,  // Some sample has a reading of it.
   pub readonly has_ended: Bool = false,
   pub readonly problem: Text? = none,  // Why some of its descriptors may have been missed.
   start_time: u64? = none,
   thread: Pid,  // The thread through which the descriptors are read.
 }
 
-pub fn Process.new(pid: Pid) -> Process { Process { pid, thread: pid } }
+pub fn Process.new(pid: Pid) -> Process { Process { pid, is_given: true, thread: pid } }
+
+pub fn Process.found(pid: Pid, stat: TaskStat, problem: Text?) -> Process {
+  Process { pid, is_given: false, problem, start_time: stat.start_time, thread: pid }
+}
+
+// Whether the report may give it a line of its own.
+pub fn Process.is_named(self) -> Bool { @is_given or @is_listed }
+
+pub fn Process.note_reading(edit self) { @is_listed = true }
 
 pub fn Process.id(self) -> ProcessId { ProcessId { pid: @pid, start_time: @start_time else 0 } }
 
@@ -118,8 +129,21 @@ fn Process.note_failure(edit self, failure: io.Error) {
   if not is_gone { @problem = failure.unquoted() }
 }
 
-fn list_threads(pid: Pid) -> List<Pid> {
-  io.list_names("/proc/{pid}/task").filter_map(name => Pid.of(try name.to_int()))
+// Every process but this one, by rising PID. Linux leaves threads out of the listing.
+pub fn list_others() -> List<Pid> {
+  pids = list_ids("/proc")
+  if pids.is_empty() { fail io.error("/proc", :unsupported) }  // It isn't mounted.
+
+  // This is its PID as /proc numbers them, which getpid's needn't be.
+  own_stat = io.read("/proc/self/stat") catch io.Error { reason: :missing, .. } { List<u8>() }
+  own_pid = own_stat.cut(' ').0.to_int()
+  pids.filter(pid => pid != own_pid).sorted()
+}
+
+fn list_threads(pid: Pid) -> List<Pid> { list_ids("/proc/{pid}/task") }
+
+fn list_ids(folder: Path) -> List<Pid> {
+  io.list_names(folder).filter_map(name => Pid.of(try name.to_int()))
 }
 
 fn is_running(pid: Pid, thread: Pid) -> Bool {
@@ -127,7 +151,7 @@ fn is_running(pid: Pid, thread: Pid) -> Bool {
 }
 
 // Returns none if there's no such thread.
-fn read_stat(pid: Pid, thread: Pid) -> TaskStat? {
+pub fn read_stat(pid: Pid, thread: Pid) -> TaskStat? {
   path: Path = "/proc/{pid}/task/{thread}/stat"
   text = io.read(path) catch e {
     // A thread that goes between the open and the read gives ESRCH, which isn't `missing`.

@@ -6,21 +6,22 @@ import ./history { History }
 import ./positions { Peer }
 import ./processes { Process }
 import ./readings { Reading }
+import ./roster { Roster }
 import ./spans { Span }
 import ./truncations { Stranding }
 import ./verdicts { Findings }
 
 pub fn describe(
   history: History,
-  processes: [Process],
+  roster: Roster,
   findings: Findings,
   shows_readings: Bool,
 ) -> Text {
   require history.files.size > 0
 
   var text = summary(history)
-  text += section("Descriptors", descriptor_lines(history, processes))
-  text += section("Processes", processes.filter_map(process => process_line(process)))
+  text += section("Descriptors", descriptor_lines(history, roster.processes))
+  text += section("Processes", process_lines(roster))
   if shows_readings { text += section("Readings", reading_lines(history)) }
   text += section("Positions", position_lines(history))
   text += section(
@@ -101,7 +102,7 @@ fn descriptor_lines(history: History, processes: [Process]) -> List<Text> {
     rows.push([
       label(id),
       "{descriptor.process.pid}",
-      names.get(descriptor.process) else panic("only the given processes are sampled"),
+      names.get(descriptor.process) else panic("a process with a reading is kept"),
       "{descriptor.fd}",
       descriptor.mode.label,
       "{track.first_sample + 1}-{track.end_sample()}",
@@ -112,7 +113,23 @@ fn descriptor_lines(history: History, processes: [Process]) -> List<Text> {
   unicode.format_table(rows, []).lines().map(line => "{line}")
 }
 
+const max_pids_shown = 5
+
+fn process_lines(roster: Roster) -> List<Text> {
+  var lines = roster.processes.filter_map(process => process_line(process))
+  others = roster.unexamined_others()
+  if not others.is_empty() {
+    count = others.size.with_noun("other process", "other processes")
+    shown = others.first_items(max_pids_shown).map(pid => "{pid}")
+    more: Text = if others.size > shown.size { " and {others.size - shown.size} more" } else { "" }
+    lines.push("{count} couldn't be fully examined: {shown.join(", ")}{more}.")
+  }
+
+  lines
+}
+
 fn process_line(process: Process) -> Text? {
+  if not process.is_named() { return none }
   if process.problem is some(problem) {
     return "{process.pid} couldn't be fully examined: {printf.replace_control_chars(problem)}"
   }

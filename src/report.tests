@@ -3,7 +3,7 @@ import ./readings { FileState, Mode, Offset }
 import ./verdicts
 
 fn report_on(history: History) -> Text {
-  describe(history, [Process(7)], verdicts.examine(history, false), false)
+  describe(history, Roster(:given, [7]), verdicts.examine(history, false), false)
 }
 
 fn section_of(report: Str, title: Str) -> Text {

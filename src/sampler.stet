@@ -5,8 +5,8 @@ import io
 import system { Stat }
 import tasks
 import ./proc_text
-import ./processes { Process }
 import ./readings { Descriptor, FileState, Offset, Pid, ProcessId, Reading, Sample }
+import ./roster { Held, Roster, Scope }
 
 const bytes_per_block = 512  // The unit of st_blocks.
 
@@ -18,7 +18,7 @@ const max_retakes = 2
 pub type Sampler {
   path: Path,
   identity: Stat,
-  pub readonly processes: List<Process>,
+  pub readonly roster: Roster,
   file: io.File,  // Held open, so that it can be followed through a rename or a removal.
   start: MonotonicTime,
   latest: FileState = FileState { time: 0s, size: 0, allocated: 0 },
@@ -31,14 +31,19 @@ fn has_write_lease(path: Path) -> Bool {
   proc_text.write_leased_inodes(locks).has(stat.inode)
 }
 
-pub fn Sampler.open(path: Path, pids: [Pid]) -> Sampler {
+pub fn Sampler.open(path: Path, pids: [Pid], scope: Scope = :given) -> Sampler {
   if has_write_lease(path) {
     fail error.other("a process holds a write lease on the file, and opening it would signal them")
   }
 
   file = file_details.open_regular_file(path)
-  processes = Set.of(pids).map(pid => Process(pid))
-  Sampler { path, identity: file.stat(), processes, file, start: Clock.monotonic() }
+  Sampler {
+    path,
+    identity: file.stat(),
+    roster: Roster(scope, pids),
+    file,
+    start: Clock.monotonic(),
+  }
 }
 
 // Disk space that goes missing is only believed if it stays missing.
@@ -51,6 +56,7 @@ pub fn Sampler.sample(edit self) -> Sample {
   }
 
   @latest = sample.file
+  @roster.note_sample(sample)
   Sample { ..sample, name_leads_elsewhere: @name_leads_elsewhere() }
 }
 
@@ -67,26 +73,24 @@ fn lost_space(before: FileState, after: FileState) -> Bool {
 
 fn Sampler.read_sample(edit self) -> Sample {
   // The slow search comes first, so that the offsets are read close together.
-  var found = List<(Int, Int)>()
-  for owner in 0..@processes.size {
-    for fd in @processes[owner].descriptors_on(@identity) { found.push((owner, fd)) }
-  }
-
-  first_pass = found.map(((owner, fd)) => @processes[owner].inspect(fd, @identity))
+  found = @roster.search(@identity)
+  first_pass = found.map(held => @roster.processes[held.owner].inspect(held.fd, @identity))
   file = @file_state()
-  second_pass = found.map(((owner, fd)) => @processes[owner].inspect(fd, @identity))
+  second_pass = found.map(held => @roster.processes[held.owner].inspect(held.fd, @identity))
 
   // A descriptor that was closed or replaced meanwhile has no reading in this sample, and nor has
   // one whose PID may have passed to another process.
-  var owners = Set.of(found.map(((owner, _)) => owner))
-  owners.retain(owner => @processes[owner].still_has_its_pid())
+  var owners = Set.of(found.map(held => held.owner))
+  owners.retain(owner => @roster.processes[owner].still_has_its_pid())
   var readings = Map<Descriptor, Reading>(), behind = List<Behind>()
-  for index, (owner, fd) in found {
+  for index, held in found {
+    Held { owner, fd } = held
     if not owners.has(owner) { continue }
     before = first_pass[index] else continue
     after = second_pass[index] else continue
-    if before.mode != after.mode or not @processes[owner].holds(fd, @identity) { continue }
-    descriptor = Descriptor { process: @processes[owner].id(), fd, mode: after.mode }
+    edit process = @roster.processes[owner]
+    if before.mode != after.mode or not process.holds(fd, @identity) { continue }
+    descriptor = Descriptor { process: process.id(), fd, mode: after.mode }
     reading = Reading { before: before.offset, after: after.offset }
     readings[descriptor] = reading
     if after.mode.positioned and reading.is_behind(file.size) {
@@ -103,9 +107,9 @@ data Behind { owner: Int, fd: Int, offset: Offset }
 // The order matters. If a write had grown the file when the size was read, and its process is
 // asleep after that, then the write has ended, and an offset that's read later still has moved.
 fn Sampler.find_sleepers(edit self, behind: [Behind]) -> Set<ProcessId> {
-  if behind.is_empty() { return Set() }
+  if behind.is_empty() or @roster.has_unknown_processes() { return Set() }
   var asleep = Set<ProcessId>()
-  for process in @processes {
+  for process in @roster.processes {
     if process.is_asleep() {
       asleep.add(process.id())
     } else if process.problem is not none {
@@ -114,7 +118,7 @@ fn Sampler.find_sleepers(edit self, behind: [Behind]) -> Set<ProcessId> {
   }
 
   for writer in behind {
-    edit process = @processes[writer.owner]
+    edit process = @roster.processes[writer.owner]
     if asleep.has(process.id()) and process.inspect(writer.fd, @identity)?.offset != writer.offset {
       _ = asleep.swap_remove(process.id())
     }

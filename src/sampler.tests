@@ -35,7 +35,7 @@ test "descriptors are found through any hard link, in order, and none on another
   open_file(1, "/other")
   open_file(3, "/nowhere")
   var sampler = Sampler.open("/log", [70])
-  expect sampler.sampled_fds() == [0, 2, 10] and sampler.processes[0].problem is none
+  expect sampler.sampled_fds() == [0, 2, 10] and sampler.roster.processes[0].problem is none
 }
 
 test "a name that can't be followed doesn't stop the sampling" {
@@ -65,7 +65,7 @@ test "an offset isn't used if it was read while the descriptor was on another in
   start_process()
   var sampler = Sampler.open("/log", [70])
   open_file(1, "/log", "ino:\t{sampler.identity.inode + 1}\n")
-  expect sampler.sampled_fds() == [] and sampler.processes[0].problem is none
+  expect sampler.sampled_fds() == [] and sampler.roster.processes[0].problem is none
 }
 
 test "a link that can't be followed is only a problem if it may lead to the file" {
@@ -75,7 +75,7 @@ test "a link that can't be followed is only a problem if it may lead to the file
   open_file(1, "/other", "ino:\t{sampler.identity.inode + if may_be_ours { 0 } else { 1 }}\n")
   Fs.denied = ["{task}/fd/1"]
   expect sampler.sampled_fds() == []
-  expect (sampler.processes[0].problem is not none) == may_be_ours
+  expect (sampler.roster.processes[0].problem is not none) == may_be_ours
 }
 
 test "a process is incomplete if any part of it can't be read" {
@@ -89,8 +89,9 @@ test "a process is incomplete if any part of it can't be read" {
   }
 
   var sampler = Sampler.open("/log", [70])
-  expect sampler.sampled_fds() == [] and not sampler.processes[0].has_ended
-  expect sampler.processes[0].problem is some(problem) and problem.starts_with("{task}/{name}: ")
+  expect sampler.sampled_fds() == [] and not sampler.roster.processes[0].has_ended
+  expect sampler.roster.processes[0].problem is some(problem)
+    and problem.starts_with("{task}/{name}: ")
 }
 
 // Each thread's stat counts all of the process's threads, even those that are exiting.
@@ -108,7 +109,7 @@ test "a process hasn't ended if its one live thread began after the threads were
   _ = sampler.sample()
   set_thread(70, is_exiting: true, thread_count: 2)
   _ = sampler.sample()
-  expect not sampler.processes[0].has_ended
+  expect not sampler.roster.processes[0].has_ended
 }
 
 // What a sample can see of the thread that's running, once the main one has exited. Unless it's
@@ -133,13 +134,13 @@ test "however its threads come and go, a process is watched until the last has e
     }
 
     expect sampler.sampled_fds().has(1) == (worker is :running)
-    expect not sampler.processes[0].has_ended
+    expect not sampler.roster.processes[0].has_ended
     io.remove_tree("/proc/70/task/71")
   }
 
   set_thread(70, is_exiting: true, thread_count: 1)
-  expect sampler.sampled_fds() == [] and sampler.processes[0].has_ended
-  expect sampler.processes[0].problem is none
+  expect sampler.sampled_fds() == [] and sampler.roster.processes[0].has_ended
+  expect sampler.roster.processes[0].problem is none
 }
 
 // The file with some of its blocks uncounted, as ext4 has them during a flush.
@@ -249,7 +250,7 @@ test "a process isn't asleep if a thread's state is denied, or has gone since th
   }
 
   var sampler = Sampler.open("/log", [70])
-  expect sampler.sample().asleep.is_empty() and sampler.processes[0].problem is none
+  expect sampler.sample().asleep.is_empty() and sampler.roster.processes[0].problem is none
 }
 
 test "nobody counts as asleep while a process whose descriptors can't be read is awake" {
@@ -305,6 +306,6 @@ test "however slow its writes are, and whichever thread makes them, one position
   }
 
   sampler.add_samples(edit history, 1)
-  expect sampler.processes.all(process => not process.has_ended)
+  expect sampler.roster.processes.all(process => not process.has_ended)
   expect verdicts.examine(history, false).verdict() != :trouble
 }

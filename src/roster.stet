@@ -1,0 +1,133 @@
+// Keeps the list of the processes that are watched, and of those that may have been missed.
+import system { Stat }
+import ./proc_text { TaskStat }
+import ./processes { Process }
+import ./readings { Pid, Sample }
+
+pub type Scope = given | everyone
+
+pub type Roster {
+  pub readonly scope: Scope,
+  pub processes: List<Process>,        // The given ones, and then the rest as they were found.
+  unreadable: Map<Pid, Text> = Map(),  // Those in the last listing whose stat was refused, and why.
+  missed: List<Pid> = [],              // Those that weren't fully examined, and have been dropped.
+  listing_failed: Bool = false,
+  listing_ever_failed: Bool = false,
+}
+
+pub fn Roster.new(scope: Scope, pids: [Pid]) -> Roster {
+  Roster { scope, processes: Set.of(pids).map(pid => Process(pid)) }
+}
+
+// A descriptor on the file. Its owner is an index in `processes`, good until the next search.
+pub data Held { owner: Int, fd: Int }
+
+// Returns the descriptors in the order that they're numbered in.
+pub fn Roster.search(edit self, file: Stat) -> List<Held> {
+  if @scope is :given { return @search_from(0, file) }
+  @drop_ended()
+
+  // The known processes come first, since that shows which of their PIDs are free for others.
+  var found = @search_from(0, file)
+  known = @processes.size
+  @admit_newcomers()
+  found += @search_from(known, file)
+  found.sorted_by(held => {
+    process = @processes[held.owner]
+    if process.is_given { 0 } else { process.pid }
+  })
+}
+
+fn Roster.search_from(edit self, first: Size, file: Stat) -> List<Held> {
+  var found = List<Held>()
+  for owner in first..@processes.size {
+    for fd in @processes[owner].descriptors_on(file) { found.push(Held { owner, fd }) }
+  }
+
+  found
+}
+
+fn Roster.drop_ended(edit self) {
+  for process in @processes {
+    if process.has_ended and not process.is_named() and process.problem is not none {
+      @missed.push(process.pid)
+    }
+  }
+
+  @processes.retain(process => process.is_named() or not process.has_ended)
+}
+
+fn Roster.admit_newcomers(edit self) {
+  pids = processes.list_others() catch _ {
+    @listing_failed = true
+    @listing_ever_failed = true
+    return
+  }
+
+  @listing_failed = false
+  var were_unreadable = replace(edit @unreadable, Map())
+  for (pid, stat) in @read_newcomers(pids) {
+    @processes.push(Process.found(pid, stat, were_unreadable.swap_remove(pid)))
+  }
+
+  @missed += were_unreadable.keys().filter(pid => not @unreadable.has(pid))
+}
+
+fn Roster.read_newcomers(edit self, pids: [Pid]) -> List<(Pid, TaskStat)> {
+  running = @start_times()
+  var newcomers = List<(Pid, TaskStat)>()
+  for pid in pids {
+    if running.has(pid) { continue }
+    main = processes.read_stat(pid, pid) catch e {
+      @unreadable[pid] = e.unquoted()
+      continue
+    }
+
+    if main is some(stat) and not stat.is_kernel_thread { newcomers.push((pid, stat)) }
+  }
+
+  newcomers
+}
+
+// Of the watched processes that haven't ended.
+fn Roster.start_times(self) -> Map<Pid, u64> {
+  var times = Map<Pid, u64>()
+  for process in @processes {
+    if not process.has_ended { times[process.pid] = process.id().start_time }
+  }
+
+  times
+}
+
+// Called once for each sample that's kept.
+pub fn Roster.note_sample(edit self, sample: Sample) {
+  if @scope is :given { return }
+  holders = Set.of(sample.readings.map((descriptor, _) => descriptor.process))
+  for edit process in @processes {
+    if holders.has(process.id()) { process.note_reading() }
+  }
+}
+
+// No later sample could find anything.
+pub fn Roster.has_ended(self) -> Bool {
+  @scope is not :everyone and @processes.all(process => process.has_ended)
+}
+
+// Whether the last search may have left a process out of `processes`.
+pub fn Roster.has_unknown_processes(self) -> Bool { @listing_failed or not @unreadable.is_empty() }
+
+// The processes that couldn't be fully examined and have no line of their own, by rising PID.
+pub fn Roster.unexamined_others(self) -> List<Pid> {
+  var pids = @missed + @unreadable.keys()
+  for process in @processes {
+    if not process.is_named() and process.problem is not none { pids.push(process.pid) }
+  }
+
+  pids.sorted()
+}
+
+pub fn Roster.is_incomplete(self) -> Bool {
+  @listing_ever_failed
+    or not (@missed.is_empty() and @unreadable.is_empty())
+    or @processes.any(process => process.problem is not none)
+}
