@@ -1,4 +1,5 @@
 // two-writers FILE [PID...]
+// two-writers --children FILE PID...
 //
 // Samples the descriptors that the processes hold on the file, and then reports on them.
 import cli
@@ -38,14 +39,15 @@ data Options {
   samples: SampleCount = 50,   // how many samples to take; Ctrl-C reports early
   interval: Interval = 100ms,  // how long to wait between samples
   readings: Bool,              // also print every reading
-}
+  children: Bool,              // also watch the descendants of each PID
+} where not (children and pids.is_empty()), "--children needs at least one PID"
 
 Options is cli.Cli {
   file as "FILE", pids as "PID", samples as "-n --samples", interval as "-i --interval"
 }
 
 fn Options.scope(self) -> Scope {
-  if @pids.is_empty() { :everyone } else { :given }
+  if @pids.is_empty() { :everyone } else if @children { :descendants } else { :given }
 }
 
 // Stops early at a signal, or once no process is left.

@@ -11,8 +11,16 @@ fn with_machine(scene: fn()) {
   scenarios.run(main, autostart: false, files: [("/log", "0123456789"), ("/other", "")], scene)
 }
 
-fn set_process(pid: Int, name: Str, start_time: Int = 500, flags: Int = 0, state: Str = "S") {
-  stat = "{pid} ({name}) {state} 1 1 1 0 -1 {flags} 0 0 0 0 0 0 0 0 20 0 1 0 {start_time} 0\n"
+fn set_process(
+  pid: Int,
+  name: Str,
+  start_time: Int = 500,
+  flags: Int = 0,
+  state: Str = "S",
+  parent: Int = 1,
+) {
+  stat =
+    "{pid} ({name}) {state} {parent} 1 1 0 -1 {flags} 0 0 0 0 0 0 0 0 20 0 1 0 {start_time} 0\n"
   write_file("/proc/{pid}/task/{pid}/stat", stat)
 }
 
@@ -833,5 +841,115 @@ test "if the processes can't be listed, descriptors may have been missed" with s
 
     expect outcome.exit_code == 3 and outcome.stdout.starts_with("3 samples")
     expect section(outcome, "Verdict").has("Some descriptors may have been missed.")
+  })
+}
+
+test "--children needs a PID" with scenarios {
+  with_tool_in_proc(() => {
+    outcome = run_command("--children /log")
+    expect outcome.exit_code == 2 and outcome.stdout == "" and outcome.stderr.contains("--children")
+  })
+}
+
+test "--children reports on missing processes just as a plain run does" with scenarios {
+  (arguments, size, pids): (Str, Int, List<Int>) = each(
+    ("--children depot.log 4194305 -n 3", 20, [4194305]),
+    ("logs/empty.log 4194306 4194305 4194306 --children", 0, [4194306, 4194305]),
+  )
+
+  with_tool_in_proc(() => {
+    write_file("/here/depot.log", "parcel 17 delivered\n")
+    write_file("/here/logs/empty.log", "")
+    outcome = run_command(arguments)
+    expect outcome == run_command(arguments.replace("--children", "").trim())
+    expect outcome.exit_code == 3
+    expect outcome.stdout.starts_with("1 sample over 0.0s. Size {size} -> {size}.")
+    expect section(outcome, "Processes")
+      == pids.map(pid => "{pid} couldn't be fully examined: no such process is running")
+  })
+}
+
+fn start_appender(pid: Int, name: Str, parent: Int = 1, start_time: Int = 500) {
+  set_process(pid, name, start_time, parent: parent)
+  open_file(pid, 1, "/log", append_flags, 10)
+}
+
+fn listed_pids(outcome: CommandResult) -> List<Int> {
+  rows(outcome).filter_map(row => (try row.words().get(1)).to_int())
+}
+
+test "a descendant is watched until it ends, though its ancestors end first" with scenarios {
+  with_tool_in_proc(() => {
+    set_process(70, "supervisor")
+    set_process(99, "two-writers", parent: 70)
+    start_appender(80, "unrelated")
+    outcome = watch_steps("--children /log 70", 50, sample => {
+      if sample == 2 {
+        set_process(71, "child", parent: 70)
+        start_appender(30, "grandchild", parent: 71)
+      }
+
+      if sample == 5 {
+        for pid in [70, 71] { end_process(pid) }
+        set_process(30, "grandchild")
+      }
+
+      if sample == 9 { end_process(30) }
+    })
+
+    expect outcome.exit_code == 0 and outcome.stdout.starts_with("10 samples")
+    expect rows(outcome) == ["D1 30 grandchild 1 append 3-9 10 -> 10"]
+    expect section(outcome, "Processes")
+      == ["70 ended while it was watched.", "30 ended while it was watched."]
+  })
+}
+
+test "one that reuses a PID is only watched, with its children, if it's a descendant"
+    with scenarios {
+  (parent, pids): (Int, List<Int>) = each((1, [700]), (70, [700, 700, 701]))
+  with_tool_in_proc(() => {
+    set_process(70, "supervisor")
+    start_appender(700, "first", parent: 70)
+    outcome = watch_steps("--children /log {each("70", "70 700")}", 2, _ => {
+      set_process(700, "second", start_time: 900, parent: parent)
+      start_appender(701, "third", parent: 700, start_time: 900)
+    })
+
+    expect outcome.exit_code == 0 and listed_pids(outcome) == pids
+  })
+}
+
+test "a process isn't the child of one that started after it" with scenarios {
+  with_tool_in_proc(() => {
+    start_appender(70, "supervisor", start_time: 900)
+    start_appender(71, "stranger", parent: 70)
+    expect listed_pids(run_command("--children /log 70 -n 1")) == [70]
+  })
+}
+
+test "new descriptors are numbered by given PIDs first, and then by rising PID" with scenarios {
+  (arguments, pids): (Str, List<Int>) =
+    each(("/log", [9, 70, 80, 100, 1000]), ("--children /log 80 70", [80, 70, 9, 100, 1000]))
+  with_tool_in_proc(() => {
+    for pid in [70, 80, 100] {
+      set_process(pid, "early", parent: if pid == 70 { 1 } else { 70 })
+    }
+
+    outcome = watch_steps(arguments, 2, _ => {
+      for pid in [70, 80, 100] { open_file(pid, 1, "/log", append_flags, 10) }
+      for pid in [9, 1000] { start_appender(pid, "late", parent: 70) }
+    })
+
+    expect listed_pids(outcome) == pids
+  })
+}
+
+test "a process whose parent can't be read may be a descendant" with scenarios {
+  (name, exit_code) = each(("stat", 3), ("fd", 0))
+  with_tool_in_proc(() => {
+    start_appender(70, "supervisor")
+    set_process(80, "private")
+    deny(80, name)
+    expect run_command("--children /log 70 -n 2").exit_code == exit_code
   })
 }

@@ -17,6 +17,7 @@ table activity_of(state: Str) -> Activity {
 pub data TaskStat {
   name: Text,
   activity: Activity,
+  parent: Int,  // A process, whichever of its threads started this one. It's 0 if there's none.
   start_time: u64,
   is_exiting: Bool,
   is_kernel_thread: Bool,
@@ -53,6 +54,7 @@ pub fn parse_stat(text: [u8]) -> TaskStat? {
   // proc(5) numbers the fields from 1, and the first after the name is field 3.
   fields = tail.words().list()
   activity = activity_of(try (try fields.get(3 - 3)).utf8())
+  parent = try (try fields.get(4 - 3)).to_int()
   flags = try (try fields.get(9 - 3)).to_u64()
   thread_count = try (try fields.get(20 - 3)).to_u64()
   start_time = try (try fields.get(22 - 3)).to_u64()
@@ -61,6 +63,7 @@ pub fn parse_stat(text: [u8]) -> TaskStat? {
   TaskStat {
     name: name.utf8_lossy(),
     activity,
+    parent,
     start_time,
     is_exiting,
     is_kernel_thread,

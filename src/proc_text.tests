@@ -29,6 +29,7 @@ test "a process's name can't shift the fields of its stat" (name: Text, is_exiti
   expect parse_stat(text) == TaskStat {
     name: "a) Z ({name}",
     activity: :asleep,
+    parent: 84,
     start_time: 45840,
     is_exiting,
     is_kernel_thread: false,

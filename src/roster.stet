@@ -4,7 +4,7 @@ import ./proc_text { TaskStat }
 import ./processes { Process }
 import ./readings { Pid, Sample }
 
-pub type Scope = given | everyone
+pub type Scope = given | descendants | everyone
 
 pub type Roster {
   pub readonly scope: Scope,
@@ -66,7 +66,9 @@ fn Roster.admit_newcomers(edit self) {
 
   @listing_failed = false
   var were_unreadable = replace(edit @unreadable, Map())
-  for (pid, stat) in @read_newcomers(pids) {
+  var newcomers = @read_newcomers(pids)
+  if @scope is :descendants { newcomers = @descendants_among(newcomers) }
+  for (pid, stat) in newcomers {
     @processes.push(Process.found(pid, stat, were_unreadable.swap_remove(pid)))
   }
 
@@ -89,9 +91,32 @@ fn Roster.read_newcomers(edit self, pids: [Pid]) -> List<(Pid, TaskStat)> {
   newcomers
 }
 
+// PIDs wrap around, so a child may be listed before its parent.
+fn Roster.descendants_among(self, newcomers: [(Pid, TaskStat)]) -> List<(Pid, TaskStat)> {
+  var family = @start_times()
+  loop {
+    size = family.size
+    for (pid, stat) in newcomers {
+      parent_start = family.get(stat.parent) else continue
+      if not family.has(pid) and has_parent(stat, parent_start) { family[pid] = stat.start_time }
+    }
+
+    if family.size == size { return newcomers.filter(((pid, _)) => family.has(pid)) }
+  }
+}
+
+// Whether its parent is the process that started then, and not an earlier or a later one that had
+// the same PID.
+fn has_parent(child: TaskStat, start_time: u64) -> Bool {
+  parent = Pid.of(child.parent) else return false
+  now = processes.read_stat(parent, parent) catch _ { none }
+  was_replaced = now is some(stat) and stat.start_time != start_time
+  start_time <= child.start_time and not was_replaced
+}
+
 // Of the watched processes that haven't ended.
-fn Roster.start_times(self) -> Map<Pid, u64> {
-  var times = Map<Pid, u64>()
+fn Roster.start_times(self) -> Map<Int, u64> {
+  var times = Map<Int, u64>()
   for process in @processes {
     if not process.has_ended { times[process.pid] = process.id().start_time }
   }
