@@ -791,6 +791,8 @@ test "a process that reuses a PID is found at once, under its own ID" with scena
 
     expect rows(outcome)
       == ["D1 700 first 3 append 1-1 500 -> 500", "D2 700 second 3 append 2-2 900 -> 900"]
+    expect section(outcome, "Commands")
+      == ["700 (child of 1): [first]", "700 (child of 1): [second]"]
     expect section(outcome, "Processes") == ["700 ended while it was watched."]
   })
 }
@@ -951,5 +953,50 @@ test "a process whose parent can't be read may be a descendant" with scenarios {
     set_process(80, "private")
     deny(80, name)
     expect run_command("--children /log 70 -n 2").exit_code == exit_code
+  })
+}
+
+fn set_command(pid: Int, arguments: [Str]) {
+  write_file("/proc/{pid}/task/{pid}/cmdline", arguments.map(word => "{word}\u{0}").join(""))
+}
+
+test "a writer's line has its first parent, and its last command while it held the file"
+    with scenarios {
+  with_tool_in_proc(() => {
+    set_process(70, "cron")
+    start_appender(71, "sh", parent: 70)
+    set_command(71, ["/bin/sh", "export.sh"])
+    outcome = watch_steps(each("/log", "--children /log 70"), 4, sample => {
+      set_process(71, "python3", parent: 1)
+      if sample == 1 { set_command(71, ["python3", "export.py", "a\nb"]) }
+      if sample == 2 { set_command(71, []) }
+      if sample == 3 {
+        close_file(71, 1)
+        set_command(71, ["cleanup"])
+      }
+    })
+
+    expect outcome.stdout.contains(
+      "10 -> 10\n\nCommands\n  71 (child of 70): python3 export.py a?b\n\n"
+    )
+  })
+}
+
+test "commands are only shown for writers, in the order of their first writing descriptors"
+    with scenarios {
+  with_tool_in_proc(() => {
+    for pid in [60, 70] {
+      set_process(pid, "tail")
+      open_file(pid, 0, "/log", read_flags, 0)
+    }
+
+    start_appender(80, "a\nb")
+    deny(80, "cmdline")
+    outcome = watch_steps("/log", 2, _ => {
+      for pid in [70, 80] { open_file(pid, 2, "/log", append_flags, 10) }
+    })
+
+    expect outcome.exit_code == 0 and listed_pids(outcome) == [60, 70, 80, 70, 80]
+    expect section(outcome, "Commands") == ["80 (child of 1): [a?b]", "70 (child of 1): [tail]"]
   })
 }

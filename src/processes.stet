@@ -2,17 +2,22 @@
 // calls here, and neither is an error.
 import io
 import system { Stat }
+import ./commands
 import ./proc_text { FdInfo, TaskStat }
 import ./readings { Pid, ProcessId }
+
+// Who a process was while it held the file. The command is empty if none was read.
+pub data Origin { parent: Int, command: Text }
 
 pub type Process {
   pub readonly pid: Pid,
   pub readonly is_given: Bool,
   pub readonly name: Text = "",
-  pub readonly is_listed: Bool = false,  // Some sample has a reading of it.
+  pub readonly origin: Origin? = none,  // It's none until a sample has a reading of it.
   pub readonly has_ended: Bool = false,
   pub readonly problem: Text? = none,  // Why some of its descriptors may have been missed.
   start_time: u64? = none,
+  latest: Origin = Origin { parent: 0, command: "" },
   thread: Pid,  // The thread through which the descriptors are read.
 }
 
@@ -23,9 +28,22 @@ pub fn Process.found(pid: Pid, stat: TaskStat, problem: Text?) -> Process {
 }
 
 // Whether the report may give it a line of its own.
-pub fn Process.is_named(self) -> Bool { @is_given or @is_listed }
+pub fn Process.is_named(self) -> Bool { @is_given or @origin is not none }
 
-pub fn Process.note_reading(edit self) { @is_listed = true }
+// This only counts if the sample goes on to show that the process still holds the file.
+pub fn Process.read_command(edit self) {
+  cmdline = io.read("/proc/{@pid}/task/{@thread}/cmdline") catch _ { List<u8>() }
+  @latest.command = commands.from_cmdline(cmdline)
+}
+
+// Keeps the first parent, and the last command that wasn't empty.
+pub fn Process.note_reading(edit self) {
+  if edit @origin is some(origin) {
+    if not @latest.command.is_empty() { origin.command = @latest.command }
+  } else {
+    @origin = @latest
+  }
+}
 
 pub fn Process.id(self) -> ProcessId { ProcessId { pid: @pid, start_time: @start_time else 0 } }
 
@@ -103,6 +121,7 @@ fn Process.list_descriptors(edit self) -> List<Text> {
   @thread = thread
   @start_time = main.start_time
   @name = main.name
+  @latest.parent = main.parent
   io.list_names("/proc/{@pid}/task/{thread}/fd")
 }
 

@@ -1,6 +1,7 @@
 // Words the report. People count samples and descriptors from 1.
 import printf
 import unicode
+import ./commands
 import ./evidence { Move, Overwrite, Zeros }
 import ./history { History }
 import ./positions { Peer }
@@ -21,6 +22,7 @@ pub fn describe(
 
   var text = summary(history)
   text += section("Descriptors", descriptor_lines(history, roster.processes))
+  text += section("Commands", command_lines(history, roster.processes))
   text += section("Processes", process_lines(roster))
   if shows_readings { text += section("Readings", reading_lines(history)) }
   text += section("Positions", position_lines(history))
@@ -111,6 +113,25 @@ fn descriptor_lines(history: History, processes: [Process]) -> List<Text> {
   }
 
   unicode.format_table(rows, []).lines().map(line => "{line}")
+}
+
+// There are none if only the given processes were watched.
+fn command_lines(history: History, processes: [Process]) -> List<Text> {
+  lines = Map.of_pairs(processes.filter_map(process => (process.id(), try command_line(process))))
+  descriptors = history.tracks.map(track => track.descriptor)
+  writers = descriptors.filter(descriptor => descriptor.mode.writes())
+  Set.of(writers.map(writer => writer.process)).filter_map(process => "{try lines.get(process)}")
+}
+
+fn command_line(process: Process) -> Text? {
+  origin = try process.origin
+  command: Text = if origin.command.is_empty() {
+    "[{commands.printable(process.name)}]"
+  } else {
+    origin.command
+  }
+
+  "{process.pid} (child of {origin.parent}): {command}"
 }
 
 const max_pids_shown = 5

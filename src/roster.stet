@@ -41,7 +41,9 @@ pub fn Roster.search(edit self, file: Stat) -> List<Held> {
 fn Roster.search_from(edit self, first: Size, file: Stat) -> List<Held> {
   var found = List<Held>()
   for owner in first..@processes.size {
-    for fd in @processes[owner].descriptors_on(file) { found.push(Held { owner, fd }) }
+    fds = @processes[owner].descriptors_on(file)
+    if @scope is not :given and not fds.is_empty() { @processes[owner].read_command() }
+    for fd in fds { found.push(Held { owner, fd }) }
   }
 
   found
