@@ -262,7 +262,8 @@ fn Replay.slept_behind_size(edit self, write: Move) -> Bool {
   sharers = @possible_sharers(write.track, first, write.from_sample)
   for sample in first..=write.from_sample {
     reading = track.readings[sample - track.first_sample]
-    if reading.is_behind(history.files[sample].size) and history.asleep[sample].has_all(sharers) {
+    if reading.is_behind(history.files[sample].size)
+        and sharers.all(process => history.was_idle(process, sample)) {
       return true
     }
   }

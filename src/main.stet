@@ -61,6 +61,7 @@ fn watch(edit sampler: Sampler, samples: SampleCount, interval: Interval) -> His
       if signals.next(wait: interval) is not none { break }
     }
 
+    for process in sampler.roster.processes { history.set_idle(process.id(), process.idle) }
     history
   })
 }

@@ -691,6 +691,7 @@ fn with_tool_in_proc(scene: fn()) {
 }
 
 fn end_process(pid: Int) {
+  main_host().edit_disk(disk => disk.denied.retain(path => not path.starts_with("/proc/{pid}/")))
   main_host().run_function(() => io.remove_tree("/proc/{pid}") catch e { panic("{e}") })
 }
 
@@ -998,5 +999,63 @@ test "commands are only shown for writers, in the order of their first writing d
 
     expect outcome.exit_code == 0 and listed_pids(outcome) == [60, 70, 80, 70, 80]
     expect section(outcome, "Commands") == ["80 (child of 1): [a?b]", "70 (child of 1): [tail]"]
+  })
+}
+
+// Process 70 sleeps at 40 while the size is 49, for four samples, and then moves to 80. `step` is
+// called before each of the four. Returns whether it's accused, or only has a possible range.
+fn is_sleeper_accused(arguments: Str, step: fn(Int)) -> Bool {
+  set_process(70, "dispatch")
+  open_file(70, 1, "/log", write_flags, 40)
+  write_file("/log", "x".repeat(49))
+  step(1)
+  outcome = watch_steps(arguments, 5, sample => if sample < 4 {
+    step(sample + 1)
+  } else {
+    end_process(71)
+    main_host().edit_disk(disk => disk.write_file("/log", "x".repeat(80)))
+    set_offset(70, 1, write_flags, 80)
+  })
+
+  expect outcome.stdout.contains("Possibly overwritten") == (outcome.exit_code != 1)
+  outcome.exit_code == 1
+}
+
+test "a busy bystander only saves a sleeper from blame if it can't be examined" with scenarios {
+  (state, denied, is_accused) =
+    each(("R", "nothing", true), ("S", "fd", true), ("R", "fd", false), ("S", "stat", false))
+  with_tool_in_proc(() => {
+    set_process(71, "bystander", state: state, parent: 70)
+    deny(71, denied)
+    arguments = each("/log", "--children /log 70", "/log 70 71")
+    expect is_sleeper_accused(arguments, _ => {}) == is_accused
+  })
+}
+
+test "a busy sharer's sleep before it held the file counts, as a given one's does" with scenarios {
+  earlier_state = each("S", "R")
+  with_tool_in_proc(() => {
+    is_accused = is_sleeper_accused(each("/log", "--children /log 70", "/log 70 71"), sample => {
+      set_process(71, "worker", state: if sample == 2 { earlier_state } else { "R" }, parent: 70)
+      if sample == 4 { open_file(71, 1, "/log", write_flags, 40) }
+    })
+
+    expect is_accused == (earlier_state == "S")
+  })
+}
+
+test "a busy child's write isn't blamed on its parent, unless it came too late or has ended"
+    with scenarios {
+  // One that the second sample finds may have started, and grown the file, during the first.
+  (first, last, is_accused) = each((1, 4, false), (2, 4, false), (3, 4, true), (1, 3, true))
+  with_tool_in_proc(() => {
+    expect is_accused == is_sleeper_accused(each("/log", "--children /log 70"), sample => {
+      if sample == first {
+        set_process(71, "child", state: "R", parent: 70)
+        open_file(71, 1, "/log", write_flags, 40)
+      }
+
+      if sample == last + 1 { end_process(71) }
+    })
   })
 }

@@ -4,7 +4,7 @@ import io
 import system { Stat }
 import ./commands
 import ./proc_text { FdInfo, TaskStat }
-import ./readings { Pid, ProcessId }
+import ./readings { Pid, ProcessId, Stretch }
 
 // Who a process was while it held the file. The command is empty if none was read.
 pub data Origin { parent: Int, command: Text }
@@ -15,7 +15,8 @@ pub type Process {
   pub readonly name: Text = "",
   pub readonly origin: Origin? = none,  // It's none until a sample has a reading of it.
   pub readonly has_ended: Bool = false,
-  pub readonly problem: Text? = none,  // Why some of its descriptors may have been missed.
+  pub readonly problem: Text? = none,     // Why some of its descriptors may have been missed.
+  pub readonly idle: List<Stretch> = [],  // Kept here, so that it's dropped with the process.
   start_time: u64? = none,
   latest: Origin = Origin { parent: 0, command: "" },
   thread: Pid,  // The thread through which the descriptors are read.
@@ -44,6 +45,17 @@ pub fn Process.note_reading(edit self) {
     @origin = @latest
   }
 }
+
+pub fn Process.note_idle(edit self, first: Int, last: Int) {
+  if @idle.last()?.last == first - 1 {
+    @idle[@idle.size - 1].last = last
+  } else {
+    @idle.push(Stretch { first, last })
+  }
+}
+
+// Whether it belongs in a sample's set of sleepers, which is kept for the whole run.
+pub fn Process.has_sleep_sampled(self) -> Bool { @is_given or (@is_named() and not @has_ended) }
 
 pub fn Process.id(self) -> ProcessId { ProcessId { pid: @pid, start_time: @start_time else 0 } }
 

@@ -13,6 +13,8 @@ pub type Roster {
   missed: List<Pid> = [],              // Those that weren't fully examined, and have been dropped.
   listing_failed: Bool = false,
   listing_ever_failed: Bool = false,
+  sample: Int = 0,            // The one that's being taken.
+  last_full_search: Int = 0,  // The latest sample whose search left no process out.
 }
 
 pub fn Roster.new(scope: Scope, pids: [Pid]) -> Roster {
@@ -71,9 +73,14 @@ fn Roster.admit_newcomers(edit self) {
   var newcomers = @read_newcomers(pids)
   if @scope is :descendants { newcomers = @descendants_among(newcomers) }
   for (pid, stat) in newcomers {
-    @processes.push(Process.found(pid, stat, were_unreadable.swap_remove(pid)))
+    var process = Process.found(pid, stat, were_unreadable.swap_remove(pid))
+
+    // It may have started, and begun a write, between that search and the end of its sample.
+    process.note_idle(0, @last_full_search - 1)
+    @processes.push(process)
   }
 
+  if @unreadable.is_empty() { @last_full_search = @sample }
   @missed += were_unreadable.keys().filter(pid => not @unreadable.has(pid))
 }
 
@@ -132,7 +139,13 @@ pub fn Roster.note_sample(edit self, sample: Sample) {
   holders = Set.of(sample.readings.map((descriptor, _) => descriptor.process))
   for edit process in @processes {
     if holders.has(process.id()) { process.note_reading() }
+    if process.has_sleep_sampled() { continue }
+    if process.has_ended or (not sample.asleep.is_empty() and process.is_asleep()) {
+      process.note_idle(@sample, @sample)
+    }
   }
+
+  @sample += 1
 }
 
 // No later sample could find anything.

@@ -98,7 +98,7 @@ fn Sampler.read_sample(edit self) -> Sample {
     }
   }
 
-  Sample { file, readings, asleep: @find_sleepers(behind) }
+  Sample { file, readings, asleep: @find_sleepers(behind, owners) }
 }
 
 // A writer whose offset is short of the size that was just read.
@@ -106,12 +106,14 @@ data Behind { owner: Int, fd: Int, offset: Offset }
 
 // The order matters. If a write had grown the file when the size was read, and its process is
 // asleep after that, then the write has ended, and an offset that's read later still has moved.
-fn Sampler.find_sleepers(edit self, behind: [Behind]) -> Set<ProcessId> {
+fn Sampler.find_sleepers(edit self, behind: [Behind], owners: Set<Int>) -> Set<ProcessId> {
   if behind.is_empty() or @roster.has_unknown_processes() { return Set() }
   var asleep = Set<ProcessId>()
-  for process in @roster.processes {
+  for owner, process in @roster.processes {
+    is_sampled = process.has_sleep_sampled() or owners.has(owner)
+    if not is_sampled and process.problem is none { continue }
     if process.is_asleep() {
-      asleep.add(process.id())
+      if is_sampled { asleep.add(process.id()) }
     } else if process.problem is not none {
       return Set()  // It may be writing through a descriptor that was missed, at any position.
     }

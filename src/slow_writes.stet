@@ -16,14 +16,24 @@ pub spec fn rules_out_own_write(history: History, writer: Track, sample: Int, si
     or any seen in 0..=sample { slept_behind(history, writer, seen, size) }
 }
 
-// The sample showed the size ahead of the writer, and each process was asleep that had a descriptor
+// The sample showed the size ahead of the writer, and each process was idle that had a descriptor
 // which hadn't been told apart from it. That includes its own.
 pub spec fn slept_behind(history: History, writer: Track, sample: Int, size: Int) -> Bool {
   history.files.get(sample)?.size == size
     and writer.at(sample) is some(reading)
     and reading.before <= reading.after < size
     and history.asleep.get(sample) is some(asleep)
-    and has_sharers(asleep, history, writer, sample)
+    and every track in history.tracks {
+      if may_share(track, writer, sample) {
+        asleep.has(track.descriptor.process)
+          or has_idle_stretch(history, track.descriptor.process, sample)
+      }
+    }
+}
+
+pub spec fn has_idle_stretch(history: History, process: ProcessId, sample: Int) -> Bool {
+  history.idle.get(process) is some(stretches)
+    and any stretch in stretches { stretch.first <= sample <= stretch.last }
 }
 
 pub spec fn has_sharers(
