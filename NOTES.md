@@ -37,6 +37,9 @@ None.
 - A found process that's a zombie, or ends while it's read, hasn't been missed.
 - Under `--children`, a process whose parent can't be read may be a descendant, so it counts as one
   that couldn't be fully examined.
+- When the tool finds processes itself, a sample is taken again if a process that isn't yet listed
+  runs on but gave no reading, because its descriptor or its thread went meanwhile. If that happens
+  in all three takes, and no other sample lists it, it couldn't be fully examined.
 - If /proc can't be listed, or shows no process, descriptors may have been missed.
 - Descriptors first seen in one sample are numbered by given PIDs first, then by rising PID.
 - "Processes" has the given processes first, and then those that held the file, as they were found.

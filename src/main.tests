@@ -1059,3 +1059,90 @@ test "a busy child's write isn't blamed on its parent, unless it came too late o
     })
   })
 }
+
+// More than one take makes, on a machine with three processes.
+const finding_operations = 70
+
+// Takes one sample, and makes the change just before each of its file operations in turn.
+fn find_during(change: fn()) -> CommandResult {
+  arguments = each("/log", "--children /log 70")
+  operation = each(1..=finding_operations)
+  (outcome, changed) =
+    sim.pause_at_file_operation(operation, 1m, () => run_command("{arguments} -n 1"), _ => change())
+
+  if operation == finding_operations { expect changed is none }
+  outcome
+}
+
+// The main thread exits, and one other thread is left.
+fn exit_main_thread(pid: Int) {
+  stat = "{pid} (job) Z 70 1 1 0 -1 {exiting_flag} 0 0 0 0 0 0 0 0 20 0 2 0 500 0\n"
+  write_file("/proc/{pid}/task/{pid}/stat", stat)
+  close_file(pid, 1)
+}
+
+test "a found process that ends while it's read hasn't been missed" with scenarios {
+  with_tool_in_proc(() => {
+    start_appender(70, "dispatch")
+    set_process(71, "job", parent: 70)
+    open_file(71, 1, "/other", write_flags, 0)
+    becomes_zombie = each(false, true)
+    outcome = find_during(() => if becomes_zombie {
+      set_process(71, "job", flags: exiting_flag, state: "Z", parent: 70)
+      for name in ["fdinfo/1", "fd/1", "fd"] { deny(71, name) }
+    } else {
+      end_process(71)
+    })
+
+    expect outcome.exit_code == 0 and not outcome.stdout.contains("71")
+  })
+}
+
+test "a holder is listed though its thread exits or its mode changes during the sample"
+    with scenarios {
+  with_tool_in_proc(() => {
+    set_process(70, "cron")
+    start_appender(71, "job", parent: 70)
+    changes_mode = each(false, true)
+    outcome = find_during(() => if changes_mode {
+      set_offset(71, 1, write_flags, 10)
+    } else {
+      start_appender(72, "job", parent: 70)
+      main_host().run_function(() => {
+        io.rename("/proc/72/task/72", "/proc/71/task/72") catch e { panic("{e}") }
+      })
+
+      end_process(72)
+      exit_main_thread(71)
+    })
+
+    expect outcome.exit_code == 0 and listed_pids(outcome) == [71]
+  })
+}
+
+test "a process whose running thread is never caught may have been missed" with scenarios {
+  with_tool_in_proc(() => {
+    start_appender(70, "dispatch")
+    exit_main_thread(71)
+    is_ending = each(false, true)
+    if is_ending {
+      write_file("/proc/71/task/72/stat", scenarios.read_file("/proc/71/task/71/stat") else "")
+    }
+
+    outcome = run_command("{each("/log", "--children /log 70")} -n 2")
+    expect outcome.exit_code == if is_ending { 0 } else { 3 }
+    expect outcome.stdout.contains("1 other process couldn't be fully examined: 71.") != is_ending
+  })
+}
+
+test "a command that begins after the file was closed is never shown" with scenarios {
+  with_tool_in_proc(() => {
+    start_appender(70, "sh")
+    outcome = find_during(() => {
+      close_file(70, 1)
+      set_command(70, ["cleanup"])
+    })
+
+    expect not outcome.stdout.contains("cleanup") and not outcome.stdout.contains("missed")
+  })
+}

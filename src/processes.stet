@@ -18,6 +18,8 @@ pub type Process {
   pub readonly problem: Text? = none,     // Why some of its descriptors may have been missed.
   pub readonly idle: List<Stretch> = [],  // Kept here, so that it's dropped with the process.
   start_time: u64? = none,
+  may_hold: Bool = false,    // The last search found it on the file, or lost its thread.
+  has_eluded: Bool = false,  // It slipped through every take of some sample.
   latest: Origin = Origin { parent: 0, command: "" },
   thread: Pid,  // The thread through which the descriptors are read.
 }
@@ -31,10 +33,39 @@ pub fn Process.found(pid: Pid, stat: TaskStat, problem: Text?) -> Process {
 // Whether the report may give it a line of its own.
 pub fn Process.is_named(self) -> Bool { @is_given or @origin is not none }
 
-// This only counts if the sample goes on to show that the process still holds the file.
-pub fn Process.read_command(edit self) {
+// Follows `descriptors_on`, when the tool finds processes itself.
+pub fn Process.finish_search(edit self, found_any: Bool) {
+  @may_hold = found_any or @has_lost_thread()
+  if not found_any { return }
+
+  // This only counts if the sample goes on to show that the process still holds the file.
   cmdline = io.read("/proc/{@pid}/task/{@thread}/cmdline") catch _ { List<u8>() }
   @latest.command = commands.from_cmdline(cmdline)
+}
+
+// Whether it may have held the file all through a take that has no reading of it, though the report
+// doesn't list it. The thread that it was read through can exit, and a descriptor can be moved.
+pub fn Process.may_have_slipped(self) -> Bool {
+  @may_hold and @origin is none and not @has_ended and (@lives_on() catch _ { true })
+}
+
+fn Process.lives_on(self) -> Bool {
+  main = read_stat(@pid, @pid) else return false
+  if main.start_time != @start_time { return false }
+  not main.is_exiting
+    or list_threads(@pid).count(thread => read_stat(@pid, thread)?.is_exiting == true)
+      < main.thread_count
+}
+
+pub fn Process.note_eluded(edit self) { @has_eluded = true }
+
+// Why it counts as not fully examined, if it does.
+pub fn Process.doubt(self) -> Text? {
+  if @problem is none and @has_eluded and @origin is none {
+    return "its threads or descriptors changed each time that it was read"
+  }
+
+  @problem
 }
 
 // Keeps the first parent, and the last command that wasn't empty.
@@ -156,8 +187,11 @@ fn Process.note_failure(edit self, failure: io.Error) {
   if failure.reason is :missing or @problem is not none { return }
 
   // Linux denies access to a thread that's exiting, which has nothing left to miss.
-  is_gone = (not is_running(@pid, @thread)) catch _ { false }
-  if not is_gone { @problem = failure.unquoted() }
+  if not @has_lost_thread() { @problem = failure.unquoted() }
+}
+
+fn Process.has_lost_thread(self) -> Bool {
+  (not is_running(@pid, @thread)) catch _ { false }
 }
 
 // Every process but this one, by rising PID. Linux leaves threads out of the listing.

@@ -74,3 +74,7 @@ pub data Sample {
   asleep: Set<ProcessId> = Set(),
   name_leads_elsewhere: Bool = false,  // The name that the file was given by leads to another.
 }
+
+pub fn Sample.holders(self) -> Set<ProcessId> {
+  Set.of(@readings.map((descriptor, _) => descriptor.process))
+}

@@ -2,7 +2,7 @@
 import system { Stat }
 import ./proc_text { TaskStat }
 import ./processes { Process }
-import ./readings { Pid, Sample }
+import ./readings { Pid, ProcessId, Sample }
 
 pub type Scope = given | descendants | everyone
 
@@ -43,8 +43,9 @@ pub fn Roster.search(edit self, file: Stat) -> List<Held> {
 fn Roster.search_from(edit self, first: Size, file: Stat) -> List<Held> {
   var found = List<Held>()
   for owner in first..@processes.size {
+    if @processes[owner].has_ended { continue }
     fds = @processes[owner].descriptors_on(file)
-    if @scope is not :given and not fds.is_empty() { @processes[owner].read_command() }
+    if @scope is not :given { @processes[owner].finish_search(not fds.is_empty()) }
     for fd in fds { found.push(Held { owner, fd }) }
   }
 
@@ -53,7 +54,7 @@ fn Roster.search_from(edit self, first: Size, file: Stat) -> List<Held> {
 
 fn Roster.drop_ended(edit self) {
   for process in @processes {
-    if process.has_ended and not process.is_named() and process.problem is not none {
+    if process.has_ended and not process.is_named() and process.doubt() is not none {
       @missed.push(process.pid)
     }
   }
@@ -133,12 +134,25 @@ fn Roster.start_times(self) -> Map<Int, u64> {
   times
 }
 
-// Called once for each sample that's kept.
-pub fn Roster.note_sample(edit self, sample: Sample) {
+// The unlisted processes that may have held the file all through the take that was just made.
+pub fn Roster.slipped_through(self, sample: Sample) -> Set<ProcessId> {
+  if @scope is :given { return Set() }
+  holders = sample.holders()
+  var slipped = Set<ProcessId>()
+  for process in @processes {
+    if not holders.has(process.id()) and process.may_have_slipped() { slipped.add(process.id()) }
+  }
+
+  slipped
+}
+
+// Called once for each sample that's kept, with those that slipped through every take of it.
+pub fn Roster.note_sample(edit self, sample: Sample, elusive: Set<ProcessId>) {
   if @scope is :given { return }
-  holders = Set.of(sample.readings.map((descriptor, _) => descriptor.process))
+  holders = sample.holders()
   for edit process in @processes {
     if holders.has(process.id()) { process.note_reading() }
+    if elusive.has(process.id()) { process.note_eluded() }
     if process.has_sleep_sampled() { continue }
     if process.has_ended or (not sample.asleep.is_empty() and process.is_asleep()) {
       process.note_idle(@sample, @sample)
@@ -160,7 +174,7 @@ pub fn Roster.has_unknown_processes(self) -> Bool { @listing_failed or not @unre
 pub fn Roster.unexamined_others(self) -> List<Pid> {
   var pids = @missed + @unreadable.keys()
   for process in @processes {
-    if not process.is_named() and process.problem is not none { pids.push(process.pid) }
+    if not process.is_named() and process.doubt() is not none { pids.push(process.pid) }
   }
 
   pids.sorted()
@@ -169,5 +183,5 @@ pub fn Roster.unexamined_others(self) -> List<Pid> {
 pub fn Roster.is_incomplete(self) -> Bool {
   @listing_ever_failed
     or not (@missed.is_empty() and @unreadable.is_empty())
-    or @processes.any(process => process.problem is not none)
+    or @processes.any(process => process.doubt() is not none)
 }

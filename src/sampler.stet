@@ -46,17 +46,21 @@ pub fn Sampler.open(path: Path, pids: [Pid], scope: Scope = :given) -> Sampler {
   }
 }
 
-// Disk space that goes missing is only believed if it stays missing.
+// Disk space that goes missing is only believed if it stays missing. Likewise a process that slips
+// through one take may only be ending, or closing the file.
 pub fn Sampler.sample(edit self) -> Sample {
   var sample = @read_sample()
+  var slipped = @roster.slipped_through(sample), elusive = slipped
   for _ in 0..max_retakes {
-    if not lost_space(@latest, sample.file) { break }
+    if slipped.is_empty() and not lost_space(@latest, sample.file) { break }
     _ = tasks.sleep(flush_pause)
     sample = @read_sample()
+    slipped = @roster.slipped_through(sample)
+    elusive = elusive.intersection(slipped)
   }
 
   @latest = sample.file
-  @roster.note_sample(sample)
+  @roster.note_sample(sample, elusive)
   Sample { ..sample, name_leads_elsewhere: @name_leads_elsewhere() }
 }
 
