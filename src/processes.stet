@@ -52,9 +52,12 @@ pub fn Process.may_have_slipped(self) -> Bool {
 fn Process.lives_on(self) -> Bool {
   main = read_stat(@pid, @pid) else return false
   if main.start_time != @start_time { return false }
-  not main.is_exiting
-    or list_threads(@pid).count(thread => read_stat(@pid, thread)?.is_exiting == true)
-      < main.thread_count
+  if not main.is_exiting { return true }
+
+  // A thread that's exiting both before and after the threads are counted is among them.
+  exiting = list_threads(@pid).filter(thread => is_exiting(@pid, thread))
+  counted = read_stat(@pid, @pid) else return false
+  exiting.count(thread => is_exiting(@pid, thread)) < counted.thread_count
 }
 
 pub fn Process.note_eluded(edit self) { @has_eluded = true }
@@ -214,6 +217,8 @@ fn list_ids(folder: Path) -> List<Pid> {
 fn is_running(pid: Pid, thread: Pid) -> Bool {
   read_stat(pid, thread) is some(stat) and not stat.is_exiting
 }
+
+fn is_exiting(pid: Pid, thread: Pid) -> Bool { read_stat(pid, thread)?.is_exiting == true }
 
 // Returns none if there's no such thread.
 pub fn read_stat(pid: Pid, thread: Pid) -> TaskStat? {
