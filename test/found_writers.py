@@ -1,0 +1,202 @@
+#!/usr/bin/env python3
+"""Has the built program find real writers, with no PID and with --children."""
+import os
+import re
+import signal
+import subprocess
+import sys
+import time
+import unittest
+
+PROGRAM = os.environ["PROGRAM"]
+ME = os.getpid()
+FORMS = [[], ["--children", str(ME)]]
+PRELUDE = "import ctypes, os, signal, sys, threading, time\nsignal.alarm(100)\n"
+
+
+def wait_until(condition):
+    deadline = time.monotonic() + 60
+    while not condition():
+        assert time.monotonic() < deadline, "timed out"
+        time.sleep(0.005)
+
+
+def section(report, title):
+    text = report.partition(f"\n{title}\n")[2].partition("\n\n")[0]
+    return [line.strip() for line in text.splitlines()]
+
+
+def listed(report):
+    return [int(row.split()[1]) for row in section(report, "Descriptors")[1:]]
+
+
+def let_it_sample(tool):
+    """Waits for three bursts of reads, with a rest after each."""
+    def reads():
+        with open(f"/proc/{tool.pid}/io") as file:
+            return re.search(r"syscr: (\d+)", file.read())[1]
+
+    def rests():
+        count = reads()
+        time.sleep(0.02)
+        with open(f"/proc/{tool.pid}/stat") as file:
+            return ") S " in file.read() and reads() == count
+
+    for _ in range(3):
+        earlier = reads()
+        wait_until(lambda: reads() != earlier)
+        wait_until(rests)
+
+
+class FoundWriters(unittest.TestCase):
+    def setUp(self):
+        self.log = self._testMethodName
+        open(self.log, "w").close()
+
+    def spawn(self, *command):
+        child = subprocess.Popen(command, stdin=subprocess.PIPE, stdout=subprocess.PIPE, text=True)
+        self.addCleanup(child.__exit__, None, None, None)
+        self.addCleanup(child.kill)
+        return child
+
+    def python(self, code):
+        """Returns once the code has printed a line."""
+        child = self.spawn(sys.executable, "-uc", f"{PRELUDE}log = '{self.log}'\n{code}")
+        child.stdout.readline()
+        return child
+
+    def step(self, child):
+        print(file=child.stdin, flush=True)
+        return child.stdout.readline()
+
+    def holder(self, mode):
+        return self.python(f"file = open(log, '{mode}'); print(); signal.pause()")
+
+    def start(self, form, samples=2000, interval="50ms"):
+        return self.spawn(PROGRAM, self.log, *form, "-n", str(samples), "-i", interval)
+
+    def finish(self, tool, *exit_codes):
+        report = tool.communicate(timeout=90)[0]
+
+        # With no PID, the machine may have processes that can't be examined.
+        if exit_codes == (0,) and "--children" not in tool.args and "other process" in report:
+            exit_codes = (3,)
+            verdict = ["Some descriptors may have been missed.", "Inconclusive."]
+            self.assertEqual(section(report, "Verdict"), verdict)
+        self.assertIn(tool.returncode, exit_codes, report)
+        return report
+
+    def test_a_job_that_overwrites_the_first_lines(self):
+        with open(self.log, "w") as file:
+            file.write("parcel 17 delivered\n" * 5)
+        daemon = self.holder("a")
+        tool = self.start([])
+        let_it_sample(tool)
+        job = self.python(
+            "fd = os.open(log, os.O_WRONLY)\n"
+            "while True: input('\\n'); os.write(fd, b'van 4 left\\n')"
+        )
+        for _ in range(5):
+            let_it_sample(tool)
+            self.step(job)
+        let_it_sample(tool)
+        job.kill()
+        let_it_sample(tool)
+        tool.send_signal(signal.SIGINT)
+        report = self.finish(tool, 1)
+        self.assertEqual(listed(report), [daemon.pid, job.pid])
+        self.assertIn(f"Bytes 0-54 (55 bytes), by D2 (pid {job.pid}, fd 3).", report)
+        self.assertIn("Set up to overwrite another writer's output: D2.", report)
+        self.assertIn(f"{job.pid} ended while it was watched.", report)
+        self.assertEqual(
+            [line.partition(" -uc import")[0] for line in section(report, "Commands")],
+            [f"{child.pid} (child of {ME}): {sys.executable}" for child in (daemon, job)],
+        )
+
+    def test_unrelated_processes_that_come_and_go(self):
+        writer, reader = self.holder("a"), self.holder("r")
+        self.python(
+            "print()\n"
+            "while os.fork(): os.wait()\n"
+            "for _ in range(3): threading.Thread(target=signal.pause).start()\n"
+            "os._exit(0)"
+        )
+        for form in FORMS:
+            report = self.finish(self.start(form, 100, "1ms"), 0)
+            self.assertCountEqual(listed(report), [writer.pid, reader.pid])
+            [command] = section(report, "Commands")
+            self.assertTrue(command.startswith(f"{writer.pid} "), report)
+            self.assertNotIn("ended while", report)
+
+    def test_an_orphaned_grandchild_whose_parent_a_thread_started(self):
+        self.holder("a")
+        supervisor = self.python(
+            "import subprocess\n"
+            "input('\\n')\n"
+            "job = f'sleep 100 >> {log} & echo $!; read line'\n"
+            "threading.Thread(target=subprocess.run, args=[['sh', '-c', job]]).start()"
+        )
+        tool = self.start(["--children", str(supervisor.pid)])
+        let_it_sample(tool)
+        grandchild = int(self.step(supervisor))
+        try:
+            let_it_sample(tool)
+            supervisor.communicate("\n")
+            let_it_sample(tool)
+        finally:
+            os.kill(grandchild, signal.SIGKILL)
+        report = self.finish(tool, 0)
+        self.assertEqual(listed(report), [grandchild])
+        self.assertRegex(report, rf"{grandchild} \(child of \d+\): sleep 100\n")
+
+    def test_short_children_that_write_through_their_shells_descriptor(self):
+        jobs = "for nap in 0 0.003 0.01 0.03 0.3; do (echo a; sleep $nap; /bin/echo b); done"
+        loop = f"exec > $0; while kill -0 $PPID; do {jobs}; done"
+        self.spawn("sh", "-c", loop, self.log)
+        wait_until(lambda: os.path.getsize(self.log) > 0)
+        for form in FORMS:
+            report = self.finish(self.start(form, 100, "2ms"), 0, 3)
+            self.assertGreater(len(listed(report)), 1, report)
+
+    def test_a_shell_that_becomes_the_job(self):
+        with open("export.py", "w") as file:
+            file.write("input('\\n')")
+        script = "exec 3>> $0; echo; read line; exec $1 export.py 'a\nb'"
+        shell = self.spawn("sh", "-c", script, self.log, sys.executable)
+        shell.stdout.readline()
+        tool = self.start(["--children", str(shell.pid)])
+        for _ in range(2):
+            let_it_sample(tool)
+            self.step(shell)
+        self.assertEqual(
+            section(self.finish(tool, 0), "Commands"),
+            [f"{shell.pid} (child of {ME}): {sys.executable} export.py a?b"],
+        )
+
+    def test_a_holder_whose_threads_keep_handing_over(self):
+        self.holder("a")
+        child = self.python(
+            "import _thread\n"
+            "file = open(log, 'a')\n"
+            "def hand_over(): _thread.start_new_thread(hand_over, ())\n"
+            "hand_over(); print(); ctypes.CDLL(None).pthread_exit(None)"
+        )
+        for _ in range(100):
+            report = self.finish(self.start(["--children", str(ME)], 1), 0, 3)
+            self.assertTrue(child.pid in listed(report) or "may have been missed" in report, report)
+
+    def test_a_thousand_processes_of_twenty_descriptors(self):
+        crowd = self.python(
+            "files = [open(os.devnull) for _ in range(17)]\n"
+            "for _ in range(1000):\n"
+            "    if os.fork() == 0: os.read(0, 1); os._exit(0)\n"
+            "print()\n"
+            "for _ in range(1000): os.wait()"
+        )
+        self.addCleanup(crowd.communicate)
+        writer = self.holder("a")
+        for form in FORMS:
+            self.assertEqual(listed(self.finish(self.start(form, 5, "1ms"), 0)), [writer.pid])
+
+
+unittest.main()
