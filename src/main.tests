@@ -1146,3 +1146,88 @@ test "a command that begins after the file was closed is never shown" with scena
     expect not outcome.stdout.contains("cleanup") and not outcome.stdout.contains("missed")
   })
 }
+
+// With so few PIDs, they're often reused. Process 70 is the given one.
+type FewPids = Int where 68 <= it <= 72
+type Role = bystander | appender | private
+
+// Ends the process that has the PID, if any, and may start another under it.
+data Turnover { pid: FewPids, starts: (Role, FewPids)? }
+
+data Modeled { name: Text, start_time: Int, parent: Int, role: Role, is_watched: Bool = false }
+
+// What the ticket says of who's watched. It uses none of the tool's code.
+data FamilyModel {
+  alive: Map<Int, Modeled> = Map(),
+  clock: Int = 500,
+  seen: Map<(Int, Text), (Int, Int)> = Map(),  // By PID and name, the first and the last sample.
+  missed: Set<Text> = Set(),
+}
+
+fn FamilyModel.apply(edit self, turnover: Turnover) {
+  pid = turnover.pid
+  end_process(pid)
+  _ = @alive.swap_remove(pid)
+  for orphan in @alive.keys() {
+    edit process = @alive.get(orphan) else continue
+    if process.parent != pid { continue }
+    process.parent = 1
+    set_process(orphan, process.name, process.start_time)
+  }
+
+  (role, wanted_parent) = turnover.starts else return
+  parent = if @alive.has(wanted_parent) { wanted_parent } else { 1 }
+  @clock += 1
+  @alive[pid] = Modeled { name: "job{@clock}", start_time: @clock, parent, role }
+  set_process(pid, "job{@clock}", @clock, parent: parent)
+  open_file(pid, 1, if role is :bystander { "/other" } else { "/log" }, append_flags, 10)
+  if role is :private { deny(pid, "fd") }
+}
+
+fn FamilyModel.sample(edit self, number: Int, watches_all: Bool) {
+  for _ in 0..@alive.size {
+    for pid in @alive.keys() {
+      has_watched_parent = @alive.get(@alive.get(pid)?.parent else 1)?.is_watched == true
+      edit process = @alive.get(pid) else continue
+      if watches_all or has_watched_parent { process.is_watched = true }
+    }
+  }
+
+  for pid in @alive.keys().sorted() {
+    process = @alive.get(pid) else continue
+    if not process.is_watched { continue }
+    match process.role {
+      :bystander => {}
+      :appender => @seen.get_or_insert((pid, process.name), (number, number)).1 = number
+      :private => @missed.add(process.name)
+    }
+  }
+}
+
+test "however processes come and go, just the right ones are listed or counted as missed" (
+  drawn: List<List<Turnover>>,
+  watches_all: Bool,
+) with scenarios {
+  steps = drawn.first_items(5)
+  with_tool_in_proc(() => {
+    var model = FamilyModel {}
+    model.apply(Turnover { pid: 70, starts: (:bystander, 70) })
+    model.sample(1, watches_all: true)
+    arguments = if watches_all { "/log" } else { "--children /log 70" }
+    outcome = watch_steps(arguments, steps.size + 1, sample => {
+      for turnover in steps[sample - 1].first_items(4) { model.apply(turnover) }
+      model.sample(sample + 1, watches_all)
+    })
+
+    var expected = List<Text>()
+    for (pid, name), (first, last) in model.seen {
+      expected.push("D{expected.size + 1} {pid} {name} 1 append {first}-{last} 10 -> 10")
+    }
+
+    expect rows(outcome) == expected and section(outcome, "Commands").size == expected.size
+    expect outcome.stdout.contains("may have been missed") == not model.missed.is_empty()
+    if not model.missed.is_empty() {
+      expect outcome.stdout.contains("  {model.missed.size} other process")
+    }
+  })
+}

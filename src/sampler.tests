@@ -309,3 +309,17 @@ test "however slow its writes are, and whichever thread makes them, one position
   expect sampler.roster.processes.all(process => not process.has_ended)
   expect verdicts.examine(history, false).verdict() != :trouble
 }
+
+test "processes that never held the file leave nothing behind when they end" {
+  start_writer_behind()
+  var sampler = Sampler.open("/log", [70], each(:everyone, :descendants))
+  for pid in 100..120 {
+    stat = "{pid} (job) S 70 1 1 0 -1 0 0 0 0 0 0 0 0 0 20 0 1 0 600 0\n"
+    Fs.write_file("/proc/{pid}/task/{pid}/stat", stat)
+    io.remove_tree("/proc/{pid - 1}")
+    expect sampler.sample().asleep.map(id => id.pid) == [70]
+  }
+
+  expect sampler.roster.processes.map(process => process.pid) == [70, 118, 119]
+  expect sampler.roster.unexamined_others() == []
+}
