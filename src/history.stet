@@ -43,6 +43,9 @@ pub type History {
     every sample in track.first_sample..track.end_sample() { @open_tracks[sample].has(id) }
   }
 
+  // A descriptor's latest track is its own.
+  claim every descriptor, id in @latest_track { @tracks.get(id)?.descriptor == descriptor }
+
   // Tracks are in the order they began.
   claim every later in 0..@tracks.size {
     every id in 0..later { @tracks[id].first_sample <= @tracks[later].first_sample }
@@ -51,6 +54,14 @@ pub type History {
 pub fn History.new() -> History { History {} }
 
 pub fn History.add(edit self, sample: Sample) {
+  // Two processes' readings never join: a track keeps its descriptor, and only gains that one's.
+  claim every id, track in old @tracks { @tracks.get(id)?.descriptor == track.descriptor }
+  claim every track in @tracks {
+    if track.at(old @files.size) is some(reading) {
+      sample.readings.get(track.descriptor) == reading
+    }
+  }
+
   if sample.name_leads_elsewhere and @name_passed_at is none { @name_passed_at = @files.size }
   var open = List<Size>()
   for descriptor, reading in sample.readings {

@@ -95,6 +95,9 @@ fn main() -> u8 {
     if result == 0 { verdicts.watched_the_log(history) }
   }
 
+  // Nor does it if a process may have been missed.
+  claim if result == 0 { roster.Roster.is_incomplete returned false }
+
   options = cli.read<Options>("two-writers") catch e { return cli.report(e) }
   run(options.file.path(), options) catch e { io.report(2, "two-writers: {e}") }
 }

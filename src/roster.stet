@@ -53,6 +53,13 @@ fn Roster.search_from(edit self, first: Size, file: Stat) -> List<Held> {
 }
 
 fn Roster.drop_ended(edit self) {
+  // Dropping a process never hides that it wasn't fully examined, nor loses a line of the report.
+  claim @is_incomplete() == (old self).is_incomplete()
+  claim every process in old @processes {
+    @processes.has(process)
+      == (process.is_given or process.origin is not none or not process.has_ended)
+  }
+
   for process in @processes {
     if process.has_ended and not process.is_named() and process.doubt() is not none {
       @missed.push(process.pid)
@@ -181,6 +188,11 @@ pub fn Roster.unexamined_others(self) -> List<Pid> {
 }
 
 pub fn Roster.is_incomplete(self) -> Bool {
+  claim if not @unexamined_others().is_empty() { result }
+  claim every process in @processes {
+    if process.problem is not none { result }
+  }
+
   @listing_ever_failed
     or not (@missed.is_empty() and @unreadable.is_empty())
     or @processes.any(process => process.doubt() is not none)

@@ -20,7 +20,7 @@ pub data Findings {
   sparse_sample: Int?,       // When the file first had holes, if a writer could have made them.
   has_writer: Bool,          // Some sample found a descriptor that can write.
   name_passed_at: Size?,     // When the file's name first led to another, which wasn't watched.
-  is_incomplete: Bool,       // A process couldn't be fully examined.
+  is_incomplete: Bool,       // A process couldn't be fully examined, or they couldn't be listed.
 }
 
 // No descriptor writes at its own offset.
@@ -67,7 +67,7 @@ pub fn examine(history: History, is_incomplete: Bool) -> Findings {
   claim not result.damage.blames_slow_write(history)
   claim truncations.are_strandings_of(result.strandings, history)
   claim result.has_writer == shows_a_writer(history)
-  claim result.name_passed_at == history.name_passed_at
+  claim result.name_passed_at == history.name_passed_at and result.is_incomplete == is_incomplete
 
   // Writers that all append are accused of nothing, and leave nothing in doubt if they were
   // watched.
