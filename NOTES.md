@@ -1,12 +1,17 @@
 # Notes
 
 ## Open questions
-None.
+- Should a group hold two writers that were each seen moving with its lowest member, but never with
+  each other? The ticket on groups would put them in one, even if the report goes on to call them
+  independent. That breaks rule 3, so for now the later one is left out. It costs lines: a worker
+  that starts after a member has ended is named in a line of each member that it moved with. Two
+  that were never open together could be let in, if rule 3 is meant to allow that.
 
 ## Rules that must always hold
 1. Writers that all append are never accused of overwriting each other.
 2. Every descriptor on my file is found, whichever hard link opened it, and none on another file.
-3. A shared position is only suggested after the offsets were seen moving together.
+3. A shared position is only suggested after the offsets were seen moving together. A group's line
+   suggests it of each two of its members.
 4. Every suspected range, probable or possible, cites readings that were really taken, lies within
    what they show, and is never put down to an appender.
 5. A writer on its own, or writers that take turns at one position, aren't blamed for their own
@@ -21,6 +26,9 @@ None.
 10. Two processes' readings never join under one descriptor ID.
 11. Unrelated processes that can be examined and never hold the file change no finding, however fast
     they come and go.
+12. Any two writers that seem to share a position are said to, in a group's line or in a "seems to
+    share" line.
+13. No writer is in two groups.
 
 ## Other rules
 - The file is the one that FILE named at the start. It's followed through a rename or a removal, and
@@ -54,6 +62,12 @@ None.
   may have started its log again meanwhile. One that stays beyond the end shows at the next sample.
 - Readers are listed, and never accused.
 - Descriptors with different modes are independent, even if they never move.
+- Groups are formed from the lowest ID up. A writer that isn't yet in one takes, by rising ID, each
+  later writer that isn't either, and that seems to share a position with it and with all that it
+  has taken. They're a group if that makes three or more.
+- A group's line comes first among its lowest member's lines, with the evidence for its two lowest
+  members. A "seems to share" line leaves out the writer's own group, and has the evidence for the
+  first writer that's left.
 - Two descriptors are accused of a range only from the sample that first told them apart.
 - A writer that goes back over what it was seen to write isn't accused. One that writes over what
   was already in the file is, even if it's the only writer.
