@@ -1231,3 +1231,156 @@ test "however processes come and go, just the right ones are listed or counted a
     }
   })
 }
+
+// From here on, writers that share a position are grouped.
+
+// Watches a server and its workers, which have one descriptor each. Each sample is their offsets,
+// or none for one that isn't open, and the file ends at the highest.
+fn watch_workers(flags: [Str], samples: [List<Int?>]) -> CommandResult {
+  for worker in 0..flags.size {
+    set_process(70 + worker, "worker", parent: if worker == 0 { 1 } else { 70 })
+    open_file(70 + worker, 2, "/other", write_flags, 0)
+  }
+
+  set_workers(flags, List.filled(flags.size, none), samples[0])
+  pids = List.filled_by(flags.size, worker => "{70 + worker}").join(" ")
+  arguments = each("/log {pids}", "--children /log 70", "/log")
+  watch_steps(arguments, samples.size, done => set_workers(flags, samples[done - 1], samples[done]))
+}
+
+fn set_workers(flags: [Str], earlier: [Int?], offsets: [Int?]) {
+  size = offsets.filter_map(offset => offset).max() else panic("no descriptor is open")
+  main_host().edit_disk(disk => disk.write_file("/log", "x".repeat(size)))
+  for worker, offset in offsets {
+    match (earlier[worker], offset) {
+      (none, some(at)) => open_file(70 + worker, 1, "/log", flags[worker], at)
+      (some(_), some(at)) => set_offset(70 + worker, 1, flags[worker], at)
+      (some(_), none) => close_file(70 + worker, 1)
+      (none, none) => {}
+    }
+  }
+}
+
+test "a server and its twelve workers are said once to share a position" with scenarios {
+  with_tool_in_proc(() => {
+    outcome = watch_workers([write_flags; 13], [List.filled(13, 1221), List.filled(13, 1443)])
+    expect outcome.exit_code == 0
+    expect section(outcome, "Positions") == [
+      "D1-D13 seem to share one position.",
+      "D1 moved 1221 -> 1443 and D2 moved 1221 -> 1443 (samples 1-2).",
+    ]
+    expect section(outcome, "Verdict").has("Only safe if they really share a position: D1-D13.")
+  })
+}
+
+test "two writers are too few for a group" with scenarios {
+  with_tool_in_proc(() => {
+    outcome = watch_workers([write_flags; 2], [[0, 0], [20, 20]])
+    expect outcome.exit_code == 0
+    expect section(outcome, "Positions") == [
+      "D1 seems to share one position with D2.",
+      "D1 moved 0 -> 20 and D2 moved 0 -> 20 (samples 1-2).",
+    ]
+  })
+}
+
+test "appenders are grouped, without a reader" with scenarios {
+  with_tool_in_proc(() => {
+    flags = [append_flags, read_flags, append_flags, append_flags]
+    outcome = watch_workers(flags, [[0, 0, 0, 0], [20, 20, 20, 20]])
+    expect outcome.exit_code == 0
+    expect section(outcome, "Positions") == [
+      "D1, D3, D4 seem to share one position.",
+      "D1 moved 0 -> 20 and D3 moved 0 -> 20 (samples 1-2).",
+    ]
+  })
+}
+
+test "each group's line comes first among its lowest member's" with scenarios {
+  with_tool_in_proc(() => {
+    outcome = watch_workers([write_flags; 6], [
+      [0, 0, 0, 0, 0, 0],
+      [20, 0, 20, 0, 20, 0],
+      [20, 11, 20, 11, 20, 11],
+    ])
+    expect outcome.exit_code == 1
+    expect section(outcome, "Positions") == [
+      "D1, D3, D5 seem to share one position.",
+      "D1 moved 0 -> 20 and D3 moved 0 -> 20 (samples 1-2).",
+      "D1 is independent of D2, D4, D6.",
+      "D1 was at 20 and D2 was at 0 (sample 2).",
+      "D2, D4, D6 seem to share one position.",
+      "D2 moved 0 -> 11 and D4 moved 0 -> 11 (samples 2-3).",
+      "D2 is independent of D3, D5.",
+      "D2 was at 0 and D3 was at 20 (sample 2).",
+      "D3 is independent of D4, D6.",
+      "D3 was at 20 and D4 was at 0 (sample 2).",
+      "D4 is independent of D5.",
+      "D4 was at 0 and D5 was at 20 (sample 2).",
+      "D5 is independent of D6.",
+      "D5 was at 20 and D6 was at 0 (sample 2).",
+    ]
+  })
+}
+
+test "sharing that no group covers is still stated" with scenarios {
+  with_tool_in_proc(() => {
+    outcome = watch_workers([write_flags; 4], [
+      [0, 0, 0, none],
+      [20, 20, 20, none],
+      [none, 20, 20, 20],
+      [none, 40, 40, 40],
+    ])
+    expect outcome.exit_code == 0
+    expect section(outcome, "Positions") == [
+      "D1-D3 seem to share one position.",
+      "D1 moved 0 -> 20 and D2 moved 0 -> 20 (samples 1-2).",
+      "D2 seems to share one position with D4.",
+      "D2 moved 20 -> 40 and D4 moved 20 -> 40 (samples 3-4).",
+      "D3 seems to share one position with D4.",
+      "D3 moved 20 -> 40 and D4 moved 20 -> 40 (samples 3-4).",
+    ]
+  })
+}
+
+test "missing workers give no positions, and grouping has no option" with scenarios {
+  with_tool_in_proc(() => {
+    write_file("/server.log", "worker 1\nworker 2\nworker 3\n")
+    for (arguments, pids) in [
+      ("/server.log 4194305 4194306 4194307", [4194305, 4194306, 4194307]),
+      (
+        "--children /server.log 4194309 4194307 4194308 --samples 2 --interval 10ms",
+        [4194309, 4194307, 4194308],
+      ),
+    ] {
+      expect run_command(arguments) == CommandResult {
+        exit_code: 3,
+        stdout: """
+          1 sample over 0.0s. Size 27 -> 27.
+
+          Descriptors
+            None was found on the file.
+
+          Processes
+            {pids[0]} couldn't be fully examined: no such process is running
+            {pids[1]} couldn't be fully examined: no such process is running
+            {pids[2]} couldn't be fully examined: no such process is running
+
+          Verdict
+            No writer was found on the file.
+            Some descriptors may have been missed.
+            Inconclusive.
+
+          """,
+      }
+    }
+
+    for (arguments, option) in [
+      ("--groups /server.log 4194305", "--groups"),
+      ("/server.log 4194305 4194306 4194307 -n 0", "--samples"),
+    ] {
+      outcome = run_command(arguments)
+      expect outcome.exit_code == 2 and outcome.stdout == "" and outcome.stderr.contains(option)
+    }
+  })
+}

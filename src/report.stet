@@ -3,6 +3,7 @@ import printf
 import unicode
 import ./commands
 import ./evidence { Move, Overwrite, Zeros }
+import ./groups { Groups }
 import ./history { History }
 import ./positions { Peer }
 import ./processes { Process }
@@ -25,7 +26,7 @@ pub fn describe(
   text += section("Commands", command_lines(history, roster.processes))
   text += section("Processes", process_lines(roster))
   if shows_readings { text += section("Readings", reading_lines(history)) }
-  text += section("Positions", position_lines(history))
+  text += section("Positions", position_lines(history, findings.groups))
   text += section(
     "Probably overwritten",
     findings.damage.overwrites.flat_map(found => overwrite_lines(history, found)),
@@ -174,12 +175,19 @@ fn reading_lines(history: History) -> List<Text> {
 }
 
 // Each statement is followed by the evidence for the first pair that it covers.
-fn position_lines(history: History) -> List<Text> {
+fn position_lines(history: History, groups: Groups) -> List<Text> {
   var lines = List<Text>()
   for id in 0..history.tracks.size {
+    if groups.led_by(id) is some(group) {
+      second = Peer { track: group.members[1], sample: group.sample }
+      lines.push("{labels(group.members)} seem to share one position.")
+      lines.push("  {sharing_evidence(history, id, second)}")
+    }
+
     peers = positions.later_peers(history, id)
-    if peers.shared.first() is some(first) {
-      others = labels(peers.shared.map(peer => peer.track))
+    sharers = peers.shared.filter(peer => not groups.are_together(id, peer.track))
+    if sharers.first() is some(first) {
+      others = labels(sharers.map(peer => peer.track))
       lines.push("{label(id)} seems to share one position with {others}.")
       lines.push("  {sharing_evidence(history, id, first)}")
     }

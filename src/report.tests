@@ -41,6 +41,43 @@ test "each pair of writers is shown with its own readings, from the sample that 
     """
 }
 
+// What "Positions" says of writers that have these offsets at each sample.
+fn positions_of(samples: [List<Offset?>]) -> Text {
+  modes = List.filled(samples[0].size, Mode.write_only)
+  history = histories.of_rows(modes, samples.map(offsets => (100, offsets)))
+  section_of(report_on(history), "Positions")
+}
+
+test "two writers that were seen apart aren't grouped, though each moved with a third" {
+  expect positions_of([[0, 0, 0], [20, 20, 20], [none, 20, 30]]) == """
+      D1 seems to share one position with D2, D3.
+        D1 moved 0 -> 20 and D2 moved 0 -> 20 (samples 1-2).
+      D2 is independent of D3.
+        D2 was at 20 and D3 was at 30 (sample 3).
+    """
+}
+
+test "nor are two that never moved together" {
+  expect positions_of([[0, 0, none], [20, 20, 20], [40, none, 40]]) == """
+      D1 seems to share one position with D2, D3.
+        D1 moved 0 -> 20 and D2 moved 0 -> 20 (samples 1-2).
+      D2 may or may not share a position with D3.
+        Their offsets were never seen apart, nor moving together.
+    """
+}
+
+test "a worker that replaces a member is left out, and the rest are still a group" {
+  expect positions_of([[0, 0, 0, none], [20, 20, 20, none], [20, 20, none, 20], [40, 40, none, 40]])
+    == """
+        D1-D3 seem to share one position.
+          D1 moved 0 -> 20 and D2 moved 0 -> 20 (samples 1-2).
+        D1 seems to share one position with D4.
+          D1 moved 20 -> 40 and D4 moved 20 -> 40 (samples 3-4).
+        D2 seems to share one position with D4.
+          D2 moved 20 -> 40 and D4 moved 20 -> 40 (samples 3-4).
+      """
+}
+
 test "a range that grew over several samples cites the first and the last" {
   history = histories.of_rows([:write_only], [(50, [10]), (50, [20]), (50, [30])])
   expect section_of(report_on(history), "Probably overwritten") == """

@@ -1,5 +1,6 @@
 // Gathers what a history shows, and sums it up.
 import ./damage { Damage }
+import ./groups { Groups }
 import ./history { History, Track }
 import ./positions { are_writers, ever_told_apart }
 import ./truncations { Stranding }
@@ -13,6 +14,7 @@ pub table Verdict | exit_code: u8 | conclusion: Str {
 pub data Findings {
   damage: Damage,
   strandings: List<Stranding>,
+  groups: Groups,
   colliding: List<Size>,     // Tracks that don't append, and are independent of another writer.
   sharing: List<Size>,       // Tracks that don't append, and seem to share a position.
   behind: List<Size>,        // Tracks that don't append, and were left short of the file's end.
@@ -85,7 +87,7 @@ pub fn examine(history: History, is_incomplete: Bool) -> Findings {
 
   tracks = history.tracks
   var has_rival = List.filled(tracks.size, false), has_undecided_pair = false
-  var sharing = Set<Size>()
+  var sharing = Set<Size>(), groups = Groups(history)
   for id, track in tracks {
     invariant if all_append_or_read(history) { not has_undecided_pair }
     invariant every other in 0..tracks.size {
@@ -109,6 +111,8 @@ pub fn examine(history: History, is_incomplete: Bool) -> Findings {
       has_rival[id] = true
       has_rival[peer.track] = true
     }
+
+    groups.gather(history, id, peers.shared)
 
     // Descriptors that share a position have the same mode.
     if track.descriptor.mode.positioned and not peers.shared.is_empty() {
@@ -147,6 +151,7 @@ pub fn examine(history: History, is_incomplete: Bool) -> Findings {
   Findings {
     damage: damage.find(history),
     strandings: truncations.strandings(history),
+    groups,
     colliding,
     sharing: sharing.keys().sorted(),
     behind,
