@@ -1,4 +1,5 @@
 // Decides whether two descriptors seem to share one position, as they do after a dup or a fork.
+import ./groups { Groups }
 import ./history { History, Track }
 import ./readings { Reading }
 
@@ -138,8 +139,9 @@ pub spec fn are_writers(history: History, first: Int, second: Int) -> Bool {
     and history.tracks[second].descriptor.mode is not :no_access | :read_only
 }
 
-// How a writer is related to the writers listed after it, so that each pair comes up once.
-pub fn later_peers(history: History, id: Size) -> Peers {
+// How a writer is related to the writers listed after it, so that each pair comes up once. Its own
+// group is left out, which saves comparing a server's workers with each other again.
+pub fn later_peers(history: History, id: Size, groups: Groups) -> Peers {
   require id < history.tracks.size
 
   // Each one that's listed is a later writer, and the readings show what's said of it.
@@ -159,11 +161,11 @@ pub fn later_peers(history: History, id: Size) -> Peers {
       and Relation.undecided.is_shown_by(history.tracks[id], history.tracks[other])
   }
 
-  // No later writer that was open at the same time is left out.
+  // No other later writer that was open at the same time is left out.
   claim every other in 0..history.tracks.size {
     if are_writers(history, id, other)
         and not never_open_together(history.tracks[id], history.tracks[other]) {
-      result.lists(other)
+      result.lists(other) != groups.are_together(id, other)
     }
   }
 
@@ -171,6 +173,7 @@ pub fn later_peers(history: History, id: Size) -> Peers {
   if not history.tracks[id].descriptor.mode.writes() { return peers }
   for track in id + 1..history.tracks.size {
     if not history.tracks[track].descriptor.mode.writes() { continue }
+    if groups.are_together(id, track) { continue }
     match relation(history.tracks[id], history.tracks[track]) {
       :independent(sample) => peers.independent.push(Peer { track, sample })
       :shared(sample) => peers.shared.push(Peer { track, sample })

@@ -184,10 +184,9 @@ fn position_lines(history: History, groups: Groups) -> List<Text> {
       lines.push("  {sharing_evidence(history, id, second)}")
     }
 
-    peers = positions.later_peers(history, id)
-    sharers = peers.shared.filter(peer => not groups.are_together(id, peer.track))
-    if sharers.first() is some(first) {
-      others = labels(sharers.map(peer => peer.track))
+    peers = positions.later_peers(history, id, groups)
+    if peers.shared.first() is some(first) {
+      others = labels(peers.shared.map(peer => peer.track))
       lines.push("{label(id)} seems to share one position with {others}.")
       lines.push("  {sharing_evidence(history, id, first)}")
     }

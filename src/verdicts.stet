@@ -94,7 +94,7 @@ pub fn examine(history: History, is_incomplete: Bool) -> Findings {
       has_rival[other] == has_rival_among(history, other, id)
     }
 
-    peers = positions.later_peers(history, id)
+    peers = positions.later_peers(history, id, groups)
     prove every other in 0..tracks.size {
       are_rivals(history, id, other) == any peer in peers.independent { peer.track == other }
     }
@@ -114,7 +114,8 @@ pub fn examine(history: History, is_incomplete: Bool) -> Findings {
 
     groups.gather(history, id, peers.shared)
 
-    // Descriptors that share a position have the same mode.
+    // Descriptors that share a position have the same mode. A group's members are all among its
+    // lowest one's peers, since the group wasn't yet formed when those were listed.
     if track.descriptor.mode.positioned and not peers.shared.is_empty() {
       sharing.add(id)
       sharing.extend(peers.shared.map(peer => peer.track))

@@ -198,5 +198,23 @@ class FoundWriters(unittest.TestCase):
         for form in FORMS:
             self.assertEqual(listed(self.finish(self.start(form, 5, "1ms"), 0)), [writer.pid])
 
+    def test_a_thousand_workers_on_one_position(self):
+        server = self.python(
+            "fd = os.open(log, os.O_WRONLY)\n"
+            "for _ in range(999):\n"
+            "    if os.fork() == 0: os.read(0, 1); os._exit(0)\n"
+            "def write():\n"
+            "    while True: os.write(fd, b'a line\\n'); time.sleep(0.01)\n"
+            "threading.Thread(target=write, daemon=True).start()\n"
+            "print()\n"
+            "for _ in range(999): os.wait()"
+        )
+        self.addCleanup(server.communicate)
+        report = self.finish(self.start(["--children", str(server.pid)], 10, "100ms"), 0)
+        [statement, evidence] = section(report, "Positions")
+        self.assertEqual(statement, "D1-D1000 seem to share one position.")
+        self.assertRegex(evidence, "^D1 moved .* and D2 moved ")
+        self.assertIn("Only safe if they really share a position: D1-D1000.", report)
+
 
 unittest.main()
