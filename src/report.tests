@@ -1,4 +1,4 @@
-import ./histories
+import ./histories { Row }
 import ./readings { FileState, Mode, Offset }
 import ./verdicts
 
@@ -76,6 +76,23 @@ test "a worker that replaces a member is left out, and the rest are still a grou
         D2 seems to share one position with D4.
           D2 moved 20 -> 40 and D4 moved 20 -> 40 (samples 3-4).
       """
+}
+
+test "a group neither takes nor cites a writer that's already in one" {
+  // D3 is left out of D1's group, since it parts from D2. Its first sharer is D4, which is in it.
+  lines = positions_of([
+    [0, 0, 0, 0, none, none],
+    [20, 20, 20, 20, none, none],
+    [none, 20, 30, none, 30, 30],
+    [none, 20, 40, none, 40, 40],
+  ])
+  expect lines.starts_with("  D1, D2, D4 seem to share one position.\n")
+  expect lines.ends_with("""
+      D3, D5, D6 seem to share one position.
+        D3 moved 30 -> 40 and D5 moved 30 -> 40 (samples 3-4).
+      D3 seems to share one position with D4.
+        D3 moved 0 -> 20 and D4 moved 0 -> 20 (samples 1-2).
+    """)
 }
 
 test "a range that grew over several samples cites the first and the last" {
@@ -186,5 +203,112 @@ test "whatever is read, the report is made, and accuses no appender or reader" (
 
     // Only the accused are named with their process.
     expect not report.contains("D{id + 1} (pid") and not in_verdict.has("D{id + 1}")
+  }
+}
+
+// A descriptor misses a few samples at each end of the run. It's on the first of two positions,
+// unless it moves to the second at a sample.
+data Worker { late_by: Skipped, early_by: Skipped, leaves_at: Small? }
+type Skipped = Int where 0 <= it <= 3
+
+fn history_of_workers(workers: [Worker], mode: Mode) -> History {
+  rows: List<Row> = List.filled_by(8, sample => {
+    offsets: List<Offset?> = workers.map(worker => {
+      if sample < 2 * worker.late_by or sample >= 8 - 2 * worker.early_by { return none }
+      has_left = worker.leaves_at is some(at) and at <= sample
+
+      // The first position rests at every third sample.
+      some(if has_left { 100 + sample } else { sample - sample / 3 })
+    })
+
+    (200, offsets)
+  })
+
+  histories.of_rows(List.filled(workers.size, mode), rows)
+}
+
+fn seem_shared(history: History, first: Size, second: Size) -> Bool {
+  positions.relation(history.tracks[first], history.tracks[second]) is :shared(_)
+}
+
+// The ticket's rule for groups. With `is_strict`, it also keeps rule 3 of NOTES.md.
+fn model_groups(history: History, is_strict: Bool) -> List<List<Size>> {
+  var found = List<List<Size>>()
+  for id in 0..history.tracks.size {
+    if found.any(group => group.has(id)) { continue }
+    var members: List<Size> = [id]
+    for other in id + 1..history.tracks.size {
+      if found.any(group => group.has(other)) or not seem_shared(history, id, other) { continue }
+      if is_strict and members.any(member => not seem_shared(history, member, other)) { continue }
+      members.push(other)
+    }
+
+    if members.size >= 3 { found.push(members) }
+  }
+
+  found
+}
+
+fn model_evidence(history: History, first: Size, second: Size) -> Text {
+  (a, b) = (history.tracks[first], history.tracks[second])
+  :shared(sample) = positions.relation(a, b) else panic("they don't seem to share a position")
+  from = a.readings[sample - 1 - a.first_sample].after
+  to = a.readings[sample - a.first_sample].after
+  move = "moved {from} -> {to}"
+  "  D{first + 1} {move} and D{second + 1} {move} (samples {sample}-{sample + 1})."
+}
+
+fn model_sharing_lines(history: History, found: [List<Size>]) -> List<Text> {
+  var lines = List<Text>()
+  for id in 0..history.tracks.size {
+    for group in found.filter(group => group[0] == id) {
+      lines.push("{labels(group)} seem to share one position.")
+      lines.push(model_evidence(history, id, group[1]))
+    }
+
+    var left = List<Size>()
+    for other in id + 1..history.tracks.size {
+      is_covered = found.any(group => group.has(id) and group.has(other))
+      if seem_shared(history, id, other) and not is_covered { left.push(other) }
+    }
+
+    if left.is_empty() { continue }
+    lines.push("D{id + 1} seems to share one position with {labels(left)}.")
+    lines.push(model_evidence(history, id, left[0]))
+  }
+
+  lines
+}
+
+fn is_about_sharing(line: Str) -> Bool {
+  line.contains("share one position") or line.contains(" moved ")
+}
+
+test "sharing is stated as in a model, and groups change no other line" (
+  workers: [Worker; 9],
+  appends: Bool,
+) {
+  history = history_of_workers(workers, if appends { :append_only } else { :write_only })
+  findings = verdicts.examine(history, false)
+  lines = position_lines(history, findings.groups)
+  expected = model_groups(history, is_strict: true)
+  expect lines.filter(line => is_about_sharing(line)) == model_sharing_lines(history, expected)
+  expect lines.filter(line => not is_about_sharing(line))
+    == position_lines(history, Groups(history)).filter(line => not is_about_sharing(line))
+
+  // The groups only differ from the ticket's where those would break rule 3.
+  literal = model_groups(history, is_strict: false)
+  keeps_rule =
+    literal.all(group => group.all(a => group.all(b => a >= b or seem_shared(history, a, b))))
+  if keeps_rule {
+    expect findings.groups.all.map(group => group.members) == literal
+  }
+
+  // The verdict still names every writer that seems to share a position, unless it appends.
+  for id in 0..history.tracks.size {
+    shares = List
+      .filled_by(history.tracks.size, other => other)
+      .any(other => other != id and seem_shared(history, id, other))
+    expect findings.sharing.has(id) == (shares and not appends)
   }
 }
