@@ -1,5 +1,5 @@
 // Decides whether two descriptors seem to share one position, as they do after a dup or a fork.
-import ./groups { Groups }
+import ./groups { Groups, are_sharers }
 import ./history { History, Track }
 import ./readings { Reading }
 
@@ -81,6 +81,11 @@ spec fn agree(a: Track, b: Track, sample: Int) -> Bool {
       or y.before <= x.before <= min(x.after, y.after))
 }
 
+pub spec fn seem_to_share(a: Track, b: Track) -> Bool {
+  not ever_told_apart(a, b)
+    and any sample in a.first_sample..a.end_sample() { seen_moving_together(a, b, sample) }
+}
+
 // Whether the readings bear out the relation. They bear out only one kind.
 pub spec fn Relation.is_shown_by(self, a: Track, b: Track) -> Bool {
   match self {
@@ -143,11 +148,16 @@ pub spec fn are_writers(history: History, first: Int, second: Int) -> Bool {
 // group is left out, which saves comparing a server's workers with each other again.
 pub fn later_peers(history: History, id: Size, groups: Groups) -> Peers {
   require id < history.tracks.size
+  proved require groups.are_shown_by(history)
 
   // Each one that's listed is a later writer, and the readings show what's said of it.
   claim every peer in result.shared {
     are_writers(history, id, peer.track)
       and Relation.shared(peer.sample).is_shown_by(history.tracks[id], history.tracks[peer.track])
+  }
+
+  claim every later in 0..result.shared.size {
+    every at in 0..later { result.shared[at].track < result.shared[later].track }
   }
 
   claim every peer in result.independent {
@@ -166,6 +176,13 @@ pub fn later_peers(history: History, id: Size, groups: Groups) -> Peers {
     if are_writers(history, id, other)
         and not never_open_together(history.tracks[id], history.tracks[other]) {
       result.lists(other) != groups.are_together(id, other)
+    }
+  }
+
+  // So a later writer that seems to share its position is listed as that, or else is in its group.
+  claim every other in 0..history.tracks.size {
+    if are_sharers(history, id, other) {
+      groups.are_together(id, other) != any peer in result.shared { peer.track == other }
     }
   }
 

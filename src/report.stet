@@ -20,6 +20,7 @@ pub fn describe(
   shows_readings: Bool,
 ) -> Text {
   require history.files.size > 0
+  proved require findings.groups.are_shown_by(history)
 
   var text = summary(history)
   text += section("Descriptors", descriptor_lines(history, roster.processes))
@@ -176,6 +177,8 @@ fn reading_lines(history: History) -> List<Text> {
 
 // Each statement is followed by the evidence for the first pair that it covers.
 fn position_lines(history: History, groups: Groups) -> List<Text> {
+  proved require groups.are_shown_by(history)
+
   var lines = List<Text>()
   for id in 0..history.tracks.size {
     if groups.led_by(id) is some(group) {

@@ -65,6 +65,7 @@ pub fn examine(history: History, is_incomplete: Bool) -> Findings {
     }
   }
 
+  claim result.groups.are_shown_by(history)
   claim result.damage.is_in(history) and not result.damage.blames_own_output(history)
   claim not result.damage.blames_slow_write(history)
   claim truncations.are_strandings_of(result.strandings, history)
@@ -89,6 +90,7 @@ pub fn examine(history: History, is_incomplete: Bool) -> Findings {
   var has_rival = List.filled(tracks.size, false), has_undecided_pair = false
   var sharing = Set<Size>(), groups = Groups(history)
   for id, track in tracks {
+    invariant groups.are_shown_by(history)
     invariant if all_append_or_read(history) { not has_undecided_pair }
     invariant every other in 0..tracks.size {
       has_rival[other] == has_rival_among(history, other, id)
