@@ -113,14 +113,7 @@ fn Groups.add(edit self, take group: Group) {
 
   claim @all == old @all + [old group] and @index_of.size == old @index_of.size
 
-  for done, member in group.members {
-    invariant every id in 0..@index_of.size {
-      @index_of[id]
-        == if group.members[..done].has(id) { some(@all.size) } else { old @index_of[id] }
-    }
-
-    @index_of[member] = @all.size
-  }
+  for member in group.members { @index_of[member] = @all.size }
 
   @all.push(group)
 }
