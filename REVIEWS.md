@@ -71,3 +71,85 @@ Nothing is lost, but ranges are "Probably overwritten" and the exit code is 1:
 - Two writers take turns, and seek to the end before each write.
 - An appender's log is followed by a reader that opened it for reading and writing.
 - Two descriptors that were seen apart are joined by `dup2`.
+
+## 2027-01-08, at 21bd61e
+
+A second review of the same code, so the bugs above are still open. Tried with real processes: long
+intervals, long runs, a truncation under both a writer and an appender, partial truncations, punched
+and reserved space, and writers that close the log or `exec`.
+
+These were right: a PID that was really reused, a link to the file or its folder that's repointed
+during the run, `..` after a link, a named pipe with a waiting writer, offsets up to 2^63 - 1 and
+extreme dates on tmpfs, parallel jobs on one position, and 3,000 samples of a writer that syncs each
+write. 6,000 separate moving descriptors took 37 s and 1 GB. Nothing panicked. Another user,
+`hidepid`, and file systems other than ext4 and tmpfs weren't tried.
+
+### Bugs
+
+Worst first, and numbered on from those above. A writer doesn't append unless it says so.
+
+**4. With a long interval, a writer that's left behind the end gets a clean report.**
+- Input: start `bash -c "exec 3>log; printf '%39s\n' x >&3; exec sleep 6"`, and run
+  `two-writers log PID -n 3 -i 2s`. At 2.3 s, run `echo 12345678 >>log`.
+- Right: "Behind the end" and exit code 3. NOTES.md asks that the size was past the writer's offset
+  for the last 250 ms, and it was for 1.7 s. The writer is asleep, and its next write would destroy
+  the line. `-n 40` watches the same four seconds, and does give 3.
+- Seen: `Size 40 -> 49` and D1 at 40, yet "No sign of writers overwriting each other" and exit
+  code 0, in 6 runs of 6, with or without `--children`.
+
+**5. After a long run on quiet workers, the report takes minutes.**
+- Input: 1,000 `sleep` processes inherit one appending descriptor as both stdout and stderr. Run
+  `two-writers log PID... -n 1000000`, and send SIGINT after 20 minutes (7,854 samples).
+- Right: the report within seconds, since "Ctrl-C reports early" and no offset ever moved.
+- Seen: it ended 141 s after the signal. After a run of 5.5 minutes that was 41 s, or 7.6 s for
+  workers whose shared position was moving.
+
+**6. With an appender on the log too, zeros are left out or made up.** In both inputs, writer D1 has
+filled the log and appender D2 has it open. Run `two-writers log PID -n 4 -i 300ms`, truncate the
+log between samples 1 and 2, and write between samples 2 and 3. Exit code 1 is right in both.
+- Input: D1 is at 1,000,000. It writes 20 bytes, D2 writes 10, and D1 writes 20.
+  - Right: "Probably zeros: Bytes 0-999999", which is what the file holds. Nobody filled them.
+  - Seen: no "Probably zeros". The verdict only says that the file has holes, "as after an earlier
+    truncation". With two writers that weren't timed to the samples, it happened in 2 runs of 80.
+- Input: D1 is at 50,000. D2 writes 100,000 bytes, and then D1 writes 20.
+  - Right: no zeros, since sample 3 has 102,400 bytes on disk for a size of 100,000. D1 overwrote
+    bytes 50000-50019.
+  - Seen: "Probably zeros: Bytes 0-49999", though the file has none, and no overwritten range.
+
+**7. A lone writer that trims its file is accused of overwriting its own output.**
+- Input: during a run, and 250 ms apart, it writes 1,000 bytes, then seeks to 0 and truncates to
+  900, and then writes 100 bytes, as if to update a header.
+- Right: only the truncation, and exit code 0. NOTES.md says that a writer that goes back over what
+  it was seen to write isn't accused.
+- Seen: "Probably overwritten: Bytes 0-99 (100 bytes), by D1", and exit code 1.
+
+**8. "Descriptors" can name a program that never held the file.**
+- Input: a Python job opens the log twice, overwrites a line, and calls `os.execvp("sleep", ...)`,
+  which closes both descriptors. The run goes on for a few more samples.
+- Right: PROCESS is `python3`, as it was at every sample that found the descriptors.
+- Seen: `sleep`. With just PIDs, that's the only name that the report gives the culprit. With
+  `--children`, "Commands" does have Python.
+
+### For the owner to decide
+
+Each of these was seen. Only those marked "known" are named in README.md or NOTES.md.
+
+Harm is done, and the exit code is 0:
+- **What's written after a descriptor's last sample isn't judged.** A writer slept at 40, and two
+  samples showed a size of 49. It then wrote 40 bytes over that line and closed the log, as a job
+  that prints its last line does. Should sleeping behind the size be enough for exit code 3?
+- **Reserved space hides zeros.** A log of 1 MB was truncated and written to between two samples,
+  with 4 MB reserved past its end again by `fallocate -n`. It began with a million zeros, and the
+  report mentioned no truncation, zeros or holes.
+- A thread with its own table of descriptors overwrote a whole log, and neither `--children` nor a
+  run with no PID listed it. Nor did `--children` find a child under the id of the thread that
+  started it. Both are known, but aren't in README.md's list of what's missed with no warning.
+
+A lone writer does no harm, and the exit code is 1:
+- A shell restarts its own log of 500 MB just once, with `exec >log`. It's "beyond the end" if a
+  sample falls within that slow `open`, as in 9 runs of 13. Rewinding and truncating in a tight
+  loop, which is known, gave 1 in 3 runs of 5.
+- `fallocate -p` frees bytes 0-614399 of its 1 MB log just before it writes. It's blamed for zeros
+  at bytes 389120-999999, most of which hold text.
+- It keeps a JSON log valid by writing a closing `]` and seeking back over it. The next record has
+  then "Probably overwritten" that byte.
