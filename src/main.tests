@@ -1384,3 +1384,41 @@ test "missing workers give no positions, and grouping has no option" with scenar
     }
   })
 }
+
+// From here on, each case is tried in all three ways of choosing processes.
+
+// Process 71 has to be a child of 70.
+fn each_way() -> Str { each("/log 70 71", "--children /log 70", "/log") }
+
+fn set_size(size: Size) {
+  main_host().edit_disk(disk => disk.write_file("/log", "x".repeat(size)))
+}
+
+// Process 71 is at 40, the file's end.
+fn start_lone_writer(state: Str) {
+  set_process(70, "cron")
+  set_process(71, "export", state: state, parent: 70)
+  open_file(71, 1, "/log", write_flags, 40)
+  set_size(40)
+}
+
+test "a sleeper is behind the end, though only its last sample shows that" with scenarios {
+  (state, samples) = each(("S", 3), ("S", 4), ("R", 3), ("R", 4))
+  with_tool_in_proc(() => {
+    start_lone_writer(state)
+    outcome = watch_steps(each_way(), samples, sample => {
+      if sample == 2 { set_size(49) }
+      if sample == 3 {
+        set_size(80)
+        close_file(71, 1)
+      }
+    })
+
+    expect outcome.exit_code == if state == "S" { 3 } else { 0 }
+    expect (state == "S") == outcome.stdout.contains("""
+      Verdict
+        Behind the end, where a write would overwrite: D1.
+          D1 was at 40 and the size was 49 (sample 3).
+      """)
+  })
+}

@@ -224,6 +224,16 @@ class RealWriters(unittest.TestCase):
         cover()
         self.assertEqual(ranges(self.finish(tool, 3), "Possibly overwritten"), [(40, 49)])
 
+    def test_a_sleeper_that_only_the_last_sample_shows_behind(self):
+        fd = self.open()
+        os.write(fd, b"a" * 40)
+        writer = self.spawn("cat", stdout=fd)
+        wait_until(lambda: state(writer.pid) == b"S")
+        tool = self.start([writer.pid], 2, "2s")
+        let_it_sample_once(tool)
+        os.write(self.open(os.O_APPEND), b"job done\n")
+        self.assertIn("D1 was at 40 and the size was 49 (sample 2).", self.finish(tool, 3))
+
     def test_a_lone_writer_that_naps_after_each_line(self):
         loop = (
             "import os, signal, time\n"
