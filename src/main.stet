@@ -11,6 +11,7 @@ import ./readings { Pid }
 import ./report
 import ./roster { Scope }
 import ./sampler { Sampler }
+import ./slow_writes
 import ./truncations
 import ./verdicts
 
@@ -93,6 +94,13 @@ fn main() -> u8 {
   // A run only gets exit code 0 if it watched a writer, and the name never led to another file.
   claim every watch returned history {
     if result == 0 { verdicts.watched_the_log(history) }
+  }
+
+  // It never does if a writer was last seen asleep behind the end.
+  claim every watch returned history {
+    every track in history.tracks {
+      if slow_writes.last_seen_asleep_behind(history, track) { result != 0 }
+    }
   }
 
   // Nor does it if a process may have been missed.

@@ -31,6 +31,25 @@ pub spec fn slept_behind(history: History, writer: Track, sample: Int, size: Int
     }
 }
 
+// The writer's last sample showed the size ahead of it, and found each process idle that may have
+// had its position at any sample that showed that size.
+pub spec fn last_seen_asleep_behind(history: History, writer: Track) -> Bool {
+  last = writer.first_sample + writer.readings.size - 1
+  writer.descriptor.mode is :write_only | :read_write
+    and history.files.get(last) is some(file)
+    and writer.at(last) is some(reading)
+    and reading.before <= reading.after < file.size
+    and history.asleep.get(last) is some(asleep)
+    and every sample in 0..=last {
+      every track in history.tracks {
+        if history.files[sample].size == file.size and may_share(track, writer, sample) {
+          asleep.has(track.descriptor.process)
+            or has_idle_stretch(history, track.descriptor.process, last)
+        }
+      }
+    }
+}
+
 pub spec fn has_idle_stretch(history: History, process: ProcessId, sample: Int) -> Bool {
   history.idle.get(process) is some(stretches)
     and any stretch in stretches { stretch.first <= sample <= stretch.last }

@@ -3,6 +3,7 @@ import ./damage { Damage }
 import ./groups { Groups }
 import ./history { History, Track }
 import ./positions { are_writers, ever_told_apart }
+import ./slow_writes { last_seen_asleep_behind }
 import ./truncations { Stranding }
 
 pub table Verdict | exit_code: u8 | conclusion: Str {
@@ -63,6 +64,11 @@ pub fn examine(history: History, is_incomplete: Bool) -> Findings {
     if track.descriptor.mode is :write_only | :read_write {
       result.colliding.has(id) == has_rival_among(history, id, history.tracks.size)
     }
+  }
+
+  // A writer that was last seen asleep behind the end is listed as behind it.
+  claim every id, track in history.tracks {
+    if last_seen_asleep_behind(history, track) { result.behind.has(id) }
   }
 
   claim result.groups.are_shown_by(history)

@@ -131,12 +131,13 @@ type Step =
   | truncate(size: Count)
   | sample
 
-test "after a clean report on a quiet file, no writer's next write does any harm" (
+test "after a clean report on sleeping writers, no writer's next write does any harm" (
   mode: Mode,
   steps: List<Step>,
 ) {
   var kernel = Kernel(5), modes: List<Mode> = [mode]
   kernel.open(mode, 5)
+  kernel.sample(each(0, 1))
   for step in steps {
     match step {
       :open(opened, at_end) => {
@@ -158,7 +159,7 @@ test "after a clean report on a quiet file, no writer's next write does any harm
     }
   }
 
-  kernel.sample(4)
+  kernel.sample(each(1, 4))
   if examine(kernel.history, false).verdict() != :nothing_found { return }
   for fd, held in modes {
     if not held.writes() { continue }
