@@ -29,6 +29,7 @@
 12. Any two writers that seem to share a position are said to, in a group's line or in a "seems to
     share" line.
 13. No writer is in two groups.
+14. A writer that was last seen asleep behind the end never gets exit code 0.
 
 ## Other rules
 - The file is the one that FILE named at the start. It's followed through a rename or a removal, and
@@ -80,7 +81,8 @@
   descriptor that hadn't yet been told apart from the writer's. One that couldn't be fully examined
   may share any position.
 - A writer that doesn't append is behind the end if the size was past its last offset for the last
-  250 ms, or since the run began. That makes the run inconclusive, and accuses nobody.
+  250 ms, or since the run began, or if its own last sample found it asleep with the size ahead of
+  it. That makes the run inconclusive, and accuses nobody.
 - No overwriting is reported between two samples that have a truncation between them.
 - A truncation is inferred if the file's disk space falls by more than half while its size doesn't
   fall. A truncation alone doesn't change the exit code.

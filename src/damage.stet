@@ -150,19 +150,13 @@ fn Replay.is_from_another_position(edit self, earlier: Move, move: Move) -> Bool
   @are_apart_by(earlier.track, move.track, move.to_sample)
 }
 
-// Descriptors only count as independent from the sample that told them apart, since they may have
-// shared a position until one of them was reopened.
 fn Replay.are_apart_by(edit self, first: Size, second: Size, sample: Int) -> Bool {
   tracks = @history.tracks
   relation = @relations.get_or_insert_by((first, second), () => {
     positions.relation(tracks[first], tracks[second])
   })
 
-  match relation {
-    :independent(since) => since <= sample
-    :not_concurrent => true
-    :shared(_) | :undecided => false
-  }
+  relation.is_apart_by(sample)
 }
 
 // An appender's offset only shows where its last write ended. It's credited with the new bytes back

@@ -43,6 +43,13 @@ pub type History {
     every sample in track.first_sample..track.end_sample() { @open_tracks[sample].has(id) }
   }
 
+  // Nor is one listed at any other.
+  claim every sample, open in @open_tracks {
+    every id in open {
+      @tracks.get(id) is some(track) and track.at(sample) is not none
+    }
+  }
+
   // A descriptor's latest track is its own.
   claim every descriptor, id in @latest_track { @tracks.get(id)?.descriptor == descriptor }
 
@@ -94,6 +101,10 @@ pub fn History.was_idle(self, process: ProcessId, sample: Int) -> Bool {
 pub fn History.open_at(self, sample: Int) -> [Size] {
   claim every id, track in @tracks {
     if track.at(sample) is not none { result.has(id) }
+  }
+
+  claim every id in result {
+    @tracks.get(id) is some(track) and track.at(sample) is not none
   }
 
   @open_tracks[sample]

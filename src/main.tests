@@ -1422,3 +1422,32 @@ test "a sleeper is behind the end, though only its last sample shows that" with 
       """)
   })
 }
+
+test "it isn't asleep while a busy process may share its position" with scenarios {
+  (state, flags, is_behind) =
+    each(("S", write_flags, true), ("R", write_flags, false), ("R", read_flags, true))
+  with_tool_in_proc(() => {
+    start_lone_writer("S")
+    set_process(70, "cron", state: state)
+    open_file(70, 1, "/log", flags, 40)
+    outcome = watch_steps(each_way(), 2, _ => set_size(49))
+    expect outcome.stdout.contains("Behind the end") == is_behind
+  })
+}
+
+test "a busy sharer counts if any sample of that size had its descriptor" with scenarios {
+  grows_after = each(1, 2)
+  with_machine(() => {
+    start_lone_writer("S")
+    set_process(70, "cron", state: "R")
+    open_file(70, 1, "/log", write_flags, 40)
+    tool = start_command("/log 70 71 -n 3")
+    scenarios.wait(50ms)
+    if grows_after == 1 { set_size(49) }
+    scenarios.wait(100ms)
+    set_size(49)
+    close_file(70, 1)
+    expect tool.wait_for_exit(1m) == 3
+    expect tool.stdout().contains("Behind the end") == (grows_after == 2)
+  })
+}

@@ -9,6 +9,16 @@ pub type Relation =
   | undecided                 // Never told apart, and never seen to move together.
   | not_concurrent            // Never open in the same sample.
 
+// Descriptors only count as independent from the sample that told them apart, since they may have
+// shared a position until one of them was reopened.
+pub fn Relation.is_apart_by(self, sample: Int) -> Bool {
+  match self {
+    :independent(since) => since <= sample
+    :not_concurrent => true
+    :shared(_) | :undecided => false
+  }
+}
+
 // A reading that went back doesn't say where the offset was meanwhile, so it's neither level with
 // another nor apart from it.
 fn are_level(a: Reading, b: Reading) -> Bool { max(a.before, b.before) <= min(a.after, b.after) }

@@ -108,9 +108,14 @@ test "nor is a writer that has started again at the top of what the last one wro
   expect examine(history, false).verdict() == :inconclusive
 }
 
-test "a size that's ahead of a writer is its own unfinished write, for less than 250 ms" {
+test "a size that's ahead of a busy writer is its own unfinished write, for less than 250 ms" {
   (pause, verdict) = each((249ms, Verdict.nothing_found), (250ms, Verdict.inconclusive))
-  history = histories.of_rows([:write_only], [(100, [100]), (150, [100]), (160, [100])], pause)
+  var history = History()
+  for index, size in [100, 150, 160] {
+    file = FileState { time: pause * index, size, allocated: size }
+    history.add(histories.sample([:write_only], file, [Reading { before: 100, after: 100 }]))
+  }
+
   expect examine(history, false).verdict() == verdict
 }
 
