@@ -1451,3 +1451,44 @@ test "a busy sharer counts if any sample of that size had its descriptor" with s
     expect tool.stdout().contains("Behind the end") == (grows_after == 2)
   })
 }
+
+// Ends a child of process 70, which may hold the file on fd 1.
+fn end_child(pid: Int, is_waited_for: Bool) {
+  end_process(pid)
+  if not is_waited_for {
+    set_process(pid, "zombie", flags: exiting_flag, state: "Z", parent: 70)
+  }
+}
+
+test "a writer that never slept isn't accused, though it's left as a zombie" with scenarios {
+  with_tool_in_proc(() => {
+    start_lone_writer("R")
+    outcome = watch_steps(each_way(), 7, sample => {
+      if sample == 1 { set_size(49) }
+      if sample == 3 {
+        set_size(80)
+        set_offset(71, 1, write_flags, 80)
+      }
+
+      if sample == 4 { end_child(71, is_waited_for: each(true, false)) }
+    })
+
+    expect outcome.exit_code == 3 and not outcome.stdout.contains("Probably")
+    expect section(outcome, "Possibly overwritten")[0]
+      == "Bytes 40-48 (9 bytes), by D1 (pid 71, fd 1)."
+    expect rows(outcome) == ["D1 71 export 1 write 1-4 40 -> 80"]
+  })
+}
+
+test "a program that begins as the file is closed doesn't give the process its name"
+    with scenarios {
+  with_tool_in_proc(() => {
+    start_lone_writer("S")
+    outcome = watch_steps(each_way(), 3, sample => {
+      if sample == 2 { close_file(71, 1) }
+      set_process(71, if sample == 1 { "python3" } else { "sleep" }, parent: 70)
+    })
+
+    expect rows(outcome) == ["D1 71 python3 1 write 1-2 40 -> 40"]
+  })
+}

@@ -185,6 +185,20 @@ class FoundWriters(unittest.TestCase):
             report = self.finish(self.start(["--children", str(ME)], 1), 0, 3)
             self.assertTrue(child.pid in listed(report) or "may have been missed" in report, report)
 
+    def test_a_starved_writer_that_is_left_as_a_zombie(self):
+        pin = f"os.sched_setaffinity(0, [{min(os.sched_getaffinity(0))}])\n"
+        for _ in range(2):
+            self.python(f"{pin}print()\nwhile True: pass")
+        writer = self.python(
+            f"fd = os.open(log, os.O_WRONLY); print(); os.nice(19); {pin}"
+            "end = time.monotonic() + 7\n"
+            "while time.monotonic() < end: os.write(fd, b'x' * 99 + b'\\n')\n"
+            "os._exit(0)"
+        )
+        report = self.finish(self.start(["--children", str(ME)], 80, "100ms"), 0, 3)
+        self.assertNotIn("Probably overwritten", report)
+        self.assertRegex(report, rf"D1 +{writer.pid} +python")
+
     def test_a_thousand_processes_of_twenty_descriptors(self):
         crowd = self.python(
             "files = [open(os.devnull) for _ in range(17)]\n"
