@@ -1492,3 +1492,108 @@ test "a program that begins as the file is closed doesn't give the process its n
     expect rows(outcome) == ["D1 71 python3 1 write 1-2 40 -> 40"]
   })
 }
+
+// What happens before a sample: the writer writes, then a job appends, and the writer may sleep.
+data Turn { writes: Bool, job_appends: Bool, sleeps: Bool }
+
+// The writer has a new name at each turn. It then ends, and is a zombie for some samples.
+fn watch_life(arguments: Str, turns: [Turn], zombie_samples: Int) -> CommandResult {
+  end_process(71)
+  start_lone_writer("R")
+  var offset = 40, size = 40
+  watch_steps(arguments, turns.size + 4, sample => {
+    if turns.get(sample - 1) is some(turn) {
+      if turn.writes { offset += 40 }
+      size = max(size, offset) + if turn.job_appends { 9 } else { 0 }
+      set_size(size)
+      set_offset(71, 1, write_flags, offset)
+      set_process(71, "turn{sample}", state: if turn.sleeps { "S" } else { "R" }, parent: 70)
+    } else {
+      end_child(71, is_waited_for: sample > turns.size + zombie_samples)
+    }
+  })
+}
+
+// The report without its first line, which says how long the run took.
+fn findings_of(stdout: Str) -> Text { stdout.lines()[1..].join("\n") }
+
+type ZombieSamples = Int where 1 <= it <= 3
+
+test "whenever its parent waits, a writer is judged and named by how it lived" (
+  turns: [Turn; 4],
+  zombie_samples: ZombieSamples,
+) with scenarios {
+  with_tool_in_proc(() => {
+    arguments = each_way()
+    outcome = watch_life(arguments, turns, zombie_samples)
+    waited_for = watch_life(arguments, turns, zombie_samples: 0)
+    expect findings_of(outcome.stdout) == findings_of(waited_for.stdout)
+    expect rows(outcome)[0].starts_with("D1 71 turn4 ")
+    if not turns.any(turn => turn.sleeps) { expect outcome.exit_code != 1 }
+  })
+}
+
+// Process 70 sleeps at 40 while the size is 49, and 71 has its position.
+fn start_sleeper_and_sharer(sharer_state: Str) {
+  for pid in [70, 71] { end_process(pid) }
+  start_lone_writer(sharer_state)
+  open_file(70, 1, "/log", write_flags, 40)
+  set_size(49)
+}
+
+// More than a sample of those two makes, even if it's taken three times.
+const sharing_operations = 200
+
+// Makes the change just before one of the first sample's file operations, or else after it.
+fn start_with_change(arguments: Str, operation: Int, change: fn()) -> scenarios.HostProcess {
+  tool = start_command(arguments)
+  (_, changed) =
+    sim.pause_at_file_operation(operation, 1m, () => scenarios.wait(500ms), _ => change())
+  if operation == sharing_operations { expect changed is none }
+  if changed is none { change() }
+  tool
+}
+
+test "nor does it matter when a parent waits for a sharer that ends during a sample"
+    with scenarios {
+  (arguments, operation) = (each_way(), each(1..=sharing_operations))
+  with_tool_in_proc(() => {
+    reports = [true, false].map(is_waited_for => {
+      start_sleeper_and_sharer("R")
+      tool =
+        start_with_change("{arguments} -n 2 -i 1s", operation, () => end_child(71, is_waited_for))
+      set_size(80)
+      set_offset(70, 1, write_flags, 80)
+      (tool.wait_for_exit(1m), findings_of(tool.stdout()))
+    })
+
+    expect reports[0] == reports[1]
+  })
+}
+
+test "a sharer that wakes or falls asleep during a sample counts as the sample first found it"
+    with scenarios {
+  (arguments, operation) = (each_way(), each(1..=sharing_operations))
+  with_tool_in_proc(() => {
+    exit_codes = [("R", "S"), ("S", "R")].map(((earlier, later)) => {
+      start_sleeper_and_sharer(earlier)
+
+      // The first sample finds its descriptor, but gets no reading of it.
+      main_host()
+        .run_function(() => io.remove("/proc/71/task/71/fdinfo/1") catch e { panic("{e}") })
+      tool = start_with_change("{arguments} -n 3 -i 1s", operation, () => {
+        set_process(71, "export", state: later, parent: 70)
+      })
+
+      set_process(71, "export", state: "R", parent: 70)
+      set_offset(71, 1, write_flags, 40)
+      scenarios.wait(1s)
+      set_size(80)
+      for pid in [70, 71] { set_offset(pid, 1, write_flags, 80) }
+      tool.wait_for_exit(1m) else panic("the tool didn't end")
+    })
+
+    // At any one moment, it's asleep in just one of the two runs.
+    expect exit_codes.sorted() == [1, 3]
+  })
+}
