@@ -30,6 +30,7 @@
     share" line.
 13. No writer is in two groups.
 14. A writer that was last seen asleep behind the end never gets exit code 0.
+15. A writer never counts as asleep at a sample that found it awake, whatever becomes of it later.
 
 ## Other rules
 - The file is the one that FILE named at the start. It's followed through a rename or a removal, and
@@ -43,6 +44,8 @@
 - A thread with its own table of descriptors has to be given by its id. Children belong to the
   process, so `--children` finds none under the id of a thread other than the main one.
 - A process that reuses a PID is another process. They're told apart by their start times.
+- The findings don't depend on when a parent waits for a process that has ended.
+- PROCESS is the latest name that a sample read while the process held the file.
 - A found process that's a zombie, or ends while it's read, hasn't been missed.
 - Under `--children`, a process whose parent can't be read may be a descendant, so it counts as one
   that couldn't be fully examined.

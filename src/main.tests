@@ -1597,3 +1597,16 @@ test "a sharer that wakes or falls asleep during a sample counts as the sample f
     expect exit_codes.sorted() == [1, 3]
   })
 }
+
+test "a process that only seemed to end is still watched, as the same one" with scenarios {
+  with_tool_in_proc(() => {
+    start_lone_writer("S")
+    outcome = watch_steps(each("/log", "--children /log 70"), 4, sample => {
+      set_process(71, "export", flags: if sample == 1 { exiting_flag } else { 0 }, parent: 70)
+    })
+
+    expect rows(outcome).map(row => "{row.cut_text(" write").0}")
+      == ["D1 71 export 1", "D2 71 export 1"]
+    expect section(outcome, "Processes") == []
+  })
+}

@@ -12,15 +12,17 @@ pub data Origin { parent: Int, command: Text }
 pub type Process {
   pub readonly pid: Pid,
   pub readonly is_given: Bool,
-  pub readonly name: Text = "",
+  pub readonly name: Text = "",         // The latest that was read while it held the file.
   pub readonly origin: Origin? = none,  // It's none until a sample has a reading of it.
   pub readonly has_ended: Bool = false,
   pub readonly problem: Text? = none,     // Why some of its descriptors may have been missed.
   pub readonly idle: List<Stretch> = [],  // Kept here, so that it's dropped with the process.
   start_time: u64? = none,
-  may_hold: Bool = false,    // The last search found it on the file, or lost its thread.
+  is_holding: Bool = false,  // The last search found it on the file.
+  may_hold: Bool = false,    // It did, or else it lost the process's thread.
   has_eluded: Bool = false,  // It slipped through every take of some sample.
   latest: Origin = Origin { parent: 0, command: "" },
+  latest_name: Text = "",
   thread: Pid,  // The thread through which the descriptors are read.
 }
 
@@ -34,9 +36,9 @@ pub fn Process.found(pid: Pid, stat: TaskStat, problem: Text?) -> Process {
 pub fn Process.is_named(self) -> Bool { @is_given or @origin is not none }
 
 // Follows `descriptors_on`, when the tool finds processes itself.
-pub fn Process.finish_search(edit self, found_any: Bool) {
-  @may_hold = found_any or @has_lost_thread()
-  if not found_any { return }
+pub fn Process.finish_search(edit self) {
+  @may_hold = @is_holding or @has_lost_thread()
+  if not @is_holding { return }
 
   // This only counts if the sample goes on to show that the process still holds the file.
   cmdline = io.read("/proc/{@pid}/task/{@thread}/cmdline") catch _ { List<u8>() }
@@ -80,6 +82,9 @@ pub fn Process.note_reading(edit self) {
   }
 }
 
+// A process can seem to have ended while one of its threads replaces the main one, as in `exec`.
+pub fn Process.note_running(edit self) { (@has_ended, @may_hold) = (false, true) }
+
 pub fn Process.note_idle(edit self, first: Int, last: Int) {
   if @idle.last()?.last == first - 1 {
     @idle[@idle.size - 1].last = last
@@ -89,7 +94,9 @@ pub fn Process.note_idle(edit self, first: Int, last: Int) {
 }
 
 // Whether it belongs in a sample's set of sleepers, which is kept for the whole run.
-pub fn Process.has_sleep_sampled(self) -> Bool { @is_given or (@is_named() and not @has_ended) }
+pub fn Process.has_sleep_sampled(self) -> Bool {
+  @is_given or @is_holding or (@is_named() and not @has_ended)
+}
 
 pub fn Process.id(self) -> ProcessId { ProcessId { pid: @pid, start_time: @start_time else 0 } }
 
@@ -100,21 +107,28 @@ pub fn Process.still_has_its_pid(edit self) -> Bool {
     return false
   }
 
-  main is some(stat) and stat.start_time == @start_time
+  stat = main else return false
+  if stat.start_time != @start_time { return false }
+  @latest_name = stat.name
+  true
 }
+
+// Called if it was seen to hold the file both before and after `still_has_its_pid`.
+pub fn Process.keep_name(edit self) { @name = @latest_name }
 
 // The numbers of the descriptors that it holds on `file`.
 pub fn Process.descriptors_on(edit self, file: Stat) -> List<Int> {
   var found = List<Int>()
   names = @list_descriptors() catch e {
     @note_failure(e)
-    return found
+    List<Text>()
   }
 
   for fd in names.filter_map(name => name.to_int()).sorted() {
     if @holds(fd, file) { found.push(fd) }
   }
 
+  @is_holding = not found.is_empty()
   found
 }
 
@@ -146,14 +160,20 @@ pub fn Process.inspect(edit self, fd: Int, file: Stat) -> FdInfo? {
 }
 
 // Whether each thread that's left is sleeping or stopped. One that can't be read may be neither.
-// If it has just gone, Linux may also have left another out of the listing.
+// If it has just gone, Linux may also have left another out of the listing. But a process that has
+// wholly gone is as asleep as it would be if its parent hadn't yet waited for it.
 pub fn Process.is_asleep(self) -> Bool {
   if @has_ended { return true }
   list_threads(@pid).all(thread => {
-    read_stat(@pid, thread) is some(stat) and stat.activity is :asleep | :exited
+    stat = read_stat(@pid, thread) else return @has_gone()
+    stat.activity is :asleep | :exited
   }) catch _ {
-    false
+    @has_gone()
   }
+}
+
+fn Process.has_gone(self) -> Bool {
+  (read_stat(@pid, @pid) is none) catch _ { false }
 }
 
 fn Process.list_descriptors(edit self) -> List<Text> {
@@ -166,7 +186,6 @@ fn Process.list_descriptors(edit self) -> List<Text> {
 
   @thread = thread
   @start_time = main.start_time
-  @name = main.name
   @latest.parent = main.parent
   io.list_names("/proc/{@pid}/task/{thread}/fd")
 }

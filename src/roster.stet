@@ -45,7 +45,7 @@ fn Roster.search_from(edit self, first: Size, file: Stat) -> List<Held> {
   for owner in first..@processes.size {
     if @processes[owner].has_ended { continue }
     fds = @processes[owner].descriptors_on(file)
-    if @scope is not :given { @processes[owner].finish_search(not fds.is_empty()) }
+    if @scope is not :given { @processes[owner].finish_search() }
     for fd in fds { found.push(Held { owner, fd }) }
   }
 
@@ -80,7 +80,14 @@ fn Roster.admit_newcomers(edit self) {
   var were_unreadable = replace(edit @unreadable, Map())
   var newcomers = @read_newcomers(pids)
   if @scope is :descendants { newcomers = @descendants_among(newcomers) }
+  ended = @ended_owners()
   for (pid, stat) in newcomers {
+    // One that has ended stays in /proc until its parent waits. It mustn't get a second record.
+    if ended.get(ProcessId { pid, start_time: stat.start_time }) is some(owner) {
+      if not stat.is_exiting { @processes[owner].note_running() }
+      continue
+    }
+
     var process = Process.found(pid, stat, were_unreadable.swap_remove(pid))
 
     // It may have started, and begun a write, between that search and the end of its sample.
@@ -90,6 +97,15 @@ fn Roster.admit_newcomers(edit self) {
 
   if @unreadable.is_empty() { @last_full_search = @sample }
   @missed += were_unreadable.keys().filter(pid => not @unreadable.has(pid))
+}
+
+fn Roster.ended_owners(self) -> Map<ProcessId, Int> {
+  var owners = Map<ProcessId, Int>()
+  for owner, process in @processes {
+    if process.has_ended { owners[process.id()] = owner }
+  }
+
+  owners
 }
 
 fn Roster.read_newcomers(edit self, pids: [Pid]) -> List<(Pid, TaskStat)> {

@@ -94,6 +94,7 @@ fn Sampler.read_sample(edit self) -> Sample {
     after = second_pass[index] else continue
     edit process = @roster.processes[owner]
     if before.mode != after.mode or not process.holds(fd, @identity) { continue }
+    process.keep_name()
     descriptor = Descriptor { process: process.id(), fd, mode: after.mode }
     reading = Reading { before: before.offset, after: after.offset }
     readings[descriptor] = reading
@@ -102,7 +103,7 @@ fn Sampler.read_sample(edit self) -> Sample {
     }
   }
 
-  Sample { file, readings, asleep: @find_sleepers(behind, owners) }
+  Sample { file, readings, asleep: @find_sleepers(behind) }
 }
 
 // A writer whose offset is short of the size that was just read.
@@ -110,11 +111,11 @@ data Behind { owner: Int, fd: Int, offset: Offset }
 
 // The order matters. If a write had grown the file when the size was read, and its process is
 // asleep after that, then the write has ended, and an offset that's read later still has moved.
-fn Sampler.find_sleepers(edit self, behind: [Behind], owners: Set<Int>) -> Set<ProcessId> {
+fn Sampler.find_sleepers(edit self, behind: [Behind]) -> Set<ProcessId> {
   if behind.is_empty() or @roster.has_unknown_processes() { return Set() }
   var asleep = Set<ProcessId>()
-  for owner, process in @roster.processes {
-    is_sampled = process.has_sleep_sampled() or owners.has(owner)
+  for process in @roster.processes {
+    is_sampled = process.has_sleep_sampled()
     if not is_sampled and process.problem is none { continue }
     if process.is_asleep() {
       if is_sampled { asleep.add(process.id()) }
