@@ -1610,3 +1610,47 @@ test "a process that only seemed to end is still watched, as the same one" with 
     expect section(outcome, "Processes") == []
   })
 }
+
+// Process 70 appends to the log. Process 71 is a shell, which has yet to open it.
+fn start_appender_and_shell() {
+  start_appender(70, "dispatch")
+  set_process(71, "bash", state: "R", parent: 70)
+  open_file(71, 2, "/other", write_flags, 0)
+}
+
+// The shell is listed and accused, or else the report says that it couldn't be examined.
+fn expect_shell_reported(outcome: CommandResult) {
+  if listed_pids(outcome).has(71) {
+    expect outcome.exit_code == 1 and not outcome.stdout.contains("missed")
+  } else {
+    expect outcome.exit_code == 3
+    expect section(outcome, "Verdict")
+      == ["Some descriptors may have been missed.", "Inconclusive."]
+    expect section(outcome, "Processes") is [line]
+      and line.contains("71")
+      and line.contains("couldn't be fully examined")
+  }
+}
+
+test "a shell that moves the log to another descriptor during the only sample isn't missed"
+    with scenarios {
+  (arguments, operation) = (each_way(), each(1..=finding_operations))
+  with_tool_in_proc(() => {
+    start_appender_and_shell()
+    holds_log = each(true, false)
+    target: Path = if holds_log { "/log" } else { "/other" }
+    open_file(71, 1, target, write_flags, 10)
+    (outcome, _) = sim.pause_at_file_operation(
+      operation,
+      1m,
+      () => run_command("{arguments} -n 1"),
+      _ => {
+        open_file(71, 10, target, write_flags, 10)
+        close_file(71, 1)
+      },
+    )
+
+    expect outcome.stdout.starts_with("1 sample ")
+    if holds_log { expect_shell_reported(outcome) } else { expect outcome.exit_code == 0 }
+  })
+}

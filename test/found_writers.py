@@ -185,6 +185,26 @@ class FoundWriters(unittest.TestCase):
             report = self.finish(self.start(["--children", str(ME)], 1), 0, 3)
             self.assertTrue(child.pid in listed(report) or "may have been missed" in report, report)
 
+    def watch_a_shell(self, first):
+        """Yields single samples of an appender, and of a shell that keeps moving its output."""
+        loop = "while ((SECONDS < 100)); do echo x >/dev/null; done"
+        script = f"{first}; : >{self.log}.ready; {loop}"
+        appender, shell = self.holder("a"), self.spawn("bash", "-c", script)
+        wait_until(lambda: os.path.exists(f"{self.log}.ready"))
+        for form in [[], ["--children"]] * 50:
+            yield shell.pid, self.start([*form, str(appender.pid), str(shell.pid)], 1)
+
+    def test_a_shell_that_keeps_moving_the_log(self):
+        for pid, tool in self.watch_a_shell(f"exec >{self.log}"):
+            report = self.finish(tool, 1, 3)
+            self.assertTrue(report.startswith("1 sample "), report)
+            self.assertEqual(pid in listed(report), tool.returncode == 1, report)
+            self.assertEqual("may have been missed" in report, tool.returncode == 3, report)
+
+    def test_a_shell_that_never_opens_the_log(self):
+        for _, tool in self.watch_a_shell(":"):
+            self.finish(tool, 0)
+
     def test_a_starved_writer_that_is_left_as_a_zombie(self):
         pin = f"os.sched_setaffinity(0, [{min(os.sched_getaffinity(0))}])\n"
         for _ in range(2):
