@@ -53,6 +53,9 @@ fn Options.scope(self) -> Scope {
 
 // Stops early at a signal, or once no process is left.
 fn watch(edit sampler: Sampler, samples: SampleCount, interval: Interval) -> History {
+  // However few the samples, the descriptors are searched for at least ten times.
+  claim if succeeds { roster.Roster.search.calls.size >= 10 }
+
   sockets.receive_signals([:int, :term], signals => {
     var history = History()
     loop {

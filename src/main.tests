@@ -1571,16 +1571,20 @@ test "nor does it matter when a parent waits for a sharer that ends during a sam
   })
 }
 
+// A search still finds the descriptor, but a sample gets no reading of it.
+fn hide_offset(pid: Int, fd: Int) {
+  main_host().run_function(() => {
+    io.remove("/proc/{pid}/task/{pid}/fdinfo/{fd}") catch e { panic("{e}") }
+  })
+}
+
 test "a sharer that wakes or falls asleep during a sample counts as the sample first found it"
     with scenarios {
   (arguments, operation) = (each_way(), each(1..=sharing_operations))
   with_tool_in_proc(() => {
     exit_codes = [("R", "S"), ("S", "R")].map(((earlier, later)) => {
       start_sleeper_and_sharer(earlier)
-
-      // The first sample finds its descriptor, but gets no reading of it.
-      main_host()
-        .run_function(() => io.remove("/proc/71/task/71/fdinfo/1") catch e { panic("{e}") })
+      hide_offset(71, 1)
       tool = start_with_change("{arguments} -n 3 -i 1s", operation, () => {
         set_process(71, "export", state: later, parent: 70)
       })
@@ -1652,5 +1656,35 @@ test "a shell that moves the log to another descriptor during the only sample is
 
     expect outcome.stdout.starts_with("1 sample ")
     if holds_log { expect_shell_reported(outcome) } else { expect outcome.exit_code == 0 }
+  })
+}
+
+// What a sample can see of the shell's descriptor. One that's glimpsed has gone when it's read.
+type Sight = nothing | glimpse | reading
+
+fn show_shell(sight: Sight) {
+  close_file(71, 1)
+  if sight is not :nothing { open_file(71, 1, "/log", write_flags, 10) }
+  if sight is :glimpse { hide_offset(71, 1) }
+}
+
+test "a process that was seen holding the file is reported, whatever it does later" (
+  sights: [Sight; 3],
+  ends: Bool,
+) with scenarios {
+  (arguments, samples) = (each_way(), each(1..=3))
+  with_tool_in_proc(() => {
+    start_appender_and_shell()
+    show_shell(sights[0])
+    outcome = watch_steps(arguments, if ends { samples + 2 } else { samples }, done => {
+      if done < samples { show_shell(sights[done]) } else { end_process(71) }
+    })
+
+    expect listed_pids(outcome).has(71) == sights[..samples].has(:reading)
+    if sights[..samples].all(sight => sight is :nothing) {
+      expect outcome.exit_code == 0
+    } else {
+      expect_shell_reported(outcome)
+    }
   })
 }
