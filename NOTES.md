@@ -31,6 +31,8 @@
 13. No writer is in two groups.
 14. A writer that was last seen asleep behind the end never gets exit code 0.
 15. A writer never counts as asleep at a sample that found it awake, whatever becomes of it later.
+16. A process that's seen holding my file, and runs on, is listed, or I'm told that descriptors may
+    have been missed.
 
 ## Other rules
 - The file is the one that FILE named at the start. It's followed through a rename or a removal, and
@@ -46,7 +48,12 @@
 - A process that reuses a PID is another process. They're told apart by their start times.
 - The findings don't depend on when a parent waits for a process that has ended.
 - PROCESS is the latest name that a sample read while the process held the file.
-- A found process that's a zombie, or ends while it's read, hasn't been missed.
+- A run of fewer than ten samples makes up ten searches for descriptors after its last sample, even
+  at a signal. Those don't wait for the interval, and aren't counted or printed as samples.
+- A watched process that any search saw holding the file, and that no sample lists, couldn't be
+  fully examined.
+- But a found process that's a zombie, or ends while it's read, hasn't been missed. It has about
+  10 ms to end after the sample or the extra search that first saw it. A given one isn't excused.
 - Under `--children`, a process whose parent can't be read may be a descendant, so it counts as one
   that couldn't be fully examined.
 - When the tool finds processes itself, a sample is taken again if a process that isn't yet listed
@@ -81,8 +88,8 @@
 - A thread that has exited doesn't keep its process awake. A process whose offset moves while the
   threads are read isn't asleep.
 - A process may share a writer's position if, at any sample that showed the size, it had a
-  descriptor that hadn't yet been told apart from the writer's. One that couldn't be fully examined
-  may share any position.
+  descriptor that hadn't yet been told apart from the writer's. One whose descriptors couldn't be
+  read may share any position.
 - A writer that doesn't append is behind the end if the size was past its last offset for the last
   250 ms, or since the run began, or if its own last sample found it asleep with the size ahead of
   it. That makes the run inconclusive, and accuses nobody.

@@ -51,28 +51,45 @@ fn Options.scope(self) -> Scope {
   if @pids.is_empty() { :everyone } else if @children { :descendants } else { :given }
 }
 
+// One search can miss a process that's moving the file from one descriptor to another.
+const min_searches = 10
+
 // Stops early at a signal, or once no process is left.
-fn watch(edit sampler: Sampler, samples: SampleCount, interval: Interval) -> History {
+fn watch(
+  edit sampler: Sampler,
+  samples: SampleCount,
+  interval: Interval,
+  signals: sockets.SignalQueue,
+) -> History {
   // However few the samples, the descriptors are searched for at least ten times.
   claim if succeeds { roster.Roster.search.calls.size >= 10 }
 
-  sockets.receive_signals([:int, :term], signals => {
-    var history = History()
-    loop {
-      history.add(sampler.sample())
-      if history.files.size == samples or sampler.roster.has_ended() { break }
+  var history = History()
+  loop {
+    invariant roster.Roster.search.calls.size >= history.files.size
 
-      if signals.next(wait: interval) is not none { break }
-    }
+    history.add(sampler.sample())
+    if history.files.size == samples or sampler.roster.has_ended() { break }
 
-    for process in sampler.roster.processes { history.set_idle(process.id(), process.idle) }
-    history
-  })
+    if signals.next(wait: interval) is not none { break }
+  }
+
+  for searches in history.files.size..min_searches {
+    invariant roster.Roster.search.calls.size >= searches
+
+    sampler.search_again()
+  }
+
+  for process in sampler.roster.processes { history.set_idle(process.id(), process.idle) }
+  history
 }
 
 fn run(path: Path, options: Options) -> u8 {
   var sampler = Sampler.open(path, options.pids, options.scope())
-  history = watch(edit sampler, options.samples, options.interval)
+  history = sockets.receive_signals([:int, :term], signals => {
+    watch(edit sampler, options.samples, options.interval, signals)
+  })
+
   findings = verdicts.examine(history, sampler.roster.is_incomplete())
   text = report.describe(history, sampler.roster, findings, options.readings)
   io.with_stdout(add => add(text))

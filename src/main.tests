@@ -221,7 +221,10 @@ test "a file with a write lease isn't opened, though another file's lease is no 
 }
 
 // More than a run of one sample makes.
-const file_operations = 40
+const file_operations = 80
+
+// The one that first follows a link of the first given process.
+const first_glimpse = 9
 
 // Runs the tool for one sample, and makes a change just before one of its file operations.
 fn sample_during(operation: Int, arguments: Str, change: fn()) -> CommandResult {
@@ -236,14 +239,17 @@ fn sample_during(operation: Int, arguments: Str, change: fn()) -> CommandResult 
   outcome
 }
 
-// Nothing went wrong, though the run is inconclusive if it was too late to see the one writer.
-fn expect_no_problem(outcome: CommandResult) {
+// No read counted as a failure, though the run is inconclusive if it was too late to list the one
+// writer. If it had seen that writer by then, it says so.
+fn expect_no_problem(outcome: CommandResult, was_seen: Bool) {
   if outcome.stdout.contains("D1 at 10\n") {
     expect outcome.exit_code == 0
   } else {
+    missed = if was_seen { "  Some descriptors may have been missed.\n" } else { "" }
     expect outcome.exit_code == 3
+    expect outcome.stdout.contains("70 couldn't be fully examined: it was seen holding") == was_seen
     expect outcome.stdout.ends_with(
-      "Verdict\n  No writer was found on the file.\n  Inconclusive.\n"
+      "Verdict\n  No writer was found on the file.\n{missed}  Inconclusive.\n"
     )
   }
 }
@@ -259,7 +265,7 @@ test "a descriptor that's replaced during a sample never gives another file's of
       open_file(70, 1, "/other", write_flags, 777)
     })
 
-    expect_no_problem(outcome)
+    expect_no_problem(outcome, was_seen: operation > first_glimpse)
     expect not outcome.stdout.contains("777")
     if operation == file_operations { expect outcome.stdout.contains("D1 at 10\n") }
   })
@@ -282,7 +288,9 @@ test "a descriptor that's closed during a sample is no problem" with scenarios {
   with_machine(() => {
     set_process(70, "dispatch")
     open_file(70, 1, "/log", write_flags, 10)
-    expect_no_problem(sample_during(each(1..=file_operations), "70", () => close_file(70, 1)))
+    operation = each(1..=file_operations)
+    outcome = sample_during(operation, "70", () => close_file(70, 1))
+    expect_no_problem(outcome, was_seen: operation > first_glimpse)
   })
 }
 
@@ -330,7 +338,11 @@ test "a process that starts to exit during a sample is no problem" with scenario
 
     // If it had gone before it was first looked at, it's missing.
     was_missing = outcome.stdout.contains("no such process is running")
-    if was_missing { expect outcome.exit_code == 3 } else { expect_no_problem(outcome) }
+    if was_missing {
+      expect outcome.exit_code == 3
+    } else {
+      expect_no_problem(outcome, was_seen: true)
+    }
   })
 }
 
@@ -1060,13 +1072,11 @@ test "a busy child's write isn't blamed on its parent, unless it came too late o
   })
 }
 
-// More than one take makes, on a machine with three processes.
-const finding_operations = 70
+// More than a run of one sample makes, on a machine with three processes.
+const finding_operations = 140
 
-// Takes one sample, and makes the change just before each of its file operations in turn.
-fn find_during(change: fn()) -> CommandResult {
-  arguments = each("/log", "--children /log 70")
-  operation = each(1..=finding_operations)
+// Takes one sample, and makes the change just before one of the run's file operations.
+fn find_during(arguments: Str, operation: Int, change: fn()) -> CommandResult {
   (outcome, changed) =
     sim.pause_at_file_operation(operation, 1m, () => run_command("{arguments} -n 1"), _ => change())
 
@@ -1087,7 +1097,8 @@ test "a found process that ends while it's read hasn't been missed" with scenari
     set_process(71, "job", parent: 70)
     open_file(71, 1, "/other", write_flags, 0)
     becomes_zombie = each(false, true)
-    outcome = find_during(() => if becomes_zombie {
+    arguments = each("/log", "--children /log 70")
+    outcome = find_during(arguments, each(1..=finding_operations), () => if becomes_zombie {
       set_process(71, "job", flags: exiting_flag, state: "Z", parent: 70)
       for name in ["fdinfo/1", "fd/1", "fd"] { deny(71, name) }
     } else {
@@ -1104,7 +1115,8 @@ test "a holder is listed though its thread exits or its mode changes during the 
     set_process(70, "cron")
     start_appender(71, "job", parent: 70)
     changes_mode = each(false, true)
-    outcome = find_during(() => if changes_mode {
+    arguments = each("/log", "--children /log 70")
+    outcome = find_during(arguments, each(1..=finding_operations), () => if changes_mode {
       set_offset(71, 1, write_flags, 10)
     } else {
       start_appender(72, "job", parent: 70)
@@ -1138,12 +1150,16 @@ test "a process whose running thread is never caught may have been missed" with 
 test "a command that begins after the file was closed is never shown" with scenarios {
   with_tool_in_proc(() => {
     start_appender(70, "sh")
-    outcome = find_during(() => {
+    (arguments, glimpse) = each(("/log", first_glimpse + 3), ("--children /log 70", first_glimpse))
+    operation = each(1..=finding_operations)
+    outcome = find_during(arguments, operation, () => {
       close_file(70, 1)
       set_command(70, ["cleanup"])
     })
 
-    expect not outcome.stdout.contains("cleanup") and not outcome.stdout.contains("missed")
+    expect not outcome.stdout.contains("cleanup")
+    is_unlisted = listed_pids(outcome).is_empty()
+    expect outcome.stdout.contains("missed") == (operation > glimpse and is_unlisted)
   })
 }
 
@@ -1644,15 +1660,10 @@ test "a shell that moves the log to another descriptor during the only sample is
     holds_log = each(true, false)
     target: Path = if holds_log { "/log" } else { "/other" }
     open_file(71, 1, target, write_flags, 10)
-    (outcome, _) = sim.pause_at_file_operation(
-      operation,
-      1m,
-      () => run_command("{arguments} -n 1"),
-      _ => {
-        open_file(71, 10, target, write_flags, 10)
-        close_file(71, 1)
-      },
-    )
+    outcome = find_during(arguments, operation, () => {
+      open_file(71, 10, target, write_flags, 10)
+      close_file(71, 1)
+    })
 
     expect outcome.stdout.starts_with("1 sample ")
     if holds_log { expect_shell_reported(outcome) } else { expect outcome.exit_code == 0 }
@@ -1686,5 +1697,62 @@ test "a process that was seen holding the file is reported, whatever it does lat
     } else {
       expect_shell_reported(outcome)
     }
+  })
+}
+
+test "a found holder that ends while it's read hasn't been missed, in any search" with scenarios {
+  arguments = each("/log", "--children /log 70")
+  with_tool_in_proc(() => {
+    start_appender(70, "dispatch")
+    start_appender(71, "job", parent: 70)
+    is_waited_for = each(true, false)
+    outcome =
+      find_during(arguments, each(1..=finding_operations), () => end_child(71, is_waited_for))
+    expect outcome.exit_code == 0
+  })
+}
+
+test "the extra searches wait for no interval, and show in no reading" with scenarios {
+  with_tool_in_proc(() => {
+    start_appender_and_shell()
+    tool = start_command("{each_way()} -n 1 -i 1h --readings")
+    expect tool.wait_for_exit(1m) == 0
+    expect tool.stdout().starts_with("1 sample over 0.0s.")
+      and not tool.stdout().contains("sample 2")
+  })
+}
+
+test "nor do they change the report on processes that are missing" with scenarios {
+  lines = "{"x".pad_start(39)}\n12345678\n"
+  (arguments, log, pids): (Str, Text, List<Int>) = each(
+    ("depot.log 4194305 -n 3 -i 2s", lines, [4194305]),
+    ("--children depot.log 4194305 4194306 -n 1 -i 2s", lines, [4194305, 4194306]),
+    ("depot.log 4194305 -n 4 -i 300ms", "\u{0}".repeat(8) + "van 4 left\n", [4194305]),
+  )
+
+  with_tool_in_proc(() => {
+    write_file("/here/depot.log", log)
+    missing = pids.map(pid => "{pid} couldn't be fully examined: no such process is running")
+    expect run_command(arguments) == CommandResult {
+      exit_code: 3,
+      stdout: """
+        1 sample over 0.0s. Size {log.size} -> {log.size}.
+
+        Descriptors
+          None was found on the file.
+
+        Processes
+          {missing.join("\n  ")}
+
+        Verdict
+          No writer was found on the file.
+          Some descriptors may have been missed.
+          Inconclusive.
+
+        """,
+    }
+
+    refused = run_command("depot.log 4194305 -n 3 -i soon")
+    expect refused.exit_code == 2 and refused.stdout == "" and refused.stderr.contains("--interval")
   })
 }

@@ -15,16 +15,20 @@ pub type Process {
   pub readonly name: Text = "",         // The latest that was read while it held the file.
   pub readonly origin: Origin? = none,  // It's none until a sample has a reading of it.
   pub readonly has_ended: Bool = false,
-  pub readonly problem: Text? = none,     // Why some of its descriptors may have been missed.
-  pub readonly idle: List<Stretch> = [],  // Kept here, so that it's dropped with the process.
+  pub readonly problem: Text? = none,       // Why some of its descriptors may have been missed.
+  pub readonly idle: List<Stretch> = [],    // Kept here, so that it's dropped with the process.
+  pub readonly was_glimpsed: Bool = false,  // Some search found it on the file.
+  pub readonly is_listed: Bool = false,     // Some sample has a reading of it.
   start_time: u64? = none,
   is_holding: Bool = false,  // The last search found it on the file.
   may_hold: Bool = false,    // It did, or else it lost the process's thread.
-  has_eluded: Bool = false,  // It slipped through every take of some sample.
+  has_eluded: Bool = false,  // It ran on after a glimpse, or slipped through all of a sample.
   latest: Origin = Origin { parent: 0, command: "" },
   latest_name: Text = "",
   thread: Pid,  // The thread through which the descriptors are read.
 }
+  // A glimpse is never forgotten.
+  claim every method { @was_glimpsed or not old @was_glimpsed }
 
 pub fn Process.new(pid: Pid) -> Process { Process { pid, is_given: true, thread: pid } }
 
@@ -48,7 +52,12 @@ pub fn Process.finish_search(edit self) {
 // Whether it may have held the file all through a take that has no reading of it, though the report
 // doesn't list it. The thread that it was read through can exit, and a descriptor can be moved.
 pub fn Process.may_have_slipped(self) -> Bool {
-  @may_hold and @origin is none and not @has_ended and (@lives_on() catch _ { true })
+  is_suspect = @has_unsettled_glimpse() or (@may_hold and not @is_listed and not @has_ended)
+  is_suspect and @may_live_on()
+}
+
+fn Process.may_live_on(self) -> Bool {
+  @lives_on() catch _ { true }
 }
 
 fn Process.lives_on(self) -> Bool {
@@ -64,13 +73,31 @@ fn Process.lives_on(self) -> Bool {
 
 pub fn Process.note_eluded(edit self) { @has_eluded = true }
 
+pub fn Process.note_listed(edit self) { @is_listed = true }
+
+// A found process that has only just been glimpsed may turn out to be ending.
+pub fn Process.has_unsettled_glimpse(self) -> Bool {
+  @was_glimpsed and not (@is_given or @is_listed or @has_eluded or @has_ended)
+}
+
+// Called once it has been read. If it runs on, then ending later doesn't excuse it.
+pub fn Process.settle_glimpse(edit self) {
+  if not @has_unsettled_glimpse() { return }
+  if @may_live_on() { @has_eluded = true } else { @has_ended = true }
+}
+
 // Why it counts as not fully examined, if it does.
 pub fn Process.doubt(self) -> Text? {
-  if @problem is none and @has_eluded and @origin is none {
-    return "its threads or descriptors changed each time that it was read"
+  if @problem is not none or @is_listed { return @problem }
+  if @was_glimpsed and (@is_given or @has_eluded or not @has_ended) {
+    return "it was seen holding the file, but no sample has a reading of it"
   }
 
-  @problem
+  if @has_eluded {
+    "its threads or descriptors changed each time that it was read"
+  } else {
+    none
+  }
 }
 
 // Keeps the first parent, and the last command that wasn't empty.
@@ -118,6 +145,8 @@ pub fn Process.keep_name(edit self) { @name = @latest_name }
 
 // The numbers of the descriptors that it holds on `file`.
 pub fn Process.descriptors_on(edit self, file: Stat) -> List<Int> {
+  claim @was_glimpsed == (old @was_glimpsed or not result.is_empty())
+
   var found = List<Int>()
   names = @list_descriptors() catch e {
     @note_failure(e)
@@ -129,6 +158,7 @@ pub fn Process.descriptors_on(edit self, file: Stat) -> List<Int> {
   }
 
   @is_holding = not found.is_empty()
+  if @is_holding { @was_glimpsed = true }
   found
 }
 

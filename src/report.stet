@@ -153,7 +153,7 @@ fn process_lines(roster: Roster) -> List<Text> {
 
 fn process_line(process: Process) -> Text? {
   if not process.is_named() { return none }
-  if process.problem is some(problem) {
+  if process.doubt() is some(problem) {
     return "{process.pid} couldn't be fully examined: {printf.replace_control_chars(problem)}"
   }
 

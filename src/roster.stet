@@ -171,10 +171,12 @@ pub fn Roster.slipped_through(self, sample: Sample) -> Set<ProcessId> {
 
 // Called once for each sample that's kept, with those that slipped through every take of it.
 pub fn Roster.note_sample(edit self, sample: Sample, elusive: Set<ProcessId>) {
-  if @scope is :given { return }
   holders = sample.holders()
   for edit process in @processes {
-    if holders.has(process.id()) { process.note_reading() }
+    has_reading = holders.has(process.id())
+    if has_reading { process.note_listed() }
+    if @scope is :given { continue }
+    if has_reading { process.note_reading() }
     if elusive.has(process.id()) { process.note_eluded() }
     if process.has_sleep_sampled() { continue }
     if process.has_ended or (not sample.asleep.is_empty() and process.is_asleep()) {
@@ -183,6 +185,10 @@ pub fn Roster.note_sample(edit self, sample: Sample, elusive: Set<ProcessId>) {
   }
 
   @sample += 1
+}
+
+pub fn Roster.settle_glimpses(edit self) {
+  for edit process in @processes { process.settle_glimpse() }
 }
 
 // No later sample could find anything.
@@ -207,6 +213,13 @@ pub fn Roster.is_incomplete(self) -> Bool {
   claim if not @unexamined_others().is_empty() { result }
   claim every process in @processes {
     if process.problem is not none { result }
+  }
+
+  // One that was seen on the file and isn't listed was missed, unless it was found and has ended.
+  claim every process in @processes {
+    if process.was_glimpsed and not process.is_listed {
+      result or (process.has_ended and not process.is_given)
+    }
   }
 
   @listing_ever_failed

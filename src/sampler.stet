@@ -49,6 +49,8 @@ pub fn Sampler.open(path: Path, pids: [Pid], scope: Scope = :given) -> Sampler {
 // Disk space that goes missing is only believed if it stays missing. Likewise a process that slips
 // through one take may only be ending, or closing the file.
 pub fn Sampler.sample(edit self) -> Sample {
+  claim Roster.search.calls.size >= 1
+
   var sample = @read_sample()
   var slipped = @roster.slipped_through(sample), elusive = slipped
   for _ in 0..max_retakes {
@@ -61,7 +63,19 @@ pub fn Sampler.sample(edit self) -> Sample {
 
   @latest = sample.file
   @roster.note_sample(sample, elusive)
+  @roster.settle_glimpses()
   Sample { ..sample, name_leads_elsewhere: @name_leads_elsewhere() }
+}
+
+// Looks for holders that the samples missed, and takes no readings. One that may only be ending
+// gets as long as the retakes of a sample would give it.
+pub fn Sampler.search_again(edit self) {
+  _ = @roster.search(@identity)
+  if @roster.processes.any(process => process.has_unsettled_glimpse()) {
+    _ = tasks.sleep(flush_pause * max_retakes)
+  }
+
+  @roster.settle_glimpses()
 }
 
 // A name that can't be followed, such as a loop of links, isn't seen to lead anywhere.
