@@ -365,6 +365,34 @@ test "two writers beyond the end each leave the zeros before them" {
   expect zero_spans(kernel) == [(0, 0, 100), (1, 110, 500)]
 }
 
+// A sample shows the file emptied under a writer and an appender, which is the second descriptor.
+fn emptied_under(offset: Size) -> Kernel {
+  var kernel = Kernel(offset)
+  kernel.open(:write_only, offset)
+  kernel.open(:append_only)
+  kernel.sample()
+  kernel.truncate(0)
+  kernel.sample()
+  kernel
+}
+
+test "zeros are found though an appender wrote between the writer's lines" {
+  var kernel = emptied_under(1_000_000)
+  for (fd, count) in [(0, 20), (1, 10), (0, 20)] { kernel.write(fd, count) }
+  kernel.sample()
+  expect zero_spans(kernel) == [(0, 0, 1_000_000)]
+}
+
+test "what an appender filled before the writer got there isn't zeros" {
+  count = each(100_000, 50_000, 10_000)
+  var kernel = emptied_under(50_000)
+  kernel.write(1, count)
+  kernel.write(0, 20)
+  kernel.sample()
+  expect zero_spans(kernel) == if count == 10_000 { [(0, 10_000, 50_000)] } else { [] }
+  expect blame(kernel.history) == if count == 100_000 { [(50_000, 50_020, 0, 1)] } else { [] }
+}
+
 type Small = Int where 0 <= it <= 9
 
 test "one position that keeps writing during its samples does no damage" (gaps: List<[Small; 5]>) {

@@ -146,6 +146,27 @@ class RealWriters(unittest.TestCase):
         [(start, end)] = ranges(self.finish(tool, 1), "Probably zeros")
         self.assertEqual((start, end), (os.fstat(fd).st_blocks * 512, 3_000_000))
 
+    def write_after_emptying(self, offset, *writes):
+        """Makes the writes, by a writer at the offset or an appender, between samples 2 and 3."""
+        fds = {"writer": self.open(), "appender": self.open(os.O_APPEND)}
+        os.write(fds["writer"], b"x" * offset)
+        tool = self.start([ME], 3, "2s")
+        let_it_sample_once(tool)
+        os.truncate(self.log, 0)
+        let_it_sample_once(tool)
+        for who, count in writes:
+            os.write(fds[who], os.urandom(count))
+        report = self.finish(tool, 1)
+        return ranges(report, "Probably zeros"), ranges(report, "Probably overwritten")
+
+    def test_zeros_that_an_appender_passes(self):
+        writes = ("writer", 20), ("appender", 10), ("writer", 20)
+        self.assertEqual(self.write_after_emptying(1_000_000, *writes)[0], [(0, 1_000_000)])
+
+    def test_a_stretch_that_an_appender_fills_first(self):
+        found = self.write_after_emptying(50_000, ("appender", 100_000), ("writer", 20))
+        self.assertEqual(found, ([], [(50_000, 50_020)]))
+
     def busy_writers(self, fds):
         loop = "import os, signal\nsignal.alarm(60)\nwhile True: os.write(1, b'a line\\n')"
         pids = [self.spawn(sys.executable, "-c", loop, stdout=fd).pid for fd in fds]
