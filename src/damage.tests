@@ -393,6 +393,38 @@ test "what an appender filled before the writer got there isn't zeros" {
   expect blame(kernel.history) == if count == 100_000 { [(50_000, 50_020, 0, 1)] } else { [] }
 }
 
+type LongSkip = Int where 16_384 <= it <= 20_000
+
+test "whoever gets past a long stretch first, and whatever follows, its zeros are as in the file" (
+  size: Small,
+  skip: LongSkip,
+  stale_offset: Small,
+  later_writes: List<Write>,
+) {
+  // Two writers are beyond the end. An appender's offset may be left from before a truncation.
+  var kernel = Kernel(size)
+  kernel.open(:write_only, size + skip)
+  kernel.open(:append_only, stale_offset * 5000)
+  kernel.open(:append_only)
+  kernel.open(:write_only, skip / 2)
+  kernel.sample()
+  is_filled_first = each(false, true)
+  if is_filled_first { kernel.write(1, 50_000) }
+  kernel.write(0, 20)
+  for write in later_writes { kernel.write(write.fd, write.count) }
+  kernel.sample()
+
+  spans = zero_spans(kernel)
+  expect spans.all(((_, start, end)) => kernel.bytes[start..end].all(byte => byte == :hole))
+  expect spans.sum(((_, start, end)) => end - start) == kernel.bytes.count(byte => byte == :hole)
+  if not is_filled_first { return }
+  lost = blame(kernel.history)
+  expect lost.sum(range => range.1 - range.0) == kernel.overwritten.size
+  for (position, at) in kernel.overwritten {
+    expect lost.any(((start, end, writer, _)) => writer == position and start <= at < end)
+  }
+}
+
 type Small = Int where 0 <= it <= 9
 
 test "one position that keeps writing during its samples does no damage" (gaps: List<[Small; 5]>) {
