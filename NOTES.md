@@ -99,3 +99,6 @@
 - A sample in which disk space has gone missing is taken again, up to twice and 5 ms apart, since
   ext4 counts too few blocks while it flushes a file.
 - Zeros that a watched writer later fills are left out, and filling them isn't overwriting.
+- An appender only moves past a skipped stretch if it ends beyond it. README.md's rule for a long
+  stretch then also settles the shorter ones inside it. What a writer that doesn't append was seen
+  to write there is never zeros, and one that skipped nothing is taken to have written first.

@@ -12,6 +12,9 @@ import ./truncations
 // wait for a core or the disk can take longer.
 pub const longest_write_pause = 250ms
 
+// A stretch this long would show in the file's disk space if it had been left as a hole.
+const long_stretch = 16_384
+
 pub data Damage {
   overwrites: List<Overwrite> = [],
   possible_overwrites: List<Overwrite> = [],  // These accuse nobody.
@@ -99,7 +102,7 @@ fn Replay.advance_to(edit self, sample: Size) {
   writes = @distinct_writes(moves)
   if truncations.at(@history, sample) is none {
     @record_holes(sample)
-    @record_appends(moves, writes)
+    @record_appends(sample, moves, writes)
     for write in writes { @record_write(write) }
   } else {
     @close_contents()
@@ -124,9 +127,16 @@ fn Replay.close_contents(edit self) {
   @latest_overwrite = Map()
 }
 
+// The stretches that writers skipped on the way to the sample. They all start at the same byte.
+fn skipped_stretches(history: History, sample: Size) -> List<Zeros> {
+  claim every zeros in result { zeros.is_in(history) }
+
+  history.open_at(sample).filter_map(track => Zeros.left_by(history, track, sample))
+}
+
 // The furthest goes first, so that each stretch is put down to the writer that's just after it.
 fn Replay.record_holes(edit self, sample: Size) {
-  holes = @history.open_at(sample).filter_map(track => Zeros.left_by(@history, track, sample))
+  holes = skipped_stretches(@history, sample)
   for hole in holes.sorted_by(zeros => -zeros.span.end) { @contents.put(hole.span, :hole(hole)) }
 }
 
@@ -159,16 +169,37 @@ fn Replay.are_apart_by(edit self, first: Size, second: Size, sample: Int) -> Boo
   relation.is_apart_by(sample)
 }
 
+// Who got there first, when a writer skipped a stretch and an appender moved past it.
+type First = unknown | writer(skipped: Span) | appender
+
+// The offsets can be the same either way, but the disk space shows whether a long stretch is a
+// hole.
+fn first_to_pass(history: History, sample: Size, moves: [Move]) -> First {
+  long = skipped_stretches(history, sample)
+    .map(zeros => zeros.span)
+    .filter(span => span.end - span.start >= long_stretch)
+  furthest = moves.filter(move => move.mode.appends).map(move => move.to).max() else return :unknown
+  passed = long.filter(span => span.end < furthest)
+  longest = passed.max_by(span => span.end) else return :unknown
+  if history.files[sample].has_holes() { :writer(longest) } else { :appender }
+}
+
 // An appender's offset only shows where its last write ended. It's credited with the new bytes back
-// to where another writer stopped, since it may have waited for those.
-fn Replay.record_appends(edit self, moves: [Move], writes: [Move]) {
+// to where another writer stopped, since it may have waited for those. If it filled a stretch
+// first, it didn't wait for the writers that skipped, and its earlier offset may predate a
+// truncation.
+fn Replay.record_appends(edit self, sample: Size, moves: [Move], writes: [Move]) {
   proved require every move in moves { move.is_in(@history) }
 
+  old_end = @history.files[sample - 1].size
+  first = first_to_pass(@history, sample, moves)
+  awaited = writes.filter(write => first is not :appender or write.from <= old_end)
+  earliest = if first is :writer(skipped) { skipped.end } else { old_end }
   var credited_to = 0
   for append in moves.filter(move => move.mode.appends).sorted_by(move => move.to) {
-    var start = max(credited_to, @history.files[append.from_sample].size)
-    if append.from < append.to { start = max(start, append.from) }
-    for write in writes {
+    var start = max(credited_to, earliest)
+    if append.from < append.to and first is not :appender { start = max(start, append.from) }
+    for write in awaited {
       if write.to < append.to { start = max(start, write.to) }
     }
 

@@ -393,6 +393,25 @@ test "what an appender filled before the writer got there isn't zeros" {
   expect blame(kernel.history) == if count == 100_000 { [(50_000, 50_020, 0, 1)] } else { [] }
 }
 
+test "disk space only decides a stretch of 16,384 bytes or more" {
+  (offset, appends_first) = (each(16_383, 16_384), each(false, true))
+  var kernel = emptied_under(offset)
+  if not appends_first { kernel.write(0, 20) }
+  kernel.write(1, if appends_first { 20_000 } else { 10 })
+  kernel.write(0, 20)
+  kernel.sample()
+  expect zero_spans(kernel).is_empty() == (appends_first == (offset == 16_384))
+}
+
+test "a writer that skipped nothing isn't accused of what it wrote before the appender" {
+  var kernel = emptied_under(50_000)
+  kernel.open(:write_only)
+  kernel.sample()
+  for (fd, count) in [(2, 20), (1, 100_000), (0, 20)] { kernel.write(fd, count) }
+  kernel.sample()
+  expect zero_spans(kernel) == [] and blame(kernel.history) == [(50_000, 50_020, 0, 1)]
+}
+
 type LongSkip = Int where 16_384 <= it <= 20_000
 
 test "whoever gets past a long stretch first, and whatever follows, its zeros are as in the file" (
