@@ -1756,3 +1756,32 @@ test "nor do they change the report on processes that are missing" with scenario
     expect refused.exit_code == 2 and refused.stdout == "" and refused.stderr.contains("--interval")
   })
 }
+
+test "a lone writer that trims its file and rewrites the header isn't accused" with scenarios {
+  with_machine(() => {
+    steps: List<(Size, Int, Int)> = [(0, 0, 0), (1000, 1000, 0), (900, 0, 0), (900, 100, 0)]
+    outcome = watch_pair((write_flags, read_flags), steps)
+    expect outcome.exit_code == 3 and not outcome.stdout.contains("Probably")
+    expect section(outcome, "Truncations") == ["The size fell 1000 -> 900 (samples 2-3)."]
+    expect section(outcome, "Possibly overwritten") == [
+      "Bytes 0-99 (100 bytes), by D1 (pid 70, fd 1).",
+      "The size was already 900 (sample 3).",
+      "D1 moved 0 -> 100 (samples 3-4).",
+    ]
+  })
+}
+
+test "it is if a sample showed the file empty before a job refilled it" with scenarios {
+  with_machine(() => {
+    steps: List<(Size, Int, Int)> = [
+      (0, 0, 0),
+      (1000, 1000, 0),
+      (0, 0, 0),
+      (900, 0, 0),
+      (900, 100, 0),
+    ]
+    outcome = watch_pair((write_flags, read_flags), steps)
+    expect outcome.exit_code == 1 and not outcome.stdout.contains("Possibly")
+    expect outcome.stdout.contains("Probably overwritten\n  Bytes 0-99 (100 bytes), by D1")
+  })
+}

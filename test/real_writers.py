@@ -146,6 +146,16 @@ class RealWriters(unittest.TestCase):
         [(start, end)] = ranges(self.finish(tool, 1), "Probably zeros")
         self.assertEqual((start, end), (os.fstat(fd).st_blocks * 512, 3_000_000))
 
+    def test_a_header_that_is_rewritten_after_a_trim(self):
+        fd = self.open()
+        report = self.watch(
+            lambda: os.write(fd, b"x" * 1000),
+            lambda: (os.lseek(fd, 0, os.SEEK_SET), os.ftruncate(fd, 900)),
+            lambda: os.write(fd, b"h" * 100),
+            exit_code=3,
+        )
+        self.assertEqual(ranges(report, "Possibly overwritten"), [(0, 100)])
+
     def write_after_emptying(self, offset, *writes):
         """Makes the writes, by a writer at the offset or an appender, between samples 2 and 3."""
         fds = {"writer": self.open(), "appender": self.open(os.O_APPEND)}
