@@ -314,6 +314,51 @@ test "bytes that a truncation removed aren't overwritten" {
   expect find(kernel.history).overwrites.is_empty()
 }
 
+type Edit = write(Write) | go_back(Write) | trim(Count) | append_unseen(Count)
+
+test "however a file is trimmed and rewritten, only other people's bytes are probably overwritten" (
+  appends: [Bool; 2],
+  edits: List<Edit>,
+) {
+  var kernel = four_descriptors([false, appends[0], appends[1]])
+  var untouched = Set<Int>()          // The bytes that nobody has written since a trim spared them.
+  var own_again = List<(Int, Int)>()  // Those that their own position then wrote again.
+  fill: List<Edit> = List.filled(2, :write(Write { fd: 0, count: 6 }))
+  rewind: List<Edit> = List.filled(2, :go_back(Write { fd: 0, count: 6 }))
+  for step in fill + edits + rewind + fill {
+    match step {
+      :write(write) => {
+        (earlier, position) = (kernel.bytes, kernel.position_of[write.fd])
+        kernel.write(write.fd, write.count)
+        for at in kernel.offset(write.fd) - write.count..kernel.offset(write.fd) {
+          if untouched.swap_remove(at) and earlier[at] == :by(position) {
+            own_again.push((position, at))
+          }
+        }
+      }
+      :go_back(back) => if not kernel.history.tracks[back.fd].descriptor.mode.appends {
+        kernel.seek(back.fd, max(kernel.offset(back.fd) - back.count, 0))
+      }
+      :trim(count) => {
+        size = max(kernel.bytes.size - count, 0)
+        for fd, track in copy kernel.history.tracks {
+          if track.descriptor.mode.positioned { kernel.seek(fd, min(kernel.offset(fd), size)) }
+        }
+
+        kernel.truncate(size)
+        untouched = Set.of(List.filled_by(size, at => Int(at)))
+      }
+      :append_unseen(count) => kernel.append_unseen(count)
+    }
+
+    kernel.sample(4)
+  }
+
+  possible = bytes_of(kernel, find(kernel.history).possible_overwrites)
+  expect accusations(kernel).sorted() == kernel.overwritten.sorted()
+  expect possible.sorted() == own_again.sorted()
+}
+
 fn zero_spans(kernel: Kernel) -> List<(Size, Offset, Offset)> {
   find(kernel.history).zeros.map(zeros => (zeros.track, zeros.span.start, zeros.span.end))
 }

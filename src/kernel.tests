@@ -68,3 +68,5 @@ pub fn Kernel.sample(edit self, times: Int = 1) {
     @history.add(Sample { file, readings, asleep: Set.of([ProcessId { pid: 7 }]) })
   }
 }
+
+pub fn Kernel.offset(self, fd: Int) -> Size { @positions[@position_of[fd]].offset }
