@@ -80,8 +80,11 @@
   members. A "seems to share" line leaves out the writer's own group, and has the evidence for the
   first writer that's left.
 - Two descriptors are accused of a range only from the sample that first told them apart.
-- A writer that goes back over what it was seen to write isn't accused. One that writes over what
-  was already in the file is, even if it's the only writer.
+- A writer that goes back over bytes isn't accused if samples showed its offset passing them. One
+  that writes over what was already in the file is, even if it's the only writer.
+- Its own bytes from before a truncation are at most possibly overwritten, if they lie below every
+  size sampled since, and no other position was seen to write them after it did. An appender isn't
+  seen to write any bytes between two samples that have a truncation between them.
 - A size that's ahead of a writer may be its own unfinished write. It counts as someone else's bytes
   if the writer is still behind it at the next sample, or another writer stopped there. Otherwise
   README.md's two signs decide.

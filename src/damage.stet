@@ -3,7 +3,7 @@
 import ./evidence { Move, Overwrite, Victim, Zeros }
 import ./history { History }
 import ./positions { Relation }
-import ./readings { ProcessId }
+import ./readings { Offset, ProcessId }
 import ./slow_writes { has_sharers, may_share, rules_out_own_write, slept_behind }
 import ./spans { Span, SpanMap }
 import ./truncations
@@ -53,7 +53,10 @@ type Replay {
   history: read History,
   damage: Damage = Damage {},
   contents: SpanMap<Content> = SpanMap.new(),
-  latest_overwrite: Map<Size, Size> = Map(),       // By track, the range that its next may join.
+  spared: SpanMap<Move> = SpanMap.new(),  // Who last wrote the bytes that truncations have left.
+  // By track, the range that its next may join.
+  latest_overwrite: Map<Size, Size> = Map(),
+  latest_possible: Map<Size, Size> = Map(),
   relations: Map<(Size, Size), Relation> = Map(),  // A cache.
   size_since: Size = 0,                            // The sample at which the size last changed.
 }
@@ -105,6 +108,7 @@ fn Replay.advance_to(edit self, sample: Size) {
     @record_appends(sample, moves, writes)
     for write in writes { @record_write(write) }
   } else {
+    @spare_below(@history.files[sample].size)
     @close_contents()
     @record_holes(sample)
 
@@ -118,6 +122,14 @@ fn Replay.advance_to(edit self, sample: Size) {
   if @history.files[sample].size != @history.files[sample - 1].size { @size_since = sample }
 }
 
+fn Replay.spare_below(edit self, size: Offset) {
+  for extent in @contents.extents() {
+    if extent.value is :written(move) { @spared.put(extent.span, move) }
+  }
+
+  if Span.between(size, Int.max_value()) is some(cut) { @spared.remove(cut) }
+}
+
 // Reports the holes that nobody was seen to fill, and starts again with an empty map.
 fn Replay.close_contents(edit self) {
   for extent in replace(edit @contents, SpanMap.new()).extents() {
@@ -125,6 +137,7 @@ fn Replay.close_contents(edit self) {
   }
 
   @latest_overwrite = Map()
+  @latest_possible = Map()
 }
 
 // The stretches that writers skipped on the way to the sample. They all start at the same byte.
@@ -225,16 +238,28 @@ fn Replay.record_write(edit self, write: Move) {
   @contents.put(span, :written(write))
 }
 
-// Nobody was seen to write `span`, so only the size can show that it held something.
+// Nobody was seen to write `span` since any truncation, so only the size can show that it held
+// something.
 fn Replay.record_existing_bytes(edit self, span: Span, write: Move) {
   proved require @is_next(write)
 
   victim = Victim.existing(write.from_sample, @history.files[write.from_sample].size)
-  overwrite = Overwrite.supported(span, write, victim) else return
-  match @judge_size_ahead_of(write) else return {
-    :probable => @add(overwrite)
-    :possible => @damage.possible_overwrites.push(overwrite)
+  whole = Overwrite.supported(span, write, victim) else return
+  by_size = @judge_size_ahead_of(write) else return
+  for piece in @spared.pieces(whole.span) {
+    overwrite = Overwrite.supported(piece.span, write, victim) else continue
+
+    // A file that was trimmed looks like one that was emptied and refilled between two samples.
+    may_be_own = piece.value is some(earlier) and @was_at_own_position(earlier, write)
+    if by_size is :probable and not may_be_own { @add(overwrite) } else { @add_possible(overwrite) }
   }
+}
+
+// One move stands for all the descriptors that then had its position, even if they've parted since.
+fn Replay.was_at_own_position(edit self, earlier: Move, write: Move) -> Bool {
+  was_open = @history.tracks[write.track].first_sample <= earlier.from_sample
+  sample = if was_open { earlier.to_sample } else { write.to_sample }
+  not @are_apart_by(earlier.track, write.track, sample)
 }
 
 // Linux grows a file before it advances the writer's offset. So a size that's a little ahead of a
@@ -350,5 +375,18 @@ fn Replay.add(edit self, overwrite: Overwrite) {
   } else {
     @latest_overwrite[track] = @damage.overwrites.size
     @damage.overwrites.push(overwrite)
+  }
+}
+
+fn Replay.add_possible(edit self, overwrite: Overwrite) {
+  proved require overwrite.is_in(@history)
+
+  track = overwrite.writer.track
+  if @latest_possible.get(track) is some(index)
+      and @damage.possible_overwrites[index].joined(overwrite) is some(both) {
+    @damage.possible_overwrites[index] = both
+  } else {
+    @latest_possible[track] = @damage.possible_overwrites.size
+    @damage.possible_overwrites.push(overwrite)
   }
 }

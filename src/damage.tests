@@ -314,6 +314,32 @@ test "bytes that a truncation removed aren't overwritten" {
   expect find(kernel.history).overwrites.is_empty()
 }
 
+// The starts and ends of the probable ranges, and of the possible ones.
+fn both_kinds(history: History) -> (List<(Offset, Offset)>, List<(Offset, Offset)>) {
+  damage = find(history)
+  (
+    damage.overwrites.map(found => (found.span.start, found.span.end)),
+    damage.possible_overwrites.map(found => (found.span.start, found.span.end)),
+  )
+}
+
+test "own bytes below the lowest size give one possible range, however many samples they took" {
+  var rows: List<Row> = [(0, [0]), (30, [30]), (1000, [1000]), (900, [0]), (80, [0]), (500, [0])]
+  rows += [(400, [0]), (400, [50]), (400, [100])]
+  expect both_kinds(histories.of_rows([:write_only], rows)) == ([(80, 100)], [(0, 80)])
+}
+
+test "what a shared position wrote before a trim is each sharer's own, though they've parted" {
+  last: Row = each((900, [100, 0]), (900, [0, 100]))
+  history = two_writers([(0, [0, 0]), (1000, [1000, 1000]), (900, [0, 0]), last])
+  expect both_kinds(history) == ([], [(0, 100)])
+}
+
+test "it isn't the own output of a writer that opened the file later" {
+  history = two_writers([(0, [0, none]), (1000, [1000, none]), (900, [900, 0]), (900, [900, 100])])
+  expect both_kinds(history) == ([(0, 100)], [])
+}
+
 type Edit = write(Write) | go_back(Write) | trim(Count) | append_unseen(Count)
 
 test "however a file is trimmed and rewritten, only other people's bytes are probably overwritten" (

@@ -37,13 +37,21 @@ pub fn SpanMap.put<T: Plain>(edit self, span: Span, value: T) {
     if @has(held) { identical(held, value) or (old self).has(held) }
   }
 
+  @remove(span)
+  @insert(span, value)
+}
+
+// Leaves the bytes of `span` with no value.
+pub fn SpanMap.remove<T: Plain>(edit self, span: Span) {
+  claim every held: T {
+    if @has(held) { (old self).has(held) }
+  }
+
   for extent in @overlapping(span) {
     _ = @by_end.remove(extent.span.end)
     if Span.between(extent.span.start, span.start) is some(left) { @insert(left, extent.value) }
     if Span.between(span.end, extent.span.end) is some(right) { @insert(right, extent.value) }
   }
-
-  @insert(span, value)
 }
 
 // Cuts `span` into consecutive pieces, each with its value if it has one.
