@@ -1,28 +1,23 @@
 # Notes
 
-## Open questions
-- Should a group hold two writers that were each seen moving with its lowest member, but never with
-  each other? The ticket on groups would put them in one, even if the report goes on to call them
-  independent. That breaks rule 3, so for now the later one is left out. It costs lines: a worker
-  that starts after a member has ended is named in a line of each member that it moved with. Two
-  that were never open together could be let in, if rule 3 is meant to allow that.
-
 ## Rules that must always hold
 1. Writers that all append are never accused of overwriting each other.
 2. Every descriptor on my file is found, whichever hard link opened it, and none on another file.
+   README.md lists the holders that no search may see.
 3. A shared position is only suggested after the offsets were seen moving together. A group's line
    suggests it of each two of its members.
 4. Every suspected range, probable or possible, cites readings that were really taken, lies within
    what they show, and is never put down to an appender.
 5. A writer on its own, or writers that take turns at one position, aren't blamed for their own
-   output, however busy they are while they're read, and however slow a write of theirs is.
+   output, however busy they are while they're read, and however slow a write of theirs is. README.md
+   lists the cases whose readings look like harm all the same.
 6. A writer is said to be beyond the end exactly when it doesn't append and its offset is past the
    file's size.
 7. Looking changes nothing: the tool writes to no file and signals no process.
 8. Exit code 0 means that a writer was watched, and that the name was never seen to lead to another
    file.
 9. If a process that's to be watched holds the file throughout a sample, it's listed, or the report
-   says that descriptors may have been missed.
+   says that descriptors may have been missed, unless no search sees it, as under rule 2.
 10. Two processes' readings never join under one descriptor ID.
 11. Unrelated processes that can be examined and never hold the file change no finding, however fast
     they come and go.
@@ -101,7 +96,8 @@
   fall. A truncation alone doesn't change the exit code.
 - A sample in which disk space has gone missing is taken again, up to twice and 5 ms apart, since
   ext4 counts too few blocks while it flushes a file.
-- Zeros that a watched writer later fills are left out, and filling them isn't overwriting.
+- A stretch of zeros that was found is left out as far as a watched writer fills it before any
+  further truncation, and that isn't overwriting. Filling any other zeros can be called overwriting.
 - An appender only moves past a skipped stretch if it ends beyond it. README.md's rule for a long
   stretch then also settles the shorter ones inside it. What a writer that doesn't append was seen
   to write there is never zeros, and one that skipped nothing is taken to have written first.

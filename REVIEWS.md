@@ -1,5 +1,8 @@
 # Reviews
 
+Bugs 1, 2, 4, 6, 7 and 8 have since been fixed, as far as README.md's rules go. The owner has kept
+groups as they're built, and the other findings as limits, which README.md gives.
+
 ## 2027-01-08, at 24a3ab5
 
 Tried with real processes on ext4, in all three ways of choosing them: writers that are busy,
