@@ -1454,6 +1454,7 @@ test "it isn't asleep while a busy process may share its position" with scenario
 test "a busy sharer counts if any sample of that size had its descriptor" with scenarios {
   grows_after = each(1, 2)
   with_machine(() => {
+    sim.set_max_delay(0ms)  // The samples have to be less than 250 ms apart.
     start_lone_writer("S")
     set_process(70, "cron", state: "R")
     open_file(70, 1, "/log", write_flags, 40)
@@ -1709,6 +1710,17 @@ test "a found holder that ends while it's read hasn't been missed, in any search
     outcome =
       find_during(arguments, each(1..=finding_operations), () => end_child(71, is_waited_for))
     expect outcome.exit_code == 0
+  })
+}
+
+test "nor has one that's glimpsed as it exits, whenever its parent waits" with scenarios {
+  arguments = each("/log", "--children /log 70")
+  with_tool_in_proc(() => {
+    start_appender_and_shell()
+    exit_main_thread(71)
+    write_file("/proc/71/task/72/stat", scenarios.read_file("/proc/71/task/71/stat") else "")
+    show_shell(:glimpse)
+    expect find_during(arguments, each(1..finding_operations), () => end_process(71)).exit_code == 0
   })
 }
 

@@ -56,8 +56,9 @@ pub fn Process.may_have_slipped(self) -> Bool {
   is_suspect and @may_live_on()
 }
 
+// One that's waited for while its threads are counted seems to have a thread that wasn't listed.
 fn Process.may_live_on(self) -> Bool {
-  @lives_on() catch _ { true }
+  (@lives_on() catch _ { true }) and not @has_gone()
 }
 
 fn Process.lives_on(self) -> Bool {
@@ -80,10 +81,10 @@ pub fn Process.has_unsettled_glimpse(self) -> Bool {
   @was_glimpsed and not (@is_given or @is_listed or @has_eluded or @has_ended)
 }
 
-// Called once it has been read. If it runs on, then ending later doesn't excuse it.
-pub fn Process.settle_glimpse(edit self) {
+// If it still runs at its last chance, then ending later doesn't excuse it.
+pub fn Process.settle_glimpse(edit self, is_last_chance: Bool) {
   if not @has_unsettled_glimpse() { return }
-  if @may_live_on() { @has_eluded = true } else { @has_ended = true }
+  if @may_live_on() { @has_eluded = is_last_chance } else { @has_ended = true }
 }
 
 // Why it counts as not fully examined, if it does.

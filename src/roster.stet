@@ -187,10 +187,6 @@ pub fn Roster.note_sample(edit self, sample: Sample, elusive: Set<ProcessId>) {
   @sample += 1
 }
 
-pub fn Roster.settle_glimpses(edit self) {
-  for edit process in @processes { process.settle_glimpse() }
-}
-
 // No later sample could find anything.
 pub fn Roster.has_ended(self) -> Bool {
   @scope is not :everyone and @processes.all(process => process.has_ended)

@@ -63,19 +63,22 @@ pub fn Sampler.sample(edit self) -> Sample {
 
   @latest = sample.file
   @roster.note_sample(sample, elusive)
-  @roster.settle_glimpses()
+  @settle_glimpses()
   Sample { ..sample, name_leads_elsewhere: @name_leads_elsewhere() }
 }
 
-// Looks for holders that the samples missed, and takes no readings. One that may only be ending
-// gets as long as the retakes of a sample would give it.
+// Looks for holders that the samples missed, and takes no readings.
 pub fn Sampler.search_again(edit self) {
   _ = @roster.search(@identity)
-  if @roster.processes.any(process => process.has_unsettled_glimpse()) {
-    _ = tasks.sleep(flush_pause * max_retakes)
-  }
+  @settle_glimpses()
+}
 
-  @roster.settle_glimpses()
+// A short job that was only just seen gets as long to end as a sample's retakes would give it.
+fn Sampler.settle_glimpses(edit self) {
+  for edit process in @roster.processes { process.settle_glimpse(is_last_chance: false) }
+  if not @roster.processes.any(process => process.has_unsettled_glimpse()) { return }
+  _ = tasks.sleep(flush_pause * max_retakes)
+  for edit process in @roster.processes { process.settle_glimpse(is_last_chance: true) }
 }
 
 // A name that can't be followed, such as a loop of links, isn't seen to lead anywhere.

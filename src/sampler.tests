@@ -1,4 +1,5 @@
 // These tests sample a fake disk, whose /proc is made of plain files.
+import sim
 import system { FakeDisk }
 import unix { Metadata }
 import ./history { History }
@@ -322,4 +323,22 @@ test "processes that never held the file leave nothing behind when they end" {
 
   expect sampler.roster.processes.map(process => process.pid) == [70, 118, 119]
   expect sampler.roster.unexamined_others() == []
+}
+
+test "a job that's only glimpsed gets a moment to end" {
+  sim.set_max_delay(0ms)
+  start_process()
+  open_file(1, "/log")
+  var sampler = Sampler.open("/log", [], :everyone)
+  (lifetime, is_missed) = each((5ms, false), (15ms, true))
+  _ = tasks.all(
+    () => sampler.search_again(),
+    () => {
+      _ = tasks.sleep(lifetime)
+      io.remove("/proc/70/task/70/stat")
+    },
+  )
+
+  sampler.search_again()
+  expect sampler.roster.is_incomplete() == is_missed
 }
