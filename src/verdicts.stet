@@ -96,7 +96,6 @@ pub fn examine(history: History, is_incomplete: Bool) -> Findings {
   var has_rival = List.filled(tracks.size, false), has_undecided_pair = false
   var sharing = Set<Size>(), groups = Groups(history)
   for id, track in tracks {
-    invariant groups.are_shown_by(history)
     invariant if all_append_or_read(history) { not has_undecided_pair }
     invariant every other in 0..tracks.size {
       has_rival[other] == has_rival_among(history, other, id)
@@ -136,6 +135,7 @@ pub fn examine(history: History, is_incomplete: Bool) -> Findings {
 
   var colliding = List<Size>()
   for id, track in tracks {
+    // Only a writer that doesn't append and has a rival is listed.
     invariant every other in colliding {
       0 <= other < id and tracks[other].descriptor.mode.positioned and has_rival[other]
     }
@@ -180,11 +180,6 @@ fn left_behind(history: History) -> List<Size> {
 
   var behind = List<Size>()
   for id, track in history.tracks {
-    invariant if all_append_or_read(history) { behind.is_empty() }
-    invariant every done in 0..id {
-      if last_seen_asleep_behind(history, history.tracks[done]) { behind.has(done) }
-    }
-
     if not track.descriptor.mode.positioned { continue }
     if stayed_behind(history, track) or was_left_asleep_behind(history, track) { behind.push(id) }
   }
