@@ -9,8 +9,8 @@
 4. Every suspected range, probable or possible, cites readings that were really taken, lies within
    what they show, and is never put down to an appender.
 5. A writer on its own, or writers that take turns at one position, aren't blamed for their own
-   output, however busy they are while they're read, and however slow a write of theirs is. README.md
-   lists the cases whose readings look like harm all the same.
+   output, however busy they are while they're read, and however slow a write of theirs is.
+   README.md lists the cases whose readings look like harm all the same.
 6. A writer is said to be beyond the end exactly when it doesn't append and its offset is past the
    file's size.
 7. Looking changes nothing: the tool writes to no file and signals no process.

@@ -53,10 +53,9 @@ type Replay {
   history: read History,
   damage: Damage = Damage {},
   contents: SpanMap<Content> = SpanMap.new(),
-  spared: SpanMap<Move> = SpanMap.new(),  // Who last wrote the bytes that truncations have left.
-  // By track, the range that its next may join.
-  latest_overwrite: Map<Size, Size> = Map(),
-  latest_possible: Map<Size, Size> = Map(),
+  spared: SpanMap<Move> = SpanMap.new(),           // Who wrote the bytes that truncations left.
+  latest_overwrite: Map<Size, Size> = Map(),       // By track, the range that its next may join.
+  latest_possible: Map<Size, Size> = Map(),        // Likewise.
   relations: Map<(Size, Size), Relation> = Map(),  // A cache.
   size_since: Size = 0,                            // The sample at which the size last changed.
 }
