@@ -4,6 +4,6 @@ stet 55 sha384:26ddffcae810c9e652173bd82c143449b901fbec22662ef3d37be99e9c436ea6b
 // file. So reading can't be narrowed. The program may not edit, run or connect to anything.
 limits src/main.stet
   may read anything
-  only src/processes, src/sampler may use files
-  only src/processes may use system.Path.any_links
+  only src/procfs, src/sampler may use files
+  only src/procfs may use system.Path.any_links
   nobody may use programs, network

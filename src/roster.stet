@@ -2,6 +2,7 @@
 import system { Stat }
 import ./proc_text { TaskStat }
 import ./processes { Process }
+import ./procfs
 import ./readings { Pid, ProcessId, Sample }
 
 pub type Scope = given | descendants | everyone
@@ -70,7 +71,7 @@ fn Roster.drop_ended(edit self) {
 }
 
 fn Roster.admit_newcomers(edit self) {
-  pids = processes.list_others() catch _ {
+  pids = procfs.list_others() catch _ {
     @listing_failed = true
     @listing_ever_failed = true
     return
@@ -113,7 +114,7 @@ fn Roster.read_newcomers(edit self, pids: [Pid]) -> List<(Pid, TaskStat)> {
   var newcomers = List<(Pid, TaskStat)>()
   for pid in pids {
     if running.has(pid) { continue }
-    main = processes.read_stat(pid, pid) catch e {
+    main = procfs.read_stat(pid, pid) catch e {
       @unreadable[pid] = e.unquoted()
       continue
     }
@@ -142,7 +143,7 @@ fn Roster.descendants_among(self, newcomers: [(Pid, TaskStat)]) -> List<(Pid, Ta
 // the same PID.
 fn has_parent(child: TaskStat, start_time: u64) -> Bool {
   parent = Pid.of(child.parent) else return false
-  now = processes.read_stat(parent, parent) catch _ { none }
+  now = procfs.read_stat(parent, parent) catch _ { none }
   was_replaced = now is some(stat) and stat.start_time != start_time
   start_time <= child.start_time and not was_replaced
 }
