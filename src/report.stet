@@ -24,7 +24,7 @@ pub fn describe(
 
   var text = summary(history)
   text += section("Descriptors", descriptor_lines(history, roster.processes))
-  text += section("Commands", command_lines(history, roster.processes))
+  text += section("Commands", command_lines(history, roster))
   text += section("Processes", process_lines(roster))
   if shows_readings { text += section("Readings", reading_lines(history)) }
   text += section("Positions", position_lines(history, findings.groups))
@@ -117,16 +117,17 @@ fn descriptor_lines(history: History, processes: [Process]) -> List<Text> {
   unicode.format_table(rows, []).lines().map(line => "{line}")
 }
 
-// There are none if only the given processes were watched.
-fn command_lines(history: History, processes: [Process]) -> List<Text> {
-  lines = Map.of_pairs(processes.filter_map(process => (process.id(), try command_line(process))))
+fn command_lines(history: History, roster: Roster) -> List<Text> {
+  if roster.scope is :given { return [] }
+  lines =
+    Map.of_pairs(roster.processes.filter_map(process => (process.id(), try command_line(process))))
   descriptors = history.tracks.map(track => track.descriptor)
   writers = descriptors.filter(descriptor => descriptor.mode.writes())
   Set.of(writers.map(writer => writer.process)).filter_map(process => "{try lines.get(process)}")
 }
 
 fn command_line(process: Process) -> Text? {
-  origin = try process.origin
+  :listed(origin) = process.sighting else return none
   command: Text = if origin.command.is_empty() {
     "[{commands.printable(process.name)}]"
   } else {

@@ -45,8 +45,7 @@ fn Roster.search_from(edit self, first: Size, file: Stat) -> List<Held> {
   var found = List<Held>()
   for owner in first..@processes.size {
     if @processes[owner].has_ended { continue }
-    fds = @processes[owner].descriptors_on(file)
-    if @scope is not :given { @processes[owner].finish_search() }
+    fds = @processes[owner].search(file, finds_processes: @scope is not :given)
     for fd in fds { found.push(Held { owner, fd }) }
   }
 
@@ -58,7 +57,7 @@ fn Roster.drop_ended(edit self) {
   claim @is_incomplete() == (old self).is_incomplete()
   claim every process in old @processes {
     @processes.has(process)
-      == (process.is_given or process.origin is not none or not process.has_ended)
+      == (process.is_given or process.sighting is :listed(_) or not process.has_ended)
   }
 
   for process in @processes {
@@ -174,11 +173,7 @@ pub fn Roster.slipped_through(self, sample: Sample) -> Set<ProcessId> {
 pub fn Roster.note_sample(edit self, sample: Sample, elusive: Set<ProcessId>) {
   holders = sample.holders()
   for edit process in @processes {
-    has_reading = holders.has(process.id())
-    if has_reading { process.note_listed() }
-    if @scope is :given { continue }
-    if has_reading { process.note_reading() }
-    if elusive.has(process.id()) { process.note_eluded() }
+    process.note_sample(holders.has(process.id()), elusive.has(process.id()))
     if process.has_sleep_sampled() { continue }
     if process.has_ended or (not sample.asleep.is_empty() and process.is_asleep()) {
       process.note_idle(@sample, @sample)
@@ -214,7 +209,7 @@ pub fn Roster.is_incomplete(self) -> Bool {
 
   // One that was seen on the file and isn't listed was missed, unless it was found and has ended.
   claim every process in @processes {
-    if process.was_glimpsed and not process.is_listed {
+    if process.was_seen() and process.sighting is not :listed(_) {
       result or (process.has_ended and not process.is_given)
     }
   }

@@ -101,17 +101,18 @@ fn Sampler.read_sample(edit self) -> Sample {
 
   // A descriptor that was closed or replaced meanwhile has no reading in this sample, and nor has
   // one whose PID may have passed to another process.
-  var owners = Set.of(found.map(held => held.owner))
-  owners.retain(owner => @roster.processes[owner].still_has_its_pid())
+  owners = Set.of(found.map(held => held.owner))
+  names =
+    Map.of_pairs(owners.filter_map(owner => (owner, try @roster.processes[owner].read_name())))
   var readings = Map<Descriptor, Reading>(), behind = List<Behind>()
   for index, held in found {
     Held { owner, fd } = held
-    if not owners.has(owner) { continue }
+    name = names.get(owner) else continue
     before = first_pass[index] else continue
     after = second_pass[index] else continue
     edit process = @roster.processes[owner]
     if before.mode != after.mode or not process.holds(fd, @identity) { continue }
-    process.keep_name()
+    process.note_name(name)
     descriptor = Descriptor { process: process.id(), fd, mode: after.mode }
     reading = Reading { before: before.offset, after: after.offset }
     readings[descriptor] = reading
