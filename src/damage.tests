@@ -1,6 +1,6 @@
-import ./histories { Row }
+import ./histories { Row, Snapshot, WildSample, steady }
 import ./kernel { Kernel }
-import ./readings { Descriptor, FileState, Mode, Offset, Pid, Pid, Reading, Sample }
+import ./readings { Mode, Offset, Pid, Reading }
 
 type Fd = Int where 0 <= it <= 3
 type Count = Int where 1 <= it <= 6
@@ -115,16 +115,8 @@ test "a line is reported even if the process that added it isn't watched" {
 }
 
 test "a write that's caught halfway doesn't overwrite itself" {
-  descriptor = Descriptor { process: ProcessId { pid: 7 }, fd: 1, mode: :write_only }
-  var history = History()
-  for index, (size, offset) in [(40, 0), (150, 100), (150, 100), (290, 200), (300, 300)] {
-    history.add(Sample {
-      file: FileState { time: 100ms * index, size, allocated: size },
-      readings: Map.of_pairs([(descriptor, Reading { before: offset, after: offset })]),
-    })
-  }
-
-  expect find(history) == Damage {}
+  rows: List<Row> = [(40, [0]), (150, [100]), (150, [100]), (290, [200]), (300, [300])]
+  expect find(histories.of_rows([:write_only], rows, is_asleep: false)) == Damage {}
 }
 
 // Each range's start and end, its writer, and its victim unless the bytes were already there.
@@ -173,22 +165,12 @@ type Look = (Offset, Offset?, Offset?, List<Pid>)
 
 // The samples are 100 ms apart. Returns the probable ranges and the possible ones.
 fn judged(looks: [Look], second_mode: Mode = :write_only) -> (List<Span>, List<Span>) {
-  var history = History()
-  for index, (size, first, second, asleep) in looks {
-    var readings = Map<Descriptor, Reading>()
-    for (pid, mode, offset) in [(1, Mode.write_only, first), (2, second_mode, second)] {
-      at = offset else continue
-      readings[Descriptor { process: ProcessId { pid }, fd: 1, mode }] = Reading {
-        before: at,
-        after: at,
-      }
-    }
+  held = [histories.descriptor(:write_only, pid: 1), histories.descriptor(second_mode, pid: 2)]
+  snapshots = looks.map(((size, first, second, asleep)) => {
+    Snapshot { size, readings: [first, second].map(offset => offset.map(at => steady(at))), asleep }
+  })
 
-    file = FileState { time: 100ms * index, size, allocated: size }
-    history.add(Sample { file, readings, asleep: Set.of(asleep.map(pid => ProcessId { pid })) })
-  }
-
-  damage = find(history)
+  damage = find(histories.of_descriptors(held, snapshots, 100ms))
   (damage.overwrites.map(found => found.span), damage.possible_overwrites.map(found => found.span))
 }
 
@@ -518,7 +500,7 @@ test "whoever gets past a long stretch first, and whatever follows, its zeros ar
 type Small = Int where 0 <= it <= 9
 
 test "one position that keeps writing during its samples does no damage" (gaps: List<[Small; 5]>) {
-  var history = History(), end = 0
+  var snapshots = List<Snapshot>(), end = 0
   for gap in gaps {
     // The five moments at which a sample reads: each offset, the size, and each offset again.
     var seen = List<Offset>()
@@ -527,17 +509,11 @@ test "one position that keeps writing during its samples does no damage" (gaps: 
       seen.push(end)
     }
 
-    readings = Map.of(
-      [0, 1],
-      fd => (
-        Descriptor { process: ProcessId { pid: 7 }, fd, mode: :write_only },
-        Reading { before: seen[fd], after: seen[fd + 3] },
-      ),
-    )
-    file = FileState { time: 1s * history.files.size, size: seen[2], allocated: seen[2] }
-    history.add(Sample { file, readings })
+    readings = [0, 1].map(fd => some(Reading { before: seen[fd], after: seen[fd + 3] }))
+    snapshots.push(Snapshot { size: seen[2], readings })
   }
 
+  history = histories.of_snapshots([:write_only, :write_only], snapshots)
   expect find(history) == Damage {} and truncations.strandings(history).is_empty()
 }
 
@@ -550,18 +526,18 @@ data BusySample { progress: [Progress; 5], is_open: [Bool; 2] }
 test "one position isn't blamed, even if its writes stall and its descriptors come and go" (
   samples: List<BusySample>,
 ) {
-  var history = History(), offset = 0, size = 0, grown_at = 0s
+  var snapshots = List<Snapshot>(), offset = 0, size = 0, grown_at = 0s
   for index, busy in samples {
     time = 100ms * index
     if time - grown_at > 200ms { offset = size }  // This is as long as Linux pauses a write.
-    var offsets = List<Offset>(), file = FileState { time, size, allocated: size }
+    var offsets = List<Offset>(), size_read = size
     for moment, progress in busy.progress {
       if progress is :grows(count) | :ends_and_writes(count) {
         (size, grown_at) = (size + count, time)
       }
 
       if progress is :ends | :ends_and_writes(_) { offset = size }
-      if moment == 2 { file = FileState { time, size, allocated: size } }
+      if moment == 2 { size_read = size }
       offsets.push(offset)
     }
 
@@ -569,14 +545,12 @@ test "one position isn't blamed, even if its writes stall and its descriptors co
       if busy.is_open[fd] { Reading { before: offsets[fd], after: offsets[fd + 3] } } else { none }
     })
 
-    history.add(histories.sample([:write_only, :write_only], file, readings))
+    snapshots.push(Snapshot { size: size_read, readings })
   }
 
+  history = histories.of_snapshots([:write_only, :write_only], snapshots, 100ms)
   expect find(history) == Damage {} and truncations.strandings(history).is_empty()
 }
-
-// Any readings at all, as seeks and reopened descriptors could give.
-data WildSample { size: Small, allocated: Small, offsets: [(Small, Small)?; 3], is_asleep: Bool }
 
 fn was_read(history: History, move: Move) -> Bool {
   track = history.tracks[move.track]
@@ -586,19 +560,8 @@ fn was_read(history: History, move: Move) -> Bool {
 }
 
 test "whatever is read, each range cites readings that were taken" (samples: List<WildSample>) {
-  var history = History()
-  for wild in samples {
-    var readings = Map<Descriptor, Reading>()
-    for fd, mode in [Mode.write_only, Mode.read_write, Mode.append_only] {
-      (before, after) = wild.offsets[fd] else continue
-      readings[Descriptor { process: ProcessId { pid: 7 }, fd, mode }] = Reading { before, after }
-    }
-
-    file = FileState { time: 1s * history.files.size, size: wild.size, allocated: wild.allocated }
-    asleep: List<Pid> = if wild.is_asleep { [7] } else { [] }
-    history.add(Sample { file, readings, asleep: Set.of(asleep.map(pid => ProcessId { pid })) })
-  }
-
+  modes: List<Mode> = [:write_only, :read_write, :append_only]
+  history = histories.of_wild_samples(modes, samples.map(wild => wild.small()))
   damage = find(history)
   for overwrite in damage.overwrites + damage.possible_overwrites {
     expect was_read(history, overwrite.writer)

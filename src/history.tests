@@ -1,3 +1,4 @@
+import ./histories
 import ./readings { Mode }
 
 data Held { is_stderr: Bool, appends: Bool, reading: Reading }
@@ -5,10 +6,7 @@ data Held { is_stderr: Bool, appends: Bool, reading: Reading }
 fn sample_of(held: [Held]) -> Sample {
   readings = Map.of(held, one => {
     mode: Mode = if one.appends { :append_only } else { :write_only }
-    (
-      Descriptor { process: ProcessId { pid: 7 }, fd: if one.is_stderr { 2 } else { 1 }, mode },
-      one.reading,
-    )
+    (histories.descriptor(mode, fd: if one.is_stderr { 2 } else { 1 }), one.reading)
   })
 
   Sample { file: FileState { time: 0s, size: 0, allocated: 0 }, readings }

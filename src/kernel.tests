@@ -1,7 +1,8 @@
 // A model of Linux for tests: one file that remembers who wrote each byte, and the open file
 // descriptions on it. It follows write(2) and truncate(2), and uses none of the analysis.
+import ./histories { Snapshot, steady }
 import ./history { History }
-import ./readings { Descriptor, FileState, Mode, ProcessId, Reading, Sample }
+import ./readings { Mode }
 
 pub type Byte = hole | original | by(position: Int)
 
@@ -53,20 +54,15 @@ pub fn Kernel.truncate(edit self, size: Size) { @bytes.truncate(size) }
 
 // Samples are 100 ms apart and find the process asleep, and disk space is allocated by the byte.
 pub fn Kernel.sample(edit self, times: Int = 1) {
-  for _ in 0..times {
-    var readings = Map<Descriptor, Reading>()
-    for fd, id in @position_of {
-      Position { mode, offset } = @positions[id]
-      readings[Descriptor { process: ProcessId { pid: 7 }, fd, mode }] = Reading {
-        before: offset,
-        after: offset,
-      }
-    }
-
-    allocated = @bytes.count(byte => byte != :hole)
-    file = FileState { time: 100ms * @history.files.size, size: @bytes.size, allocated }
-    @history.add(Sample { file, readings, asleep: Set.of([ProcessId { pid: 7 }]) })
+  held = histories.descriptors(@position_of.map(id => @positions[id].mode))
+  snapshot = Snapshot {
+    size: @bytes.size,
+    readings: @position_of.map(id => some(steady(@positions[id].offset))),
+    allocated: @bytes.count(byte => byte != :hole),
+    asleep: [histories.holder],
   }
+
+  for _ in 0..times { histories.add(edit @history, held, snapshot, 100ms) }
 }
 
 pub fn Kernel.offset(self, fd: Int) -> Size { @positions[@position_of[fd]].offset }

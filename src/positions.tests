@@ -1,8 +1,9 @@
-import ./readings { Descriptor, Mode, Offset, ProcessId }
+import ./histories
+import ./readings { Mode, Offset }
 
 fn busy(readings: [(Offset, Offset)], mode: Mode = :write_only, first_sample: Size = 0) -> Track {
   Track {
-    descriptor: Descriptor { process: ProcessId { pid: 7 }, fd: 1, mode },
+    descriptor: histories.descriptor(mode),
     first_sample,
     readings: readings.map(((before, after)) => Reading { before, after }),
   }

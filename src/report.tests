@@ -1,9 +1,9 @@
-import ./histories { Row }
-import ./readings { FileState, Mode, Offset }
+import ./histories { Row, Snapshot, WildSample }
+import ./readings { Mode, Offset }
 import ./verdicts
 
 fn report_on(history: History) -> Text {
-  describe(history, Roster(:given, [7]), verdicts.examine(history, false), false)
+  describe(history, Roster(:given, [histories.holder]), verdicts.examine(history, false), false)
 }
 
 fn section_of(report: Str, title: Str) -> Text {
@@ -13,13 +13,12 @@ fn section_of(report: Str, title: Str) -> Text {
 
 // Each sample is the size, the disk space, and the two offsets that each descriptor was read at.
 fn busy(modes: [Mode], samples: [(Offset, Offset, List<(Offset, Offset)>)]) -> History {
-  var history = History()
-  for index, (size, allocated, offsets) in samples {
-    readings: List<Reading?> = offsets.map(((before, after)) => some(Reading { before, after }))
-    history.add(histories.sample(modes, FileState { time: 1s * index, size, allocated }, readings))
-  }
+  snapshots = samples.map(((size, allocated, offsets)) => {
+    readings = offsets.map(((before, after)) => some(Reading { before, after }))
+    Snapshot { size, readings, allocated }
+  })
 
-  history
+  histories.of_snapshots(modes, snapshots)
 }
 
 test "each pair of writers is shown with its own readings, from the sample that decided it" {
@@ -179,23 +178,13 @@ test "a verdict with exit code 1 leaves that line out" {
 
 type Small = Int where 0 <= it <= 9
 
-// Any readings at all, as seeks and reopened descriptors could give.
-data WildSample { size: Small, allocated: Small, offsets: [(Small, Small)?; 4] }
-
 test "whatever is read, the report is made, and accuses no appender or reader" (
   modes: [Mode; 4],
   first: WildSample,
   rest: List<WildSample>,
 ) {
-  var history = History(), samples: List<WildSample> = [first]
-  samples += rest
-  for index, wild in samples {
-    readings =
-      wild.offsets.map(offsets => offsets.map(((before, after)) => Reading { before, after }))
-    file = FileState { time: 1s * index, size: wild.size, allocated: wild.allocated }
-    history.add(histories.sample(modes, file, readings))
-  }
-
+  samples: List<WildSample> = [first] + rest
+  history = histories.of_wild_samples(modes, samples.map(wild => wild.small()))
   report = report_on(history)
   in_verdict = section_of(report, "Verdict").split_in(ascii_set(" ,.-")).list()
   for id, track in history.tracks {

@@ -1,21 +1,12 @@
-import ./histories { Row }
+import ./histories { Row, Snapshot, WildSample, steady }
 import ./kernel { Kernel }
-import ./readings { Descriptor, FileState, Mode, ProcessId, Reading, Sample }
+import ./readings { Mode, Reading }
 
 test "holes from before the first sample only matter if a writer doesn't append" {
   (mode, verdict) =
     each((Mode.write_only, Verdict.inconclusive), (Mode.append_only, Verdict.nothing_found))
-  var history = History()
-  history.add(Sample {
-    file: FileState { time: 0s, size: 5_000_000, allocated: 4096 },
-    readings: Map.of_pairs([
-      (
-        Descriptor { process: ProcessId { pid: 7 }, fd: 1, mode },
-        Reading { before: 5_000_000, after: 5_000_000 },
-      ),
-    ]),
-  })
-
+  sparse = Snapshot { size: 5_000_000, allocated: 4096, readings: [steady(5_000_000)] }
+  history = histories.of_snapshots([mode], [sparse])
   expect examine(history, false).verdict() == verdict
 }
 
@@ -45,49 +36,31 @@ test "zeros that no range accounts for aren't taken for a clean run" {
 }
 
 test "nor are zeros from a writer that has gone by the next sample" {
-  var history = History()
-  reading = Reading { before: 20_000, after: 20_000 }
-  full = FileState { time: 0s, size: 20_000, allocated: 20_480 }
-  history.add(histories.sample([:write_only], full, [reading]))
-  sparse = FileState { time: 1s, size: 20_010, allocated: 4096 }
-  history.add(histories.sample([:write_only], sparse, [none]))
+  full = Snapshot { size: 20_000, allocated: 20_480, readings: [steady(20_000)] }
+  sparse = Snapshot { size: 20_010, allocated: 4096, readings: [none] }
+  history = histories.of_snapshots([:write_only], [full, sparse])
   expect examine(history, false).verdict() == :inconclusive
 }
 
 test "a lone writer that starts its log again during a sample isn't blamed" {
   // In the second sample it rewinds, truncates and writes on, before or after the size is read.
   restart = each((100, 10, 20), (100, 100, 20))
-  var history = History()
-  for (before, size, after) in [(100, 100, 100), restart, (150, 150, 150)] {
-    file = FileState { time: 1s * history.files.size, size, allocated: size }
-    history.add(histories.sample([:write_only], file, [Reading { before, after }]))
-  }
+  snapshots = [(100, 100, 100), restart, (150, 150, 150)].map(((before, size, after)) => {
+    Snapshot { size, readings: [Reading { before, after }] }
+  })
 
-  findings = examine(history, false)
+  findings = examine(histories.of_snapshots([:write_only], snapshots), false)
   expect findings.damage == Damage {}
   expect findings.strandings == []
 }
 
-data Look { size: u16, allocated: u16, readings: [Reading?; 3] }
-
 test "appenders and readers are never in trouble, whatever is read" (
-  first: Look,
-  rest: List<Look>,
+  first: WildSample,
+  rest: List<WildSample>,
 ) {
-  var history = History(), looks: List<Look> = [first]
-  looks += rest
-  for look in looks {
-    var readings = Map<Descriptor, Reading>()
-    for fd, mode in [Mode.append_only, Mode.read_append, Mode.read_only] {
-      readings[Descriptor { process: ProcessId { pid: 7 }, fd, mode }] =
-        look.readings[fd] else continue
-    }
-
-    file = FileState { time: 1s * history.files.size, size: look.size, allocated: look.allocated }
-    history.add(Sample { file, readings })
-  }
-
-  has_appender = looks.any(look => look.readings[0] is not none or look.readings[1] is not none)
+  samples: List<WildSample> = [first] + rest
+  history = histories.of_wild_samples([:append_only, :read_append, :read_only], samples)
+  has_appender = samples.any(wild => wild.readings[0] is not none or wild.readings[1] is not none)
   expect examine(history, false).verdict()
     == if has_appender { :nothing_found } else { :inconclusive }
 }
@@ -110,19 +83,14 @@ test "nor is a writer that has started again at the top of what the last one wro
 
 test "a size that's ahead of a busy writer is its own unfinished write, for less than 250 ms" {
   (pause, verdict) = each((249ms, Verdict.nothing_found), (250ms, Verdict.inconclusive))
-  var history = History()
-  for index, size in [100, 150, 160] {
-    file = FileState { time: pause * index, size, allocated: size }
-    history.add(histories.sample([:write_only], file, [Reading { before: 100, after: 100 }]))
-  }
-
+  rows: List<Row> = [(100, [100]), (150, [100]), (160, [100])]
+  history = histories.of_rows([:write_only], rows, pause, is_asleep: false)
   expect examine(history, false).verdict() == verdict
 }
 
 test "a writer that rewinds during its last sample isn't left behind" {
-  var history = History()
-  file = FileState { time: 0s, size: 100, allocated: 100 }
-  history.add(histories.sample([:write_only], file, [Reading { before: 100, after: 20 }]))
+  rewinding = Snapshot { size: 100, readings: [Reading { before: 100, after: 20 }] }
+  history = histories.of_snapshots([:write_only], [rewinding])
   expect examine(history, false).verdict() == :nothing_found
 }
 
