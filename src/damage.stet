@@ -312,7 +312,7 @@ fn Replay.slept_behind_size(edit self, write: Move) -> Bool {
   for sample in first..=write.from_sample {
     reading = track.readings[sample - track.first_sample]
     if reading.is_behind(history.files[sample].size)
-        and sharers.all(process => history.was_idle(process, sample)) {
+        and sharers.all(process => history.was_asleep(process, sample)) {
       return true
     }
   }

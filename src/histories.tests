@@ -2,6 +2,7 @@
 import arrays
 import ./history { History }
 import ./readings { Descriptor, FileState, Mode, Offset, Pid, ProcessId, Reading, Sample }
+import ./sleep { SleepLog }
 
 // The process that holds every descriptor, unless a test makes its own.
 pub const holder = 7
@@ -34,8 +35,13 @@ pub fn add(edit history: History, held: [Descriptor], snapshot: Snapshot, interv
   size = snapshot.size
   time = interval * history.files.size
   file = FileState { time, size, allocated: snapshot.allocated else size }
-  asleep = Set.of(snapshot.asleep.map(pid => ProcessId { pid }))
-  history.add(Sample { file, readings, asleep })
+  var logs = history.sleep
+  for pid in snapshot.asleep {
+    logs.get_or_insert(ProcessId { pid }, SleepLog()).add(history.files.size)
+  }
+
+  history.add(Sample { file, readings })
+  history.set_sleep(logs)
 }
 
 pub fn of_descriptors(held: [Descriptor], snapshots: [Snapshot], interval: Duration) -> History {

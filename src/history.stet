@@ -1,5 +1,6 @@
 // Every reading of a run. Samples and tracks are known by their indexes here.
-import ./readings { Descriptor, FileState, ProcessId, Reading, Sample, Stretch }
+import ./readings { Descriptor, FileState, ProcessId, Reading, Sample }
+import ./sleep { SleepLog }
 
 // One descriptor over an unbroken run of samples. If it's missing from a sample or changes its
 // mode, it may have been reopened, so it starts a new track.
@@ -25,10 +26,8 @@ pub fn Track.at(self, sample: Int) -> Reading? {
 }
 
 pub type History {
-  pub readonly files: List<FileState> = [],        // One for each sample.
-  pub readonly asleep: List<Set<ProcessId>> = [],  // Likewise.
-  // When found processes that `asleep` leaves out were asleep, hadn't started or had ended.
-  pub readonly idle: Map<ProcessId, List<Stretch>> = Map(),
+  pub readonly files: List<FileState> = [],  // One for each sample.
+  pub readonly sleep: Map<ProcessId, SleepLog> = Map(),
   pub readonly tracks: List<Track> = [],
   pub readonly name_passed_at: Size? = none,  // When the name first led to another file.
   open_tracks: List<List<Size>> = [],         // Those with a reading, for each sample.
@@ -84,18 +83,12 @@ pub fn History.add(edit self, sample: Sample) {
 
   @open_tracks.push(open)
   @files.push(sample.file)
-  @asleep.push(sample.asleep)
 }
 
-pub fn History.set_idle(edit self, process: ProcessId, take stretches: List<Stretch>) {
-  @idle[process] = stretches
-}
+pub fn History.set_sleep(edit self, take logs: Map<ProcessId, SleepLog>) { @sleep = logs }
 
-// Whether the process is known not to have been in the middle of a write.
-pub fn History.was_idle(self, process: ProcessId, sample: Int) -> Bool {
-  @asleep[sample].has(process)
-    or (@idle.get(process) is some(stretches)
-      and stretches.any(stretch => stretch.first <= sample <= stretch.last))
+pub fn History.was_asleep(self, process: ProcessId, sample: Int) -> Bool {
+  @sleep.get(process) is some(log) and log.has(sample)
 }
 
 pub fn History.open_at(self, sample: Int) -> [Size] {

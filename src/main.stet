@@ -80,7 +80,7 @@ fn watch(
     sampler.search_again()
   }
 
-  for process in sampler.roster.processes { history.set_idle(process.id(), process.idle) }
+  history.set_sleep(sampler.roster.sleep_of_listed())
   history
 }
 

@@ -6,13 +6,14 @@
 // 2. It calls `inspect` twice for each descriptor that was found, and then `read_name`.
 // 3. If the descriptor then still `holds` the file, the take has a reading and calls `note_name`.
 // 4. `may_have_slipped` says whether another take is needed.
-// 5. The take that's kept ends with `note_sample` and `settle_glimpse`.
+// 5. The take that's kept ends with any `note_asleep`, then `note_sample` and `settle_glimpse`.
 // An extra search only calls `search` and `settle_glimpse`.
 import io
 import system { Stat }
 import ./proc_text { FdInfo, TaskStat }
 import ./procfs
-import ./readings { Pid, ProcessId, Stretch }
+import ./readings { Pid, ProcessId }
+import ./sleep { SleepLog }
 
 // Who a process was while it held the file. The command is empty if none was read.
 pub data Origin { parent: Int, command: Text }
@@ -35,11 +36,11 @@ pub type Process {
   pub readonly is_given: Bool,
   pub readonly has_ended: Bool = false,
   pub readonly sighting: Sighting = :unseen,
-  pub readonly name: Text = "",           // The latest that was read while it held the file.
-  pub readonly problem: Text? = none,     // Why some of its descriptors may have been missed.
-  pub readonly idle: List<Stretch> = [],  // Kept here, so that it's dropped with the process.
-  start_time: u64? = none,                // A given process's is learned by its first search.
-  thread: Pid,                            // The thread through which the descriptors are read.
+  pub readonly name: Text = "",        // The latest that was read while it held the file.
+  pub readonly problem: Text? = none,  // Why some of its descriptors may have been missed.
+  pub readonly sleep: SleepLog = SleepLog(),
+  start_time: u64? = none,  // A given process's is learned by its first search.
+  thread: Pid,              // The thread through which the descriptors are read.
   last_search: SearchResult = :not_holding,
 }
   // A given process is never excused for ending.
@@ -55,8 +56,8 @@ pub spec fn Process.was_seen(self) -> Bool { @sighting is :glimpsed | :missed | 
 
 pub fn Process.new(pid: Pid) -> Process { Process { pid, is_given: true, thread: pid } }
 
-pub fn Process.found(pid: Pid, stat: TaskStat, problem: Text?) -> Process {
-  Process { pid, is_given: false, problem, start_time: stat.start_time, thread: pid }
+pub fn Process.found(pid: Pid, stat: TaskStat, problem: Text?, take sleep: SleepLog) -> Process {
+  Process { pid, is_given: false, problem, sleep, start_time: stat.start_time, thread: pid }
 }
 
 pub fn Process.id(self) -> ProcessId { ProcessId { pid: @pid, start_time: @start_time else 0 } }
@@ -174,6 +175,13 @@ pub fn Process.may_have_slipped(self) -> Bool {
   is_suspect and procfs.may_live_on(@pid, @start_time)
 }
 
+// Nothing so far connects it with the file.
+pub fn Process.is_bystander(self) -> Bool {
+  not @is_named() and @last_search is not :holding(_) and @problem is none
+}
+
+pub fn Process.note_asleep(edit self, sample: Size) { @sleep.add(sample) }
+
 pub fn Process.note_sample(edit self, has_reading: Bool, slipped_every_take: Bool) {
   if has_reading {
     :holding(latest) = @last_search else panic("only descriptors that were found are read")
@@ -199,21 +207,6 @@ pub fn Process.settle_glimpse(edit self, is_last_chance: Bool) {
     @sighting = :missed
   }
 }
-
-pub fn Process.note_idle(edit self, first: Int, last: Int) {
-  if @idle.last()?.last == first - 1 {
-    @idle[@idle.size - 1].last = last
-  } else {
-    @idle.push(Stretch { first, last })
-  }
-}
-
-// Whether it belongs in a sample's set of sleepers, which is kept for the whole run.
-pub fn Process.has_sleep_sampled(self) -> Bool {
-  @is_given or @last_search is :holding(_) or (@is_named() and not @has_ended)
-}
-
-pub fn Process.is_asleep(self) -> Bool { @has_ended or procfs.is_asleep(@pid) }
 
 fn Process.note_failure(edit self, failure: io.Error) {
   if failure.reason is :missing or @problem is not none { return }

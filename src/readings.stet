@@ -63,18 +63,20 @@ const smallest_hole = 4096
 
 pub fn FileState.has_holes(self) -> Bool { @size - @allocated >= smallest_hole }
 
-// The samples from `first` to `last`, by their indexes.
-pub data Stretch { first: Int, last: Int }
-
 pub data Sample {
   file: FileState,
   readings: Map<Descriptor, Reading>,
-  // The processes that slept while a writer was behind the size. It's empty if no writer was.
-  // A found one is left out before it holds the file and after it ends. See `History.idle`.
-  asleep: Set<ProcessId> = Set(),
   name_leads_elsewhere: Bool = false,  // The name that the file was given by leads to another.
 }
 
 pub fn Sample.holders(self) -> Set<ProcessId> {
   Set.of(@readings.map((descriptor, _) => descriptor.process))
+}
+
+// The writers that don't append and are short of the size, each with its offset.
+pub fn Sample.writers_behind(self) -> List<(Descriptor, Offset)> {
+  @readings.filter_map((descriptor, reading) => {
+    is_behind = descriptor.mode.positioned and reading.is_behind(@file.size)
+    if is_behind { (descriptor, reading.after) } else { none }
+  })
 }

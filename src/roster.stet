@@ -4,6 +4,7 @@ import ./proc_text { TaskStat }
 import ./processes { Process }
 import ./procfs
 import ./readings { Pid, ProcessId, Sample }
+import ./sleep { SleepLog }
 
 pub type Scope = given | descendants | everyone
 
@@ -14,8 +15,8 @@ pub type Roster {
   missed: List<Pid> = [],              // Those that weren't fully examined, and have been dropped.
   listing_failed: Bool = false,
   listing_ever_failed: Bool = false,
-  sample: Int = 0,            // The one that's being taken.
-  last_full_search: Int = 0,  // The latest sample whose search left no process out.
+  sample: Size = 0,            // The one that's being taken.
+  last_full_search: Size = 0,  // The latest sample whose search left no process out.
 }
 
 pub fn Roster.new(scope: Scope, pids: [Pid]) -> Roster {
@@ -88,11 +89,9 @@ fn Roster.admit_newcomers(edit self) {
       continue
     }
 
-    var process = Process.found(pid, stat, were_unreadable.swap_remove(pid))
-
     // It may have started, and begun a write, between that search and the end of its sample.
-    process.note_idle(0, @last_full_search - 1)
-    @processes.push(process)
+    sleep = SleepLog(first_possible: @last_full_search)
+    @processes.push(Process.found(pid, stat, were_unreadable.swap_remove(pid), sleep))
   }
 
   if @unreadable.is_empty() { @last_full_search = @sample }
@@ -169,18 +168,29 @@ pub fn Roster.slipped_through(self, sample: Sample) -> Set<ProcessId> {
   slipped
 }
 
-// Called once for each sample that's kept, with those that slipped through every take of it.
-pub fn Roster.note_sample(edit self, sample: Sample, elusive: Set<ProcessId>) {
+// Called once for each sample that's kept. The elusive processes slipped through every take of it.
+pub fn Roster.note_sample(
+  edit self,
+  sample: Sample,
+  elusive: Set<ProcessId>,
+  asleep: Set<ProcessId>,
+) {
   holders = sample.holders()
   for edit process in @processes {
+    if process.has_ended or asleep.has(process.id()) { process.note_asleep(@sample) }
     process.note_sample(holders.has(process.id()), elusive.has(process.id()))
-    if process.has_sleep_sampled() { continue }
-    if process.has_ended or (not sample.asleep.is_empty() and process.is_asleep()) {
-      process.note_idle(@sample, @sample)
-    }
   }
 
   @sample += 1
+}
+
+pub fn Roster.sleep_of_listed(self) -> Map<ProcessId, SleepLog> {
+  var logs = Map<ProcessId, SleepLog>()
+  for process in @processes {
+    if process.sighting is :listed(_) { logs[process.id()] = process.sleep }
+  }
+
+  logs
 }
 
 // No later sample could find anything.

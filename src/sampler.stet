@@ -5,7 +5,8 @@ import io
 import system { Stat }
 import tasks
 import ./proc_text
-import ./readings { Descriptor, FileState, Offset, Pid, ProcessId, Reading, Sample }
+import ./procfs
+import ./readings { Descriptor, FileState, Pid, ProcessId, Reading, Sample }
 import ./roster { Held, Roster, Scope }
 
 const bytes_per_block = 512  // The unit of st_blocks.
@@ -62,7 +63,8 @@ pub fn Sampler.sample(edit self) -> Sample {
   }
 
   @latest = sample.file
-  @roster.note_sample(sample, elusive)
+  asleep = @find_sleepers(sample)
+  @roster.note_sample(sample, elusive, asleep)
   @settle_glimpses()
   Sample { ..sample, name_leads_elsewhere: @name_leads_elsewhere() }
 }
@@ -104,7 +106,7 @@ fn Sampler.read_sample(edit self) -> Sample {
   owners = Set.of(found.map(held => held.owner))
   names =
     Map.of_pairs(owners.filter_map(owner => (owner, try @roster.processes[owner].read_name())))
-  var readings = Map<Descriptor, Reading>(), behind = List<Behind>()
+  var readings = Map<Descriptor, Reading>()
   for index, held in found {
     Held { owner, fd } = held
     name = names.get(owner) else continue
@@ -114,39 +116,42 @@ fn Sampler.read_sample(edit self) -> Sample {
     if before.mode != after.mode or not process.holds(fd, @identity) { continue }
     process.note_name(name)
     descriptor = Descriptor { process: process.id(), fd, mode: after.mode }
-    reading = Reading { before: before.offset, after: after.offset }
-    readings[descriptor] = reading
-    if after.mode.positioned and reading.is_behind(file.size) {
-      behind.push(Behind { owner, fd, offset: after.offset })
-    }
+    readings[descriptor] = Reading { before: before.offset, after: after.offset }
   }
 
-  Sample { file, readings, asleep: @find_sleepers(behind) }
+  Sample { file, readings }
 }
 
-// A writer whose offset is short of the size that was just read.
-data Behind { owner: Int, fd: Int, offset: Offset }
-
+// The processes that are known to be asleep. That only matters while a writer is asleep behind the
+// size, so this stops reading threads as soon as it's clear that none is.
+//
 // The order matters. If a write had grown the file when the size was read, and its process is
 // asleep after that, then the write has ended, and an offset that's read later still has moved.
-fn Sampler.find_sleepers(edit self, behind: [Behind]) -> Set<ProcessId> {
+fn Sampler.find_sleepers(edit self, sample: Sample) -> Set<ProcessId> {
+  behind = sample.writers_behind()
   if behind.is_empty() or @roster.has_unknown_processes() { return Set() }
-  var asleep = Set<ProcessId>()
-  for process in @roster.processes {
-    is_sampled = process.has_sleep_sampled()
-    if not is_sampled and process.problem is none { continue }
-    if process.is_asleep() {
-      if is_sampled { asleep.add(process.id()) }
+  var owners = Map<ProcessId, Size>(), bystanders = List<ProcessId>()
+  for owner, process in @roster.processes {
+    if process.has_ended { continue }
+    if process.is_bystander() {
+      bystanders.push(process.id())
+    } else if procfs.is_asleep(process.pid) {
+      owners[process.id()] = owner
     } else if process.problem is not none {
       return Set()  // It may be writing through a descriptor that was missed, at any position.
     }
   }
 
-  for writer in behind {
-    edit process = @roster.processes[writer.owner]
-    if asleep.has(process.id()) and process.inspect(writer.fd, @identity)?.offset != writer.offset {
-      _ = asleep.swap_remove(process.id())
-    }
+  for (writer, offset) in behind {
+    owner = owners.get(writer.process) else continue
+    has_moved = @roster.processes[owner].inspect(writer.fd, @identity)?.offset != offset
+    if has_moved { _ = owners.swap_remove(writer.process) }
+  }
+
+  // The bystanders come last, since there may be thousands, and they rarely turn out to matter.
+  var asleep = Set.of(owners.keys())
+  if behind.any(((writer, _)) => asleep.has(writer.process)) {
+    asleep.extend(bystanders.filter(process => procfs.is_asleep(process.pid)))
   }
 
   asleep

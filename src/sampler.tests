@@ -233,13 +233,20 @@ fn start_writer_behind() {
   Fs.write_file("/log", "a line\n")
 }
 
+// Takes the first sample, and returns the processes that it logged as asleep.
+fn Sampler.sampled_sleepers(edit self) -> List<Pid> {
+  _ = @sample()
+  asleep = @roster.processes.filter(process => process.sleep.has(0))
+  asleep.map(process => process.pid)
+}
+
 test "a process is asleep if each of its threads is sleeping, stopped or has exited" {
   start_writer_behind()
   state = each("S", "T", "t", "Z", "X", "R", "D", "I", "P", "")
   set_state(1, "S")
   set_state(each(0, 1), state)
   var sampler = Sampler.open("/log", [70])
-  expect sampler.sample().asleep.any(id => id.pid == 70) == (state is "S" | "T" | "t" | "Z" | "X")
+  expect sampler.sampled_sleepers().has(70) == (state is "S" | "T" | "t" | "Z" | "X")
 }
 
 test "a process isn't asleep if a thread's state is denied, or has gone since the listing" {
@@ -251,24 +258,24 @@ test "a process isn't asleep if a thread's state is denied, or has gone since th
   }
 
   var sampler = Sampler.open("/log", [70])
-  expect sampler.sample().asleep.is_empty() and sampler.roster.processes[0].problem is none
+  expect sampler.sampled_sleepers().is_empty() and sampler.roster.processes[0].problem is none
 }
 
-test "nobody counts as asleep while a process whose descriptors can't be read is awake" {
+test "no live process counts as asleep while one whose descriptors can't be read is awake" {
   start_writer_behind()
-  (state, asleep): (Str, List<Pid>) = each(("S", [70, 71, 99]), ("R", []))
+  (state, asleep): (Str, List<Pid>) = each(("S", [70, 71, 99]), ("R", [99]))
   set_state(2, state)
   io.make_folders("/proc/71/task/71/fd")
   Fs.denied = ["/proc/71/task/71/fd"]
   var sampler = Sampler.open("/log", [70, 71, 99])  // The last one is missing.
-  expect sampler.sample().asleep.map(id => id.pid) == asleep
+  expect sampler.sampled_sleepers() == asleep
 }
 
 test "threads aren't looked at unless a writer is behind" {
   start_process()
   open_file(1, "/log")
   var sampler = Sampler.open("/log", [70])
-  expect sampler.sample().asleep.is_empty()
+  expect sampler.sampled_sleepers().is_empty()
 }
 
 fn Sampler.add_samples(edit self, edit history: History, count: Int) {
@@ -276,6 +283,8 @@ fn Sampler.add_samples(edit self, edit history: History, count: Int) {
     history.add(@sample())
     _ = tasks.sleep(100ms)
   }
+
+  history.set_sleep(@roster.sleep_of_listed())
 }
 
 test "however slow its writes are, and whichever thread makes them, one position isn't accused" (
@@ -318,7 +327,9 @@ test "processes that never held the file leave nothing behind when they end" {
     stat = "{pid} (job) S 70 1 1 0 -1 0 0 0 0 0 0 0 0 0 20 0 1 0 600 0\n"
     Fs.write_file("/proc/{pid}/task/{pid}/stat", stat)
     io.remove_tree("/proc/{pid - 1}")
-    expect sampler.sample().asleep.map(id => id.pid) == [70]
+    _ = sampler.sample()
+    logs = sampler.roster.sleep_of_listed()
+    expect logs.map((id, log) => (id.pid, log.has(pid - 100))) == [(70, true)]
   }
 
   expect sampler.roster.processes.map(process => process.pid) == [70, 118, 119]

@@ -16,22 +16,20 @@ pub spec fn rules_out_own_write(history: History, writer: Track, sample: Int, si
     or any seen in 0..=sample { slept_behind(history, writer, seen, size) }
 }
 
-// The sample showed the size ahead of the writer, and each process was idle that had a descriptor
+// The sample showed the size ahead of the writer, and each process was asleep that had a descriptor
 // which hadn't been told apart from it. That includes its own.
 pub spec fn slept_behind(history: History, writer: Track, sample: Int, size: Int) -> Bool {
   history.files.get(sample)?.size == size
     and writer.at(sample) is some(reading)
     and reading.before <= reading.after < size
-    and history.asleep.get(sample) is some(asleep)
     and every track in history.tracks {
       if may_share(track, writer, sample) {
-        asleep.has(track.descriptor.process)
-          or has_idle_stretch(history, track.descriptor.process, sample)
+        is_logged_asleep(history, track.descriptor.process, sample)
       }
     }
 }
 
-// The writer's last sample showed the size ahead of it, and found each process idle that may have
+// The writer's last sample showed the size ahead of it, and found each process asleep that may have
 // had its position at any sample that showed that size.
 pub spec fn last_seen_asleep_behind(history: History, writer: Track) -> Bool {
   last = writer.first_sample + writer.readings.size - 1
@@ -39,20 +37,18 @@ pub spec fn last_seen_asleep_behind(history: History, writer: Track) -> Bool {
     and history.files.get(last) is some(file)
     and writer.at(last) is some(reading)
     and reading.before <= reading.after < file.size
-    and history.asleep.get(last) is some(asleep)
     and every sample in 0..=last {
       every track in history.tracks {
         if history.files[sample].size == file.size and may_share(track, writer, sample) {
-          asleep.has(track.descriptor.process)
-            or has_idle_stretch(history, track.descriptor.process, last)
+          is_logged_asleep(history, track.descriptor.process, last)
         }
       }
     }
 }
 
-pub spec fn has_idle_stretch(history: History, process: ProcessId, sample: Int) -> Bool {
-  history.idle.get(process) is some(stretches)
-    and any stretch in stretches { stretch.first <= sample <= stretch.last }
+pub spec fn is_logged_asleep(history: History, process: ProcessId, sample: Int) -> Bool {
+  history.sleep.get(process) is some(log)
+    and any stretch in log.stretches { stretch.first <= sample <= stretch.last }
 }
 
 pub spec fn has_sharers(

@@ -213,7 +213,7 @@ fn was_left_asleep_behind(history: History, track: Track) -> Bool {
     if history.files[sample].size != size { break }
     for id in history.open_at(sample) {
       other = history.tracks[id]
-      if history.was_idle(other.descriptor.process, last) { continue }
+      if history.was_asleep(other.descriptor.process, last) { continue }
       if not positions.relation(other, track).is_apart_by(sample) { return false }
     }
   }
