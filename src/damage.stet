@@ -2,15 +2,11 @@
 // was probably lost. An offset that moves forward is taken for a write.
 import ./evidence { Move, Overwrite, Victim, Zeros }
 import ./history { History }
-import ./positions { Relation }
-import ./readings { Offset, ProcessId }
-import ./slow_writes { has_sharers, may_share, rules_out_own_write, slept_behind }
+import ./positions { Relations }
+import ./readings { Offset }
+import ./slow_writes
 import ./spans { Span, SpanMap }
 import ./truncations
-
-// Linux pauses a heavy writer in the middle of a write for up to 200 ms at a time. One that has to
-// wait for a core or the disk can take longer.
-pub const longest_write_pause = 250ms
 
 // A stretch this long would show in the file's disk space if it had been left as a hole.
 const long_stretch = 16_384
@@ -38,8 +34,6 @@ pub spec fn Damage.blames_slow_write(self, history: History) -> Bool {
   any overwrite in @overwrites { overwrite.blames_slow_write(history) }
 }
 
-type Likelihood = probable | possible
-
 type Content = written(Move) | hole(Zeros)
 
 spec fn Content.is_in(self, history: History) -> Bool {
@@ -53,37 +47,18 @@ type Replay {
   history: read History,
   damage: Damage = Damage {},
   contents: SpanMap<Content> = SpanMap.new(),
-  spared: SpanMap<Move> = SpanMap.new(),           // Who wrote the bytes that truncations left.
-  latest_overwrite: Map<Size, Size> = Map(),       // By track, the range that its next may join.
-  latest_possible: Map<Size, Size> = Map(),        // Likewise.
-  relations: Map<(Size, Size), Relation> = Map(),  // A cache.
-  size_since: Size = 0,                            // The sample at which the size last changed.
+  spared: SpanMap<Move> = SpanMap.new(),      // Who wrote the bytes that truncations left.
+  latest_overwrite: Map<Size, Size> = Map(),  // By track, the range that its next may join.
+  latest_possible: Map<Size, Size> = Map(),   // Likewise.
+  relations: Relations = Relations(),
 }
   claim @damage.is_in(@history) and not @damage.blames_own_output(@history)
   claim not @damage.blames_slow_write(@history)
-  claim every pair, relation in @relations {
-    @history.tracks.get(pair.0) is some(a)
-      and @history.tracks.get(pair.1) is some(b)
-      and relation.is_shown_by(a, b)
-  }
+  claim @relations.are_of(@history)
 
   claim every content: Content {
     if @contents.has(content) { content.is_in(@history) }
   }
-
-spec fn Replay.has_same_size_until(self, last: Int) -> Bool {
-  every sample in @size_since..=last {
-    @history.files.get(sample)?.size == @history.files.get(last)?.size
-  }
-}
-
-// A forward move over the one step that's being replayed.
-spec fn Replay.is_next(self, write: Move) -> Bool {
-  write.is_in(@history)
-    and write.from < write.to
-    and write.to_sample == write.from_sample + 1
-    and @has_same_size_until(write.from_sample)
-}
 
 pub fn find(history: History) -> Damage {
   claim result.is_in(history)
@@ -97,9 +72,6 @@ pub fn find(history: History) -> Damage {
 }
 
 fn Replay.advance_to(edit self, sample: Size) {
-  proved require @has_same_size_until(sample - 1)
-  claim @has_same_size_until(sample)
-
   moves = @history.open_at(sample).filter_map(track => Move.into(@history, track, sample))
   writes = @distinct_writes(moves)
   if truncations.at(@history, sample) is none {
@@ -117,8 +89,6 @@ fn Replay.advance_to(edit self, sample: Size) {
       @contents.put(span, :written(write))
     }
   }
-
-  if @history.files[sample].size != @history.files[sample - 1].size { @size_since = sample }
 }
 
 fn Replay.spare_below(edit self, size: Offset) {
@@ -169,16 +139,7 @@ fn Replay.distinct_writes(edit self, moves: [Move]) -> List<Move> {
 fn Replay.is_from_another_position(edit self, earlier: Move, move: Move) -> Bool {
   claim result == move.is_apart_from(earlier, @history)
 
-  @are_apart_by(earlier.track, move.track, move.to_sample)
-}
-
-fn Replay.are_apart_by(edit self, first: Size, second: Size, sample: Int) -> Bool {
-  tracks = @history.tracks
-  relation = @relations.get_or_insert_by((first, second), () => {
-    positions.relation(tracks[first], tracks[second])
-  })
-
-  relation.is_apart_by(sample)
+  @relations.are_apart_by(@history, earlier.track, move.track, move.to_sample)
 }
 
 // Who got there first, when a writer skipped a stretch and an appender moved past it.
@@ -221,7 +182,7 @@ fn Replay.record_appends(edit self, sample: Size, moves: [Move], writes: [Move])
 }
 
 fn Replay.record_write(edit self, write: Move) {
-  proved require @is_next(write)
+  proved require write.is_step_forward_in(@history)
 
   span = Span { start: write.from, end: write.to }
   for piece in @contents.pieces(span) {
@@ -240,11 +201,11 @@ fn Replay.record_write(edit self, write: Move) {
 // Nobody was seen to write `span` since any truncation, so only the size can show that it held
 // something.
 fn Replay.record_existing_bytes(edit self, span: Span, write: Move) {
-  proved require @is_next(write)
+  proved require write.is_step_forward_in(@history)
 
   victim = Victim.existing(write.from_sample, @history.files[write.from_sample].size)
   whole = Overwrite.supported(span, write, victim) else return
-  by_size = @judge_size_ahead_of(write) else return
+  by_size = slow_writes.judge_size_ahead_of(@history, write, edit @relations) else return
   for piece in @spared.pieces(whole.span) {
     overwrite = Overwrite.supported(piece.span, write, victim) else continue
 
@@ -258,109 +219,7 @@ fn Replay.record_existing_bytes(edit self, span: Span, write: Move) {
 fn Replay.was_at_own_position(edit self, earlier: Move, write: Move) -> Bool {
   was_open = @history.tracks[write.track].first_sample <= earlier.from_sample
   sample = if was_open { earlier.to_sample } else { write.to_sample }
-  not @are_apart_by(earlier.track, write.track, sample)
-}
-
-// Linux grows a file before it advances the writer's offset. So a size that's a little ahead of a
-// writer may only be its own unfinished write, and it takes other signs to trust it.
-fn Replay.judge_size_ahead_of(edit self, write: Move) -> Likelihood? {
-  proved require @is_next(write)
-  claim if result == :probable {
-    rules_out_own_write(
-      @history,
-      @history.tracks[write.track],
-      write.from_sample,
-      @history.files[write.from_sample].size,
-    )
-  }
-
-  sample = write.from_sample
-  file = @history.files[sample]
-
-  // It may have truncated the file as it rewound, after the size was read.
-  if @history.tracks[write.track].at(sample) is some(start) and start.went_back() { return none }
-  is_still_behind = write.to < file.size
-  if is_still_behind or @has_writer_at_end(sample) { return :probable }
-  was_steady = file.time - @history.files[@size_since].time >= longest_write_pause
-  likelihood(was_steady, @slept_behind_size(write))
-}
-
-table likelihood(was_steady: Bool, was_asleep: Bool) -> Likelihood? {
-  true  | true  => :probable
-  false | false => none
-  _     | _     => :possible
-}
-
-// Whether some sample showed the size ahead of the writer while nobody was writing at its position.
-fn Replay.slept_behind_size(edit self, write: Move) -> Bool {
-  proved require @is_next(write)
-  claim if result {
-    any seen in 0..=write.from_sample {
-      slept_behind(
-        @history,
-        @history.tracks[write.track],
-        seen,
-        @history.files[write.from_sample].size,
-      )
-    }
-  }
-
-  history = @history
-  track = history.tracks[write.track]
-  first = max(@size_since, track.first_sample)
-  sharers = @possible_sharers(write.track, first, write.from_sample)
-  for sample in first..=write.from_sample {
-    reading = track.readings[sample - track.first_sample]
-    if reading.is_behind(history.files[sample].size)
-        and sharers.all(process => history.was_asleep(process, sample)) {
-      return true
-    }
-  }
-
-  false
-}
-
-// The processes that may have had the writer's position at any of these samples, including its own.
-// One sample isn't enough to go by, since it can miss a descriptor that's being written through.
-fn Replay.possible_sharers(edit self, writer: Size, first: Size, last: Size) -> Set<ProcessId> {
-  require writer < @history.tracks.size
-  claim every sample in first..=last {
-    has_sharers(result, @history, @history.tracks[writer], sample)
-  }
-
-  history = @history
-  var sharers = Set<ProcessId>()
-  for sample in first..last + 1 {
-    invariant every done in first..sample {
-      has_sharers(sharers, history, history.tracks[writer], done)
-    }
-
-    open = history.open_at(sample)
-    for index, id in open {
-      invariant every done in first..sample {
-        has_sharers(sharers, history, history.tracks[writer], done)
-      }
-
-      invariant every at in 0..index {
-        history.tracks.get(open[at]) is some(track)
-          and if may_share(track, history.tracks[writer], sample) {
-            sharers.has(track.descriptor.process)
-          }
-      }
-
-      process = history.tracks[id].descriptor.process
-      if not sharers.has(process) and not @are_apart_by(id, writer, sample) { sharers.add(process) }
-    }
-  }
-
-  sharers
-}
-
-fn Replay.has_writer_at_end(self, sample: Size) -> Bool {
-  @history.open_at(sample).any(id => {
-    track = @history.tracks[id]
-    track.descriptor.mode.writes() and track.at(sample)?.before == @history.files[sample].size
-  })
+  not @relations.are_apart_by(@history, earlier.track, write.track, sample)
 }
 
 fn Replay.add(edit self, overwrite: Overwrite) {

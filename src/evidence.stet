@@ -3,7 +3,7 @@
 import ./history { History }
 import ./positions { never_open_together, told_apart }
 import ./readings { Mode, Offset }
-import ./slow_writes { rules_out_own_write }
+import ./slow_write_spec { rules_out_own_write }
 import ./spans { Span }
 import ./truncations
 
@@ -36,6 +36,11 @@ pub spec fn Move.is_in(self, history: History) -> Bool {
     and track.descriptor.mode == @mode
     and track.at(@from_sample)?.after == @from
     and track.at(@to_sample)?.after == @to
+}
+
+// It went forward, from one sample to the next.
+pub spec fn Move.is_step_forward_in(self, history: History) -> Bool {
+  @is_in(history) and @from < @to and @to_sample == @from_sample + 1
 }
 
 // Whether its descriptor was known to have another position than `earlier`'s by the time it ended.

@@ -11,7 +11,7 @@ import ./readings { Pid }
 import ./report
 import ./roster { Scope }
 import ./sampler { Sampler }
-import ./slow_writes
+import ./slow_write_spec
 import ./truncations
 import ./verdicts
 
@@ -119,7 +119,7 @@ fn main() -> u8 {
   // It never does if a writer was last seen asleep behind the end.
   claim every watch returned history {
     every track in history.tracks {
-      if slow_writes.last_seen_asleep_behind(history, track) { result != 0 }
+      if slow_write_spec.last_seen_asleep_behind(history, track) { result != 0 }
     }
   }
 

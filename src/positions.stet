@@ -128,6 +128,34 @@ pub fn relation(a: Track, b: Track) -> Relation {
   :undecided
 }
 
+// Remembers each pair's relation, since working one out can take every reading of the two.
+pub type Relations { known: Map<(Size, Size), Relation> = Map() }
+
+pub spec fn Relations.are_of(self, history: History) -> Bool {
+  every pair, found in @known {
+    history.tracks.get(pair.0) is some(a)
+      and history.tracks.get(pair.1) is some(b)
+      and found.is_shown_by(a, b)
+  }
+}
+
+pub fn Relations.new() -> Relations { Relations {} }
+
+pub fn Relations.are_apart_by(
+  edit self,
+  history: History,
+  first: Size,
+  second: Size,
+  sample: Int,
+) -> Bool {
+  proved require @are_of(history)
+  claim @are_of(history)
+
+  tracks = history.tracks
+  found = @known.get_or_insert_by((first, second), () => relation(tracks[first], tracks[second]))
+  found.is_apart_by(sample)
+}
+
 // Whether the two would overwrite each other if each had its own position.
 pub fn could_collide(a: Track, b: Track) -> Bool {
   claim if a.descriptor.mode.appends and b.descriptor.mode.appends { not result }

@@ -1,9 +1,10 @@
 // Gathers what a history shows, and sums it up.
 import ./damage { Damage }
 import ./groups { Groups }
-import ./history { History, Track }
+import ./history { History }
 import ./positions { are_writers, ever_told_apart }
-import ./slow_writes { last_seen_asleep_behind }
+import ./slow_write_spec { last_seen_asleep_behind }
+import ./slow_writes
 import ./truncations { Stranding }
 
 pub table Verdict | exit_code: u8 | conclusion: Str {
@@ -155,6 +156,8 @@ pub fn examine(history: History, is_incomplete: Bool) -> Findings {
     found.overwrites.is_empty() and found.possible_overwrites.is_empty() and found.zeros.is_empty()
   }
 
+  behind = slow_writes.left_behind(history)
+  prove if all_append_or_read(history) { behind.is_empty() }
   first_sparse = history.files.find_where(file => file.has_holes())
   has_positioned = tracks.any(track => track.descriptor.mode.positioned)
   Findings {
@@ -163,62 +166,13 @@ pub fn examine(history: History, is_incomplete: Bool) -> Findings {
     groups,
     colliding,
     sharing: sharing.keys().sorted(),
-    behind: left_behind(history),
+    behind,
     has_undecided_pair,
     sparse_sample: if has_positioned { first_sparse } else { none },
     has_writer: tracks.any(track => track.descriptor.mode.writes()),
     name_passed_at: history.name_passed_at,
     is_incomplete,
   }
-}
-
-fn left_behind(history: History) -> List<Size> {
-  claim if all_append_or_read(history) { result.is_empty() }
-  claim every id, track in history.tracks {
-    if last_seen_asleep_behind(history, track) { result.has(id) }
-  }
-
-  var behind = List<Size>()
-  for id, track in history.tracks {
-    if not track.descriptor.mode.positioned { continue }
-    if stayed_behind(history, track) or was_left_asleep_behind(history, track) { behind.push(id) }
-  }
-
-  behind
-}
-
-// Whether the size was past the track's last offset for longer than a write is taken to pause, or
-// else for the whole run until then. It may have been its own long write, so it's only a doubt.
-fn stayed_behind(history: History, track: Track) -> Bool {
-  last = track.end_sample() - 1
-  reading = track.readings[last - track.first_sample]
-  if reading.went_back() { return false }
-  for file in reverse history.files[..=last] {
-    if file.size <= reading.after { return false }
-    if history.files[last].time - file.time >= damage.longest_write_pause { break }
-  }
-
-  true
-}
-
-// Whether the track's last sample showed the size ahead of it while nobody was writing at its
-// position. However new that size is, it then isn't an unfinished write of its own.
-fn was_left_asleep_behind(history: History, track: Track) -> Bool {
-  claim if last_seen_asleep_behind(history, track) { result }
-
-  last = track.end_sample() - 1
-  size = history.files[last].size
-  if not track.readings[last - track.first_sample].is_behind(size) { return false }
-  for sample in reverse track.first_sample..track.end_sample() {
-    if history.files[sample].size != size { break }
-    for id in history.open_at(sample) {
-      other = history.tracks[id]
-      if history.was_asleep(other.descriptor.process, last) { continue }
-      if not positions.relation(other, track).is_apart_by(sample) { return false }
-    }
-  }
-
-  true
 }
 
 pub fn Findings.verdict(self) -> Verdict {
