@@ -121,53 +121,42 @@ fn slept_behind_size(
   }
 
   track = history.tracks[writer]
+  naps = naps_behind(history, track, max(first, track.first_sample), last)
   spec ends_asleep = last == track.end_sample() - 1 and last_seen_asleep_behind(history, track)
-  prove may_share(track, track, last)
-  prove if ends_asleep { is_logged_asleep(history, track.descriptor.process, last) }
-  var naps = List<Size>()
-  for sample in max(first, track.first_sample)..last + 1 {
-    invariant if ends_asleep and sample > last { naps.has(last) }
-    invariant every nap in naps {
-      max(first, track.first_sample) <= nap <= last
-        and track.at(nap) is some(reading)
-        and reading.before <= reading.after < history.files[last].size
-    }
-
-    is_behind = track.readings[sample - track.first_sample].is_behind(history.files[last].size)
-    if is_behind and history.was_asleep(track.descriptor.process, sample) { naps.push(sample) }
-  }
-
+  prove if ends_asleep { naps.has(last) } by { prove may_share(track, track, last) }
   if naps.is_empty() { return false }
 
   // A descriptor may have had the position if it hadn't been told apart at any sample that showed
   // the size. One sample isn't enough to go by, since it can miss one that's being written through.
   since = max(size_since(history, last), track.first_sample)
   others = open_during(history, since, last)
-  prove every other in others {
-    if ends_asleep and may_share(history.tracks[other.track], track, other.sample) {
-      is_logged_asleep(history, history.tracks[other.track].descriptor.process, last)
-    }
-  }
-
   for done, nap in naps {
-    invariant relations.are_of(history)
     invariant if ends_asleep { not naps[..done].has(last) }
 
-    if sharers_slept(history, writer, others, nap, edit relations) {
-      prove since <= nap
-      prove every id, other in history.tracks {
-        if may_share(other, track, nap) {
-          others.has(Peer { track: id, sample: max(since, other.first_sample) })
-            and may_share(other, track, max(since, other.first_sample))
-        }
-      }
-
-      prove slept_behind(history, track, nap, history.files[last].size)
-      return true
-    }
+    if sharers_slept(history, writer, others, nap, edit relations) { return true }
   }
 
   false
+}
+
+// Those of the samples at which the writer was behind the size and its own process was asleep.
+fn naps_behind(history: History, writer: Track, first: Size, last: Size) -> List<Size> {
+  claim every sample: Size {
+    result.has(sample)
+      == (first <= sample <= last
+        and writer.at(sample) is some(reading)
+        and history.files.get(sample) is some(file)
+        and reading.before <= reading.after < file.size
+        and is_logged_asleep(history, writer.descriptor.process, sample))
+  }
+
+  var naps = List<Size>()
+  for sample in first..last + 1 {
+    is_behind = writer.readings[sample - writer.first_sample].is_behind(history.files[sample].size)
+    if is_behind and history.was_asleep(writer.descriptor.process, sample) { naps.push(sample) }
+  }
+
+  naps
 }
 
 // Sleep is looked up first, since comparing two descriptors can take every reading of theirs.
