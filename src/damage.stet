@@ -1,5 +1,6 @@
 // Replays a history one sample at a time, keeping a map of who last wrote each byte, to find what
 // was probably lost. An offset that moves forward is taken for a write.
+import ./appends
 import ./evidence { Move, Overwrite, Victim, Zeros }
 import ./history { History }
 import ./positions { Relations }
@@ -7,9 +8,6 @@ import ./readings { Offset }
 import ./slow_writes
 import ./spans { Span, SpanMap }
 import ./truncations
-
-// A stretch this long would show in the file's disk space if it had been left as a hole.
-const long_stretch = 16_384
 
 pub data Damage {
   overwrites: List<Overwrite> = [],
@@ -76,7 +74,10 @@ fn Replay.advance_to(edit self, sample: Size) {
   writes = @distinct_writes(moves)
   if truncations.at(@history, sample) is none {
     @record_holes(sample)
-    @record_appends(sample, moves, writes)
+    for append in appends.credit(@history, sample, moves, writes) {
+      @contents.put(append.span, :written(append.value))
+    }
+
     for write in writes { @record_write(write) }
   } else {
     @spare_below(@history.files[sample].size)
@@ -109,16 +110,9 @@ fn Replay.close_contents(edit self) {
   @latest_possible = Map()
 }
 
-// The stretches that writers skipped on the way to the sample. They all start at the same byte.
-fn skipped_stretches(history: History, sample: Size) -> List<Zeros> {
-  claim every zeros in result { zeros.is_in(history) }
-
-  history.open_at(sample).filter_map(track => Zeros.left_by(history, track, sample))
-}
-
 // The furthest goes first, so that each stretch is put down to the writer that's just after it.
 fn Replay.record_holes(edit self, sample: Size) {
-  holes = skipped_stretches(@history, sample)
+  holes = evidence.skipped_stretches(@history, sample)
   for hole in holes.sorted_by(zeros => -zeros.span.end) { @contents.put(hole.span, :hole(hole)) }
 }
 
@@ -140,45 +134,6 @@ fn Replay.is_from_another_position(edit self, earlier: Move, move: Move) -> Bool
   claim result == move.is_apart_from(earlier, @history)
 
   @relations.are_apart_by(@history, earlier.track, move.track, move.to_sample)
-}
-
-// Who got there first, when a writer skipped a stretch and an appender moved past it.
-type First = unknown | writer(skipped: Span) | appender
-
-// The offsets can be the same either way, but the disk space shows whether a long stretch is a
-// hole.
-fn first_to_pass(history: History, sample: Size, moves: [Move]) -> First {
-  long = skipped_stretches(history, sample)
-    .map(zeros => zeros.span)
-    .filter(span => span.end - span.start >= long_stretch)
-  furthest = moves.filter(move => move.mode.appends).map(move => move.to).max() else return :unknown
-  passed = long.filter(span => span.end < furthest)
-  longest = passed.max_by(span => span.end) else return :unknown
-  if history.files[sample].has_holes() { :writer(longest) } else { :appender }
-}
-
-// An appender's offset only shows where its last write ended. It's credited with the new bytes back
-// to where another writer stopped, since it may have waited for those. If it filled a stretch
-// first, it didn't wait for the writers that skipped, and its earlier offset may predate a
-// truncation.
-fn Replay.record_appends(edit self, sample: Size, moves: [Move], writes: [Move]) {
-  proved require every move in moves { move.is_in(@history) }
-
-  old_end = @history.files[sample - 1].size
-  first = first_to_pass(@history, sample, moves)
-  awaited = writes.filter(write => first is not :appender or write.from <= old_end)
-  earliest = if first is :writer(skipped) { skipped.end } else { old_end }
-  var credited_to = 0
-  for append in moves.filter(move => move.mode.appends).sorted_by(move => move.to) {
-    var start = max(credited_to, earliest)
-    if append.from < append.to and first is not :appender { start = max(start, append.from) }
-    for write in awaited {
-      if write.to < append.to { start = max(start, write.to) }
-    }
-
-    if Span.between(start, append.to) is some(span) { @contents.put(span, :written(append)) }
-    credited_to = append.to
-  }
 }
 
 fn Replay.record_write(edit self, write: Move) {

@@ -183,7 +183,7 @@ pub spec fn Zeros.is_in(self, history: History) -> Bool {
     and @old_end == if @follows_truncation { later.allocated } else { earlier.size }
 }
 
-pub fn Zeros.left_by(history: History, track: Size, sample: Size) -> Zeros? {
+fn Zeros.left_by(history: History, track: Size, sample: Size) -> Zeros? {
   require track < history.tracks.size and 1 <= sample < history.files.size
   claim if result is some(zeros) {
     zeros.track == track and zeros.sample == sample and zeros.is_in(history)
@@ -203,6 +203,13 @@ pub fn Zeros.left_by(history: History, track: Size, sample: Size) -> Zeros? {
   old_end = if follows_truncation { file.allocated } else { history.files[sample - 1].size }
   span = try Span.between(old_end, from)
   Zeros { span, track, sample, from, to, new_size: file.size, old_end, follows_truncation }
+}
+
+// The stretches that writers skipped on the way to the sample. They all start at the same byte.
+pub fn skipped_stretches(history: History, sample: Size) -> List<Zeros> {
+  claim every zeros in result { zeros.is_in(history) }
+
+  history.open_at(sample).filter_map(track => Zeros.left_by(history, track, sample))
 }
 
 pub fn Zeros.part(self, span: Span) -> Zeros {
