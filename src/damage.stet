@@ -4,9 +4,9 @@ import ./appends
 import ./evidence { Move, Overwrite, Victim, Zeros }
 import ./history { History }
 import ./positions { Relations }
-import ./readings { Offset }
 import ./slow_writes
-import ./spans { Span, SpanMap }
+import ./spans { Extent, Span, SpanMap }
+import ./trims { Spared }
 import ./truncations
 
 pub data Damage {
@@ -45,7 +45,7 @@ type Replay {
   history: read History,
   damage: Damage = Damage {},
   contents: SpanMap<Content> = SpanMap.new(),
-  spared: SpanMap<Move> = SpanMap.new(),      // Who wrote the bytes that truncations left.
+  spared: Spared = Spared(),
   latest_overwrite: Map<Size, Size> = Map(),  // By track, the range that its next may join.
   latest_possible: Map<Size, Size> = Map(),   // Likewise.
   relations: Relations = Relations(),
@@ -80,7 +80,7 @@ fn Replay.advance_to(edit self, sample: Size) {
 
     for write in writes { @record_write(write) }
   } else {
-    @spare_below(@history.files[sample].size)
+    @spared.note_truncation(@written_extents(), @history.files[sample].size)
     @close_contents()
     @record_holes(sample)
 
@@ -92,12 +92,11 @@ fn Replay.advance_to(edit self, sample: Size) {
   }
 }
 
-fn Replay.spare_below(edit self, size: Offset) {
-  for extent in @contents.extents() {
-    if extent.value is :written(move) { @spared.put(extent.span, move) }
-  }
-
-  if Span.between(size, Int.max_value()) is some(cut) { @spared.remove(cut) }
+fn Replay.written_extents(self) -> List<Extent<Move>> {
+  @contents.extents().filter_map(extent => {
+    :written(move) = extent.value else return none
+    Extent { span: extent.span, value: move }
+  })
 }
 
 // Reports the holes that nobody was seen to fill, and starts again with an empty map.
@@ -161,20 +160,11 @@ fn Replay.record_existing_bytes(edit self, span: Span, write: Move) {
   victim = Victim.existing(write.from_sample, @history.files[write.from_sample].size)
   whole = Overwrite.supported(span, write, victim) else return
   by_size = slow_writes.judge_size_ahead_of(@history, write, edit @relations) else return
-  for piece in @spared.pieces(whole.span) {
+  for piece in @spared.own_pieces(@history, whole.span, write, edit @relations) {
     overwrite = Overwrite.supported(piece.span, write, victim) else continue
-
-    // A file that was trimmed looks like one that was emptied and refilled between two samples.
-    may_be_own = piece.value is some(earlier) and @was_at_own_position(earlier, write)
+    may_be_own = piece.value
     if by_size is :probable and not may_be_own { @add(overwrite) } else { @add_possible(overwrite) }
   }
-}
-
-// One move stands for all the descriptors that then had its position, even if they've parted since.
-fn Replay.was_at_own_position(edit self, earlier: Move, write: Move) -> Bool {
-  was_open = @history.tracks[write.track].first_sample <= earlier.from_sample
-  sample = if was_open { earlier.to_sample } else { write.to_sample }
-  not @relations.are_apart_by(@history, earlier.track, write.track, sample)
 }
 
 fn Replay.add(edit self, overwrite: Overwrite) {
