@@ -41,22 +41,48 @@ spec fn Content.is_in(self, history: History) -> Bool {
   }
 }
 
+// Overwritten ranges, in which each joins its writer's last if it carries on from that.
+type Ranges {
+  all: List<Overwrite> = [],
+  latest: Map<Size, Size> = Map(),  // By track, where the range that its next may join is in `all`.
+}
+
+fn Ranges.add(edit self, overwrite: Overwrite) {
+  track = overwrite.writer.track
+  if @latest.get(track) is some(index) and @all[index].joined(overwrite) is some(both) {
+    @all[index] = both
+  } else {
+    @latest[track] = @all.size
+    @all.push(overwrite)
+  }
+}
+
+// No later range will join one of these.
+fn Ranges.close(edit self) { @latest = Map() }
+
 type Replay {
   history: read History,
-  damage: Damage = Damage {},
-  contents: SpanMap<Content> = SpanMap.new(),
+  contents: SpanMap<Content> = SpanMap.new(),  // Since the last truncation.
   spared: Spared = Spared(),
-  latest_overwrite: Map<Size, Size> = Map(),  // By track, the range that its next may join.
-  latest_possible: Map<Size, Size> = Map(),   // Likewise.
   relations: Relations = Relations(),
+  probable: Ranges = Ranges {},
+  possible: Ranges = Ranges {},
+  zeros: List<Zeros> = [],
 }
-  claim @damage.is_in(@history) and not @damage.blames_own_output(@history)
-  claim not @damage.blames_slow_write(@history)
+  claim every overwrite in @probable.all { is_accusation_in(overwrite, @history) }
+  claim every overwrite in @possible.all { overwrite.is_in(@history) }
+  claim every zeros in @zeros { zeros.is_in(@history) }
   claim @relations.are_of(@history)
 
   claim every content: Content {
     if @contents.has(content) { content.is_in(@history) }
   }
+
+spec fn is_accusation_in(overwrite: Overwrite, history: History) -> Bool {
+  overwrite.is_in(history)
+    and not overwrite.blames_own_output(history)
+    and not overwrite.blames_slow_write(history)
+}
 
 pub fn find(history: History) -> Damage {
   claim result.is_in(history)
@@ -66,7 +92,11 @@ pub fn find(history: History) -> Damage {
   var replay = Replay { history }
   for sample in 1..history.files.size { replay.advance_to(sample) }
   replay.close_contents()
-  replay.damage
+  Damage {
+    overwrites: replay.probable.all,
+    possible_overwrites: replay.possible.all,
+    zeros: replay.zeros,
+  }
 }
 
 fn Replay.advance_to(edit self, sample: Size) {
@@ -102,11 +132,11 @@ fn Replay.written_extents(self) -> List<Extent<Move>> {
 // Reports the holes that nobody was seen to fill, and starts again with an empty map.
 fn Replay.close_contents(edit self) {
   for extent in replace(edit @contents, SpanMap.new()).extents() {
-    if extent.value is :hole(zeros) { @damage.zeros.push(zeros.part(extent.span)) }
+    if extent.value is :hole(zeros) { @zeros.push(zeros.part(extent.span)) }
   }
 
-  @latest_overwrite = Map()
-  @latest_possible = Map()
+  @probable.close()
+  @possible.close()
 }
 
 // The furthest goes first, so that each stretch is put down to the writer that's just after it.
@@ -142,7 +172,7 @@ fn Replay.record_write(edit self, write: Move) {
   for piece in @contents.pieces(span) {
     match piece.value {
       some(:written(other)) if @is_from_another_position(other, write) => {
-        @add(Overwrite.supported(piece.span, write, :written(other)) else continue)
+        @probable.add(Overwrite.supported(piece.span, write, :written(other)) else continue)
       }
       some(_) => {}  // Its own output, or a hole.
       none => @record_existing_bytes(piece.span, write)
@@ -163,33 +193,10 @@ fn Replay.record_existing_bytes(edit self, span: Span, write: Move) {
   for piece in @spared.own_pieces(@history, whole.span, write, edit @relations) {
     overwrite = Overwrite.supported(piece.span, write, victim) else continue
     may_be_own = piece.value
-    if by_size is :probable and not may_be_own { @add(overwrite) } else { @add_possible(overwrite) }
-  }
-}
-
-fn Replay.add(edit self, overwrite: Overwrite) {
-  proved require overwrite.is_in(@history) and not overwrite.blames_own_output(@history)
-  proved require not overwrite.blames_slow_write(@history)
-
-  track = overwrite.writer.track
-  if @latest_overwrite.get(track) is some(index)
-      and @damage.overwrites[index].joined(overwrite) is some(both) {
-    @damage.overwrites[index] = both
-  } else {
-    @latest_overwrite[track] = @damage.overwrites.size
-    @damage.overwrites.push(overwrite)
-  }
-}
-
-fn Replay.add_possible(edit self, overwrite: Overwrite) {
-  proved require overwrite.is_in(@history)
-
-  track = overwrite.writer.track
-  if @latest_possible.get(track) is some(index)
-      and @damage.possible_overwrites[index].joined(overwrite) is some(both) {
-    @damage.possible_overwrites[index] = both
-  } else {
-    @latest_possible[track] = @damage.possible_overwrites.size
-    @damage.possible_overwrites.push(overwrite)
+    if by_size is :probable and not may_be_own {
+      @probable.add(overwrite)
+    } else {
+      @possible.add(overwrite)
+    }
   }
 }
