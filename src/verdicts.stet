@@ -2,7 +2,7 @@
 import ./damage { Damage }
 import ./groups { Groups }
 import ./history { History }
-import ./positions { are_writers, ever_told_apart }
+import ./positions { Peer, are_writers, ever_told_apart }
 import ./slow_write_spec { last_seen_asleep_behind }
 import ./slow_writes
 import ./truncations { Stranding }
@@ -20,6 +20,7 @@ pub data Findings {
   colliding: List<Size>,     // Tracks that don't append, and are independent of another writer.
   sharing: List<Size>,       // Tracks that don't append, and seem to share a position.
   behind: List<Size>,        // Tracks that don't append, and were left short of the file's end.
+  positioned: List<Size>,    // All the tracks that write and don't append.
   has_undecided_pair: Bool,  // Two writers would collide, unless they share a position.
   sparse_sample: Int?,       // When the file first had holes, if a writer could have made them.
   has_writer: Bool,          // Some sample found a descriptor that can write.
@@ -51,6 +52,11 @@ spec fn has_rival_among(history: History, id: Int, done: Int) -> Bool {
     (id < done and are_rivals(history, id, other))
       or (other < done and are_rivals(history, other, id))
   }
+}
+
+spec fn marks_rivals(has_rival: [Bool], history: History, done: Int) -> Bool {
+  has_rival.size == history.tracks.size
+    and every id in 0..has_rival.size { has_rival[id] == has_rival_among(history, id, done) }
 }
 
 pub fn examine(history: History, is_incomplete: Bool) -> Findings {
@@ -93,33 +99,81 @@ pub fn examine(history: History, is_incomplete: Bool) -> Findings {
     }
   }
 
+  pairs = compare_writers(history)
+  positioned = positioned_tracks(history)
+  first_sparse = history.files.find_where(file => file.has_holes())
+  findings = Findings {
+    damage: damage.find(history),
+    strandings: truncations.strandings(history),
+    groups: pairs.groups,
+    colliding: positioned.filter(id => pairs.has_rival[id]),
+    sharing: pairs.sharing.keys().sorted(),
+    behind: slow_writes.left_behind(history),
+    positioned,
+    has_undecided_pair: pairs.has_undecided_pair,
+    sparse_sample: if positioned.is_empty() { none } else { first_sparse },
+    has_writer: history.tracks.any(track => track.descriptor.mode.writes()),
+    name_passed_at: history.name_passed_at,
+    is_incomplete,
+  }
+
+  prove if all_append_or_read(history) {
+    findings.positioned.is_empty() and findings.strandings.is_empty() and findings.behind.is_empty()
+  }
+
+  prove if all_append_or_read(history) {
+    findings.damage.overwrites.is_empty()
+      and findings.damage.possible_overwrites.is_empty()
+      and findings.damage.zeros.is_empty()
+  }
+
+  findings
+}
+
+fn positioned_tracks(history: History) -> List<Size> {
+  claim every id in result {
+    history.tracks.get(id) is some(track) and track.descriptor.mode.positioned
+  }
+
+  claim every id, track in history.tracks {
+    if track.descriptor.mode.positioned { result.has(id) }
+  }
+
+  var ids = List<Size>()
+  for id, track in history.tracks {
+    if track.descriptor.mode.positioned { ids.push(id) }
+  }
+
+  ids
+}
+
+// What comparing each two writers shows.
+data Pairs {
+  groups: Groups,
+  has_rival: List<Bool>,  // For each track, whether it's independent of another writer.
+  sharing: Set<Size>,
+  has_undecided_pair: Bool,
+}
+
+// The groups are formed along the way, since a group's members needn't be compared again.
+fn compare_writers(history: History) -> Pairs {
+  claim result.groups.are_shown_by(history)
+  claim if all_append_or_read(history) { not result.has_undecided_pair }
+  claim marks_rivals(result.has_rival, history, history.tracks.size)
+
   tracks = history.tracks
   var has_rival = List.filled(tracks.size, false), has_undecided_pair = false
   var sharing = Set<Size>(), groups = Groups(history)
   for id, track in tracks {
     invariant if all_append_or_read(history) { not has_undecided_pair }
-    invariant every other in 0..tracks.size {
-      has_rival[other] == has_rival_among(history, other, id)
-    }
+    invariant marks_rivals(has_rival, history, id)
 
     peers = positions.later_peers(history, id, groups)
     prove every other in 0..tracks.size {
       are_rivals(history, id, other) == any peer in peers.independent { peer.track == other }
     }
 
-    spec had_rival = has_rival
-    for done, peer in peers.independent {
-      invariant every other in 0..tracks.size {
-        has_rival[other]
-          == (had_rival[other]
-            or (other == id and done > 0)
-            or any at in 0..done { peers.independent[at].track == other })
-      }
-
-      has_rival[id] = true
-      has_rival[peer.track] = true
-    }
-
+    mark_rivals(edit has_rival, id, peers.independent)
     groups.gather(history, id, peers.shared)
 
     // Descriptors that share a position have the same mode. A group's members are all among its
@@ -134,44 +188,21 @@ pub fn examine(history: History, is_incomplete: Bool) -> Findings {
     }
   }
 
-  var colliding = List<Size>()
-  for id, track in tracks {
-    // Only a writer that doesn't append and has a rival is listed.
-    invariant every other in colliding {
-      0 <= other < id and tracks[other].descriptor.mode.positioned and has_rival[other]
-    }
+  Pairs { groups, has_rival, sharing, has_undecided_pair }
+}
 
-    // The prover can find this half itself. It says that no such writer is left out.
-    invariant every other in 0..id {
-      if tracks[other].descriptor.mode.positioned and has_rival[other] { colliding.has(other) }
-    }
-
-    if has_rival[id] and track.descriptor.mode.positioned { colliding.push(id) }
+fn mark_rivals(edit has_rival: List<Bool>, id: Size, rivals: [Peer]) {
+  claim has_rival.size == old has_rival.size
+  claim every other in 0..has_rival.size {
+    has_rival[other]
+      == ((old has_rival)[other]
+        or (other == id and rivals.size > 0)
+        or any rival in rivals { rival.track == other })
   }
 
-  found = damage.find(history)
-  strandings = truncations.strandings(history)
-  prove if all_append_or_read(history) { colliding.is_empty() and strandings.is_empty() }
-  prove if all_append_or_read(history) {
-    found.overwrites.is_empty() and found.possible_overwrites.is_empty() and found.zeros.is_empty()
-  }
-
-  behind = slow_writes.left_behind(history)
-  prove if all_append_or_read(history) { behind.is_empty() }
-  first_sparse = history.files.find_where(file => file.has_holes())
-  has_positioned = tracks.any(track => track.descriptor.mode.positioned)
-  Findings {
-    damage: found,
-    strandings,
-    groups,
-    colliding,
-    sharing: sharing.keys().sorted(),
-    behind,
-    has_undecided_pair,
-    sparse_sample: if has_positioned { first_sparse } else { none },
-    has_writer: tracks.any(track => track.descriptor.mode.writes()),
-    name_passed_at: history.name_passed_at,
-    is_incomplete,
+  for rival in rivals {
+    has_rival[id] = true
+    has_rival[rival.track] = true
   }
 }
 
