@@ -11,7 +11,7 @@ import ./readings { Reading }
 import ./roster { Roster }
 import ./spans { Span }
 import ./truncations { Stranding }
-import ./verdicts { Findings }
+import ./verdicts { Cautions, Findings }
 
 pub fn describe(
   history: History,
@@ -318,54 +318,53 @@ fn zeros_lines(history: History, zeros: Zeros) -> List<Text> {
 }
 
 fn verdict_lines(history: History, findings: Findings) -> List<Text> {
+  cautions = findings.cautions()
+  var lines = harm_lines(findings)
+  lines += hole_lines(history, findings)
+  lines += behind_lines(history, cautions.behind)
+  lines += doubt_lines(findings)
+  lines.push(findings.verdict().conclusion)
+  lines + risk_lines(cautions)
+}
+
+fn harm_lines(findings: Findings) -> List<Text> {
+  damage = findings.damage
+  stranded = Set.of(findings.strandings.map(stranding => stranding.track)).keys()
+  skippers = Set.of(damage.zeros.map(zeros => zeros.track)).keys().sorted()
+  track_lines("Set up to overwrite another writer's output", findings.colliding)
+    + count_lines("Probably overwritten", damage.overwrites)
+    + count_lines("Possibly overwritten", damage.possible_overwrites)
+    + track_lines("Seen beyond the end", stranded)
+    + track_lines("Probably wrote beyond the end, leaving zeros", skippers)
+}
+
+// Holes that appeared during the run needn't be mentioned if ranges of zeros are listed.
+fn hole_lines(history: History, findings: Findings) -> List<Text> {
+  sample = findings.sparse_sample else return []
+  if sample > 0 and not findings.damage.zeros.is_empty() { return [] }
+  file = history.files[sample]
+  [
+    "The size was {file.size}, with only {file.allocated} bytes on disk (sample {sample + 1}).",
+    "  Unless it's compressed, the rest is zeros, as after an earlier truncation under a",
+    "  writer that doesn't append.",
+  ]
+}
+
+fn behind_lines(history: History, behind: [Size]) -> List<Text> {
+  track = behind.first() else return []
+  last = history.tracks[track].end_sample() - 1
+  offset = offset_text(reading_of(history, track, last))
+  size = history.files[last].size
+  [
+    "Behind the end, where a write would overwrite: {labels(behind)}.",
+    "  {label(track)} was at {offset} and the size was {size} (sample {last + 1}).",
+  ]
+}
+
+// What the run couldn't see.
+fn doubt_lines(findings: Findings) -> List<Text> {
   var lines = List<Text>()
   if not findings.has_writer { lines.push("No writer was found on the file.") }
-  if not findings.colliding.is_empty() {
-    lines.push("Set up to overwrite another writer's output: {labels(findings.colliding)}.")
-  }
-
-  if not findings.damage.overwrites.is_empty() {
-    lines.push(
-      "Probably overwritten: {findings.damage.overwrites.size.with_noun("range", "ranges")}."
-    )
-  }
-
-  if not findings.damage.possible_overwrites.is_empty() {
-    count = findings.damage.possible_overwrites.size.with_noun("range", "ranges")
-    lines.push("Possibly overwritten: {count}.")
-  }
-
-  if not findings.strandings.is_empty() {
-    tracks = Set.of(findings.strandings.map(stranding => stranding.track))
-    lines.push("Seen beyond the end: {labels(tracks.keys())}.")
-  }
-
-  if not findings.damage.zeros.is_empty() {
-    tracks = Set.of(findings.damage.zeros.map(zeros => zeros.track))
-    lines.push("Probably wrote beyond the end, leaving zeros: {labels(tracks.keys().sorted())}.")
-  }
-
-  // Holes that appeared during the run needn't be mentioned if ranges of zeros are listed.
-  if findings.sparse_sample is some(sample) and (sample == 0 or findings.damage.zeros.is_empty()) {
-    file = history.files[sample]
-    lines.push(
-      "The size was {file.size}, with only {file.allocated} bytes on disk (sample {sample + 1})."
-    )
-    lines.push(
-      "  Unless it's compressed, the rest is zeros, as after an earlier truncation under a"
-    )
-    lines.push("  writer that doesn't append.")
-  }
-
-  // Of two independent writers, one is nearly always behind, so it only matters if none is accused.
-  if findings.verdict() is not :trouble and findings.behind.first() is some(track) {
-    last = history.tracks[track].end_sample() - 1
-    offset = offset_text(reading_of(history, track, last))
-    size = history.files[last].size
-    lines.push("Behind the end, where a write would overwrite: {labels(findings.behind)}.")
-    lines.push("  {label(track)} was at {offset} and the size was {size} (sample {last + 1}).")
-  }
-
   if findings.has_undecided_pair {
     lines.push("Some writers are only safe if they share a position. Sample while they write.")
   }
@@ -375,21 +374,21 @@ fn verdict_lines(history: History, findings: Findings) -> List<Text> {
   }
 
   if findings.is_incomplete { lines.push("Some descriptors may have been missed.") }
-  lines.push(findings.verdict().conclusion)
-
-  // Independent writers in lockstep have the same readings, and lose lines.
-  if findings.verdict() is not :trouble and not findings.sharing.is_empty() {
-    lines.push("Only safe if they really share a position: {labels(findings.sharing)}.")
-  }
-
-  var at_risk = List<Size>()
-  for id, track in history.tracks {
-    if track.descriptor.mode.positioned { at_risk.push(id) }
-  }
-
-  if findings.verdict() is not :trouble and not at_risk.is_empty() {
-    lines.push("At risk if anything else writes to the file or truncates it: {labels(at_risk)}.")
-  }
-
   lines
+}
+
+// Independent writers in lockstep have the same readings as sharers, and lose lines.
+fn risk_lines(cautions: Cautions) -> List<Text> {
+  track_lines("Only safe if they really share a position", cautions.sharing)
+    + track_lines("At risk if anything else writes to the file or truncates it", cautions.at_risk)
+}
+
+// One line that names the tracks, if there are any.
+fn track_lines(finding: Str, tracks: [Size]) -> List<Text> {
+  if tracks.is_empty() { [] } else { ["{finding}: {labels(tracks)}."] }
+}
+
+// One line that counts the ranges, if there are any.
+fn count_lines(finding: Str, ranges: [Overwrite]) -> List<Text> {
+  if ranges.is_empty() { [] } else { ["{finding}: {ranges.size.with_noun("range", "ranges")}."] }
 }

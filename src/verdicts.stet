@@ -231,3 +231,12 @@ pub fn Findings.verdict(self) -> Verdict {
     or @is_incomplete
   if is_in_doubt { :inconclusive } else { :nothing_found }
 }
+
+// The writers that a verdict warns of without accusing them.
+pub data Cautions { behind: List<Size> = [], sharing: List<Size> = [], at_risk: List<Size> = [] }
+
+// An accusation makes them needless. Of two independent writers, one is nearly always behind.
+pub fn Findings.cautions(self) -> Cautions {
+  if @verdict() is :trouble { return Cautions {} }
+  Cautions { behind: @behind, sharing: @sharing, at_risk: @positioned }
+}
