@@ -2,10 +2,10 @@
 import file_details
 import sim
 import server/scenarios { CommandResult, main_host, run_command, start_command, write_file }
+import ./stat_lines { exiting_flag, kernel_thread_flag, stat_line }
 
 const write_flags = "0100001"
 const append_flags = "0102001"
-const exiting_flag = 4
 
 fn with_machine(scene: fn()) {
   scenarios.run(main, autostart: false, files: [("/log", "0123456789"), ("/other", "")], scene)
@@ -19,8 +19,7 @@ fn set_process(
   state: Str = "S",
   parent: Int = 1,
 ) {
-  stat =
-    "{pid} ({name}) {state} {parent} 1 1 0 -1 {flags} 0 0 0 0 0 0 0 0 20 0 1 0 {start_time} 0\n"
+  stat = stat_line(pid, name, state, parent, flags, start_time: start_time)
   write_file("/proc/{pid}/task/{pid}/stat", stat)
 }
 
@@ -690,7 +689,6 @@ test "whatever happens to the name, a run is clean exactly if it never led to an
 // From here on, the tool finds the processes itself.
 
 const read_flags = "0100000"
-const kernel_thread_flag = 0x20_0000
 
 // The tool is process 99, and has the log open.
 fn with_tool_in_proc(scene: fn()) {
@@ -1086,7 +1084,7 @@ fn find_during(arguments: Str, operation: Int, change: fn()) -> CommandResult {
 
 // The main thread exits, and one other thread is left.
 fn exit_main_thread(pid: Int) {
-  stat = "{pid} (job) Z 70 1 1 0 -1 {exiting_flag} 0 0 0 0 0 0 0 0 20 0 2 0 500 0\n"
+  stat = stat_line(pid, "job", "Z", parent: 70, flags: exiting_flag, thread_count: 2)
   write_file("/proc/{pid}/task/{pid}/stat", stat)
   close_file(pid, 1)
 }
@@ -1172,7 +1170,7 @@ data Turnover { pid: FewPids, starts: (Role, FewPids)? }
 
 data Modeled { name: Text, start_time: Int, parent: Int, role: Role, is_watched: Bool = false }
 
-// What the ticket says of who's watched. It uses none of the tool's code.
+// README.md's rules for who's watched. It uses none of the tool's code.
 data FamilyModel {
   alive: Map<Int, Modeled> = Map(),
   clock: Int = 500,

@@ -3,6 +3,7 @@ import sim
 import system { FakeDisk }
 import unix { Metadata }
 import ./history { History }
+import ./stat_lines { exiting_flag, stat_line }
 import ./truncations
 import ./verdicts
 
@@ -13,7 +14,7 @@ const task = "/proc/70/task/70"
 fn start_process() {
   Fs.files["/log"] = []
   Fs.files["/other"] = []
-  Fs.write_file("{task}/stat", "70 (dispatch) S 1 1 1 0 -1 0 0 0 0 0 0 0 0 0 20 0 1 0 500 0\n")
+  Fs.write_file("{task}/stat", stat_line(70, "dispatch"))
   io.make_folders("/proc/70/task/70/fd")
 }
 
@@ -97,11 +98,9 @@ test "a process is incomplete if any part of it can't be read" {
 
 // Each thread's stat counts all of the process's threads, even those that are exiting.
 fn set_thread(thread: Int, is_exiting: Bool, thread_count: Int) {
-  flags = if is_exiting { 4 } else { 0 }
-  Fs.write_file(
-    "/proc/70/task/{thread}/stat",
-    "{thread} (dispatch) S 1 1 1 0 -1 {flags} 0 0 0 0 0 0 0 0 20 0 {thread_count} 0 500 0\n",
-  )
+  flags = if is_exiting { exiting_flag } else { 0 }
+  stat = stat_line(thread, "dispatch", flags: flags, thread_count: thread_count)
+  Fs.write_file("/proc/70/task/{thread}/stat", stat)
 }
 
 test "a process hasn't ended if its one live thread began after the threads were listed" {
@@ -216,7 +215,7 @@ data SlowWrite { thread: Thread, busy: Busy, stalls: (Count, Count?), rest: Coun
 // With no state, the stat can't be parsed.
 fn set_state(thread: Thread, state: Str) {
   (pid, id) = threads[thread]
-  stat = "{id} (dispatch) {state} 1 1 1 0 -1 0 0 0 0 0 0 0 0 0 20 0 1 0 500 0\n"
+  stat = stat_line(id, "dispatch", state)
   Fs.write_file("/proc/{pid}/task/{id}/stat", if state == "" { "nonsense" } else { stat[..] })
 }
 
@@ -324,7 +323,7 @@ test "processes that never held the file leave nothing behind when they end" {
   start_writer_behind()
   var sampler = Sampler.open("/log", [70], each(:everyone, :descendants))
   for pid in 100..120 {
-    stat = "{pid} (job) S 70 1 1 0 -1 0 0 0 0 0 0 0 0 0 20 0 1 0 600 0\n"
+    stat = stat_line(pid, "job", parent: 70, start_time: 600)
     Fs.write_file("/proc/{pid}/task/{pid}/stat", stat)
     io.remove_tree("/proc/{pid - 1}")
     _ = sampler.sample()
