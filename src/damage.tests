@@ -133,7 +133,7 @@ test "two descriptors aren't accused of what they wrote before they were told ap
   expect blame(two_writers([(0, [0, 0]), (10, [10, 10]), (20, [20, 10])])) == []
 }
 
-test "they are accused from the very sample that tells them apart" {
+test "two descriptors are accused from the very sample that tells them apart" {
   expect blame(two_writers([(0, [0, 0]), (10, [10, 10]), (30, [30, 20])])) == [(10, 20, 1, 0)]
 }
 
@@ -233,18 +233,18 @@ test "a busy process's write isn't blamed on a sleeper because one sample missed
   expect judged(looks + [(80, 80, 80, [1, 2])]) == ([], [line])
 }
 
-test "a writer that's awake is still accused on the other grounds" {
+test "a writer that's awake is accused if it stays behind the size, or another stopped there" {
   expect judged([(60, 40, none, []), (60, 49, none, [])]) == ([line], [])
   expect judged([(49, 40, 49, []), (80, 80, 49, [])]) == ([line], [])
 }
 
-test "it's someone else's at once if the writer is still behind it at the next sample" {
+test "a size is someone else's at once if the writer is still behind it at the next sample" {
   offset = each(149, 150)
   expect blame(histories.of_rows([:write_only], [(150, [100]), (150, [offset])]))
     == if offset == 149 { [(100, 149, 0, none)] } else { [] }
 }
 
-test "it's someone else's at once if another writer stopped there, though not a reader" {
+test "a size is someone else's at once if another writer stopped there, though not a reader" {
   mode = each(Mode.append_only, Mode.write_only, Mode.read_only)
   history = histories.of_rows([:write_only, mode], [(150, [100, 150]), (200, [200, 150])])
   expect blame(history) == if mode is :read_only { [] } else { [(100, 150, 0, none)] }
@@ -317,7 +317,7 @@ test "what a shared position wrote before a trim is each sharer's own, though th
   expect both_kinds(history) == ([], [(0, 100)])
 }
 
-test "it isn't the own output of a writer that opened the file later" {
+test "what a trim spared isn't the own output of a writer that opened the file later" {
   history = two_writers([(0, [0, none]), (1000, [1000, none]), (900, [900, 0]), (900, [900, 100])])
   expect both_kinds(history) == ([(0, 100)], [])
 }

@@ -56,7 +56,7 @@ test "two writers that were seen apart aren't grouped, though each moved with a 
     """
 }
 
-test "nor are two that never moved together" {
+test "two writers that never moved together aren't grouped, though each moved with a third" {
   expect positions_of([[0, 0, none], [20, 20, 20], [40, none, 40]]) == """
       D1 seems to share one position with D2, D3.
         D1 moved 0 -> 20 and D2 moved 0 -> 20 (samples 1-2).
@@ -143,7 +143,7 @@ test "a file that began with at least a block missing cites its disk space" {
   )
 }
 
-test "so does one that loses a block later, if no range of zeros was found" {
+test "a file that loses a block later cites its disk space, if no range of zeros was found" {
   history = busy([:write_only], [(8192, 8192, [(8192, 8192)]), (16384, 8192, [(16384, 16384)])])
   expect section_of(report_on(history), "Verdict")
     .starts_with("  The size was 16384, with only 8192 bytes on disk (sample 2).\n")
@@ -169,7 +169,7 @@ test "an inconclusive verdict names just the writers that seem to share a positi
     """)
 }
 
-test "a verdict with exit code 1 leaves that line out" {
+test "a verdict with exit code 1 doesn't name the writers that seem to share a position" {
   modes: List<Mode> = [:write_only, :write_only, :write_only]
   report = report_on(histories.of_rows(modes, [(0, [0, 0, 0]), (10, [10, 10, 0])]))
   expect report.contains("D1 seems to share one position with D2.")
@@ -220,16 +220,15 @@ fn seem_shared(history: History, first: Size, second: Size) -> Bool {
   positions.relation(history.tracks[first], history.tracks[second]) is :shared(_)
 }
 
-// The ticket's rule for groups. With `is_strict`, it also keeps rule 3 of NOTES.md.
-fn model_groups(history: History, is_strict: Bool) -> List<List<Size>> {
+// README.md's rule for groups.
+fn model_groups(history: History) -> List<List<Size>> {
   var found = List<List<Size>>()
   for id in 0..history.tracks.size {
     if found.any(group => group.has(id)) { continue }
     var members: List<Size> = [id]
     for other in id + 1..history.tracks.size {
-      if found.any(group => group.has(other)) or not seem_shared(history, id, other) { continue }
-      if is_strict and members.any(member => not seem_shared(history, member, other)) { continue }
-      members.push(other)
+      if found.any(group => group.has(other)) { continue }
+      if members.all(member => seem_shared(history, member, other)) { members.push(other) }
     }
 
     if members.size >= 3 { found.push(members) }
@@ -280,18 +279,11 @@ test "sharing is stated as in a model, and groups change no other line" (
   history = history_of_workers(workers, if appends { :append_only } else { :write_only })
   findings = verdicts.examine(history, false)
   lines = position_lines(history, findings.groups)
-  expected = model_groups(history, is_strict: true)
+  expected = model_groups(history)
+  expect findings.groups.all.map(group => group.members) == expected
   expect lines.filter(line => is_about_sharing(line)) == model_sharing_lines(history, expected)
   expect lines.filter(line => not is_about_sharing(line))
     == position_lines(history, Groups(history)).filter(line => not is_about_sharing(line))
-
-  // The groups only differ from the ticket's where those would break rule 3.
-  literal = model_groups(history, is_strict: false)
-  keeps_rule =
-    literal.all(group => group.all(a => group.all(b => a >= b or seem_shared(history, a, b))))
-  if keeps_rule {
-    expect findings.groups.all.map(group => group.members) == literal
-  }
 
   // The verdict still names every writer that seems to share a position, unless it appends.
   for id in 0..history.tracks.size {

@@ -35,7 +35,7 @@ test "zeros that no range accounts for aren't taken for a clean run" {
   expect examine(kernel.history, false).verdict() == :inconclusive
 }
 
-test "nor are zeros from a writer that has gone by the next sample" {
+test "zeros from a writer that has gone by the next sample aren't taken for a clean run" {
   full = Snapshot { size: 20_000, allocated: 20_480, readings: [steady(20_000)] }
   sparse = Snapshot { size: 20_010, allocated: 4096, readings: [none] }
   history = histories.of_snapshots([:write_only], [full, sparse])
@@ -74,7 +74,7 @@ test "an idle writer that others have written past isn't taken for a clean run" 
   expect examine(kernel.history, false).verdict() == :inconclusive
 }
 
-test "nor is a writer that has started again at the top of what the last one wrote" {
+test "a writer that has started again at the top of the last one's output isn't a clean run" {
   var rows: List<Row> = [(0, [0, none]), (100, [100, none])]
   rows.grow_by(3, (100, [none, 50]))
   history = histories.of_rows([:write_only, :write_only], rows)
