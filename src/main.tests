@@ -47,6 +47,23 @@ fn close_file(pid: Int, fd: Int) {
   })
 }
 
+fn set_size(size: Size) {
+  main_host().edit_disk(disk => disk.write_file("/log", "x".repeat(size)))
+}
+
+// Runs the tool, and calls `step` after each sample but the last, with its number.
+fn watch_steps(arguments: Str, samples: Int, step: fn(Int)) -> CommandResult {
+  tool = start_command("{arguments} -n {samples} -i 1s")
+  wait_for_first_sample()
+  for sample in 1..samples {
+    step(sample)
+    scenarios.wait(1s)
+  }
+
+  exit_code = tool.wait_for_exit(1m) else panic("the tool didn't end")
+  CommandResult { exit_code, stdout: tool.stdout(), stderr: tool.stderr() }
+}
+
 test "descriptors are followed from sample to sample" with scenarios {
   with_machine(() => {
     set_process(70, "dispatch")
@@ -121,48 +138,37 @@ test "a run that finds only a reader, or nothing, is inconclusive" with scenario
   })
 }
 
+// The whole outcome of a run whose given processes are all missing.
+fn report_on_missing(pids: [Int], size: Int) -> CommandResult {
+  missing = pids.map(pid => "{pid} couldn't be fully examined: no such process is running")
+  CommandResult {
+    exit_code: 3,
+    stdout: """
+      1 sample over 0.0s. Size {size} -> {size}.
+
+      Descriptors
+        None was found on the file.
+
+      Processes
+        {missing.join("\n  ")}
+
+      Verdict
+        No writer was found on the file.
+        Some descriptors may have been missed.
+        Inconclusive.
+
+      """,
+  }
+}
+
 test "a run whose processes are missing says first that it found no writer" with scenarios {
   with_machine(() => {
     write_file("/depot.log", "parcel 17 delivered\n")
-    expect run_command("/depot.log 4194305 -n 1") == CommandResult {
-      exit_code: 3,
-      stdout: """
-        1 sample over 0.0s. Size 20 -> 20.
-
-        Descriptors
-          None was found on the file.
-
-        Processes
-          4194305 couldn't be fully examined: no such process is running
-
-        Verdict
-          No writer was found on the file.
-          Some descriptors may have been missed.
-          Inconclusive.
-
-        """,
-    }
+    expect run_command("/depot.log 4194305 -n 1") == report_on_missing([4194305], size: 20)
 
     write_file("/logs/empty.log", "")
-    expect run_command("/logs/empty.log 4194305 4194306 4194305 -n 3") == CommandResult {
-      exit_code: 3,
-      stdout: """
-        1 sample over 0.0s. Size 0 -> 0.
-
-        Descriptors
-          None was found on the file.
-
-        Processes
-          4194305 couldn't be fully examined: no such process is running
-          4194306 couldn't be fully examined: no such process is running
-
-        Verdict
-          No writer was found on the file.
-          Some descriptors may have been missed.
-          Inconclusive.
-
-        """,
-    }
+    expect run_command("/logs/empty.log 4194305 4194306 4194305 -n 3")
+      == report_on_missing([4194305, 4194306], size: 0)
   })
 }
 
@@ -219,24 +225,30 @@ test "a file with a write lease isn't opened, though another file's lease is no 
   })
 }
 
-// More than a run of one sample makes.
-const file_operations = 80
+// More than any test here makes for one sample, even with retakes and extra searches.
+const file_operations = 300
+
+fn each_operation() -> Int { each(1..=file_operations) }
 
 // The one that first follows a link of the first given process.
 const first_glimpse = 9
 
-// Runs the tool for one sample, and makes a change just before one of its file operations.
-fn sample_during(operation: Int, arguments: Str, change: fn()) -> CommandResult {
-  (outcome, changed) = sim.pause_at_file_operation(
-    operation,
-    1m,
-    () => run_command("/log {arguments} -n 1 --readings"),
-    _ => change(),
-  )
-
+// Makes the change just before one of the tool's file operations during `run`, or else after it.
+fn change_during<T>(run: fn() -> T, operation: Int, change: fn()) -> T {
+  (outcome, changed) = sim.pause_at_file_operation(operation, 1m, () => run(), _ => change())
+  if operation == 1 { expect changed is not none }
   if operation == file_operations { expect changed is none }
+  if changed is none { change() }
   outcome
 }
+
+// Runs the tool for one sample, and makes the change just before one of its file operations.
+fn sample_during(arguments: Str, operation: Int, change: fn()) -> CommandResult {
+  change_during(() => run_command("{arguments} -n 1"), operation, change)
+}
+
+// Waits until halfway between the first two samples of a run with `-i 1s`.
+fn wait_for_first_sample() { scenarios.wait(500ms) }
 
 // No read counted as a failure, though the run is inconclusive if it was too late to list the one
 // writer. If it had seen that writer by then, it says so.
@@ -258,8 +270,8 @@ test "a descriptor that's replaced during a sample never gives another file's of
   with_machine(() => {
     set_process(70, "dispatch")
     open_file(70, 1, "/log", write_flags, 10)
-    operation = each(1..=file_operations)
-    outcome = sample_during(operation, "70", () => {
+    operation = each_operation()
+    outcome = sample_during("/log 70 --readings", operation, () => {
       close_file(70, 1)
       open_file(70, 1, "/other", write_flags, 777)
     })
@@ -274,7 +286,7 @@ test "a process that takes over an id during a sample never gives its offset" wi
   with_machine(() => {
     set_process(70, "dispatch")
     open_file(70, 1, "/log", append_flags, 10)
-    outcome = sample_during(each(1..=file_operations), "70", () => {
+    outcome = sample_during("/log 70 --readings", each_operation(), () => {
       set_process(70, "stranger", start_time: 900)
       set_offset(70, 1, append_flags, 777)
     })
@@ -287,8 +299,8 @@ test "a descriptor that's closed during a sample is no problem" with scenarios {
   with_machine(() => {
     set_process(70, "dispatch")
     open_file(70, 1, "/log", write_flags, 10)
-    operation = each(1..=file_operations)
-    outcome = sample_during(operation, "70", () => close_file(70, 1))
+    operation = each_operation()
+    outcome = sample_during("/log 70 --readings", operation, () => close_file(70, 1))
     expect_no_problem(outcome, was_seen: operation > first_glimpse)
   })
 }
@@ -299,8 +311,8 @@ test "descriptors that share a position aren't told apart by a change during a s
   with_machine(() => {
     set_process(70, "dispatch")
     for fd in [1, 2] { open_file(70, fd, "/log", write_flags, 10) }
-    outcome = sample_during(each(1..=file_operations), "70", () => {
-      main_host().edit_disk(disk => disk.write_file("/log", "x".repeat(size)))
+    outcome = sample_during("/log 70 --readings", each_operation(), () => {
+      set_size(size)
       for fd in [1, 2] { set_offset(70, fd, flags, size) }
     })
 
@@ -315,8 +327,8 @@ test "the size is read between the two offsets of a reading" with scenarios {
   with_machine(() => {
     set_process(70, "dispatch")
     open_file(70, 1, "/log", write_flags, 10)
-    outcome = sample_during(each(1..=file_operations), "70", () => {
-      main_host().edit_disk(disk => disk.write_file("/log", "x".repeat(30)))
+    outcome = sample_during("/log 70 --readings", each_operation(), () => {
+      set_size(30)
       set_offset(70, 1, write_flags, 30)
     })
 
@@ -330,7 +342,7 @@ test "a process that starts to exit during a sample is no problem" with scenario
   with_machine(() => {
     set_process(70, "dispatch")
     open_file(70, 1, "/log", write_flags, 10)
-    outcome = sample_during(each(1..=file_operations), "70", () => {
+    outcome = sample_during("/log 70 --readings", each_operation(), () => {
       set_process(70, "dispatch", flags: exiting_flag)
       main_host().edit_disk(disk => { disk.denied = ["/proc/70/task/70/fdinfo/1"] })
     })
@@ -351,18 +363,13 @@ fn watch_pair(flags: (Str, Str), steps: [(Size, Int, Int)]) -> CommandResult {
   set_process(71, "tracker")
   open_file(70, 1, "/log", flags.0, steps[0].1)
   open_file(71, 1, "/log", flags.1, steps[0].2)
-  write_file("/log", "x".repeat(steps[0].0))
-  tool = start_command("/log 70 71 -n {steps.size} -i 1s")
-  scenarios.wait(500ms)
-  for (size, first, second) in steps[1..] {
-    main_host().edit_disk(disk => disk.write_file("/log", "x".repeat(size)))
+  set_size(steps[0].0)
+  watch_steps("/log 70 71", steps.size, done => {
+    (size, first, second) = steps[done]
+    set_size(size)
     set_offset(70, 1, flags.0, first)
     set_offset(71, 1, flags.1, second)
-    scenarios.wait(1s)
-  }
-
-  exit_code = tool.wait_for_exit(1m) else panic("the tool didn't end")
-  CommandResult { exit_code, stdout: tool.stdout(), stderr: tool.stderr() }
+  })
 }
 
 test "writers that move together seem to share a position" with scenarios {
@@ -517,13 +524,11 @@ test "a stretch of zeros cites its readings" with scenarios {
 fn pass_a_size(state: Str, samples: Int) -> CommandResult {
   set_process(70, "dispatch", state: state)
   open_file(70, 1, "/log", write_flags, 40)
-  write_file("/log", "x".repeat(49))
-  tool = start_command("/log 70 -n {samples + 1} -i 1s")
-  scenarios.wait(1s * samples - 500ms)
-  main_host().edit_disk(disk => disk.write_file("/log", "x".repeat(80)))
-  set_offset(70, 1, write_flags, 80)
-  exit_code = tool.wait_for_exit(1m) else panic("the tool didn't end")
-  CommandResult { exit_code, stdout: tool.stdout(), stderr: tool.stderr() }
+  set_size(49)
+  watch_steps("/log 70", samples + 1, done => if done == samples {
+    set_size(80)
+    set_offset(70, 1, write_flags, 80)
+  })
 }
 
 test "a writer that waits a second for a core or the disk isn't accused" with scenarios {
@@ -573,7 +578,7 @@ test "a line that a sleeping writer soon covers isn't cleared" with scenarios {
 
 // The state of a write that takes the file from 10 bytes to 30.
 fn set_write(has_ended: Bool) {
-  main_host().edit_disk(disk => disk.write_file("/log", "x".repeat(30)))
+  set_size(30)
   set_offset(70, 1, write_flags, if has_ended { 30 } else { 10 })
   set_process(70, "dispatch", state: if has_ended { "S" } else { "R" })
 }
@@ -585,16 +590,7 @@ test "a write that begins or ends during a sample isn't taken for a line" with s
     has_begun = each(false, true)
     if has_begun { set_write(has_ended: false) }
     tool = start_command("/log 70 -n 2 -i 1s")
-    operation = each(1..=file_operations)
-    (_, changed) = sim.pause_at_file_operation(
-      operation,
-      1m,
-      () => scenarios.wait(500ms),
-      _ => set_write(has_ended: has_begun),
-    )
-
-    if operation == 1 { expect changed is not none }
-    if operation == file_operations { expect changed is none }
+    change_during(wait_for_first_sample, each_operation(), () => set_write(has_ended: has_begun))
     set_write(has_ended: true)
     expect tool.wait_for_exit(1m) == 0 and not tool.stdout().contains("overwritten")
   })
@@ -638,15 +634,7 @@ fn watch_name(changes: [NameChange], flags: Str = append_flags, offset: Int = 10
 
   set_process(70, "dispatch")
   open_file(70, 1, "/kept", flags, offset)
-  tool = start_command("/log 70 -n {changes.size + 1} -i 1s")
-  scenarios.wait(500ms)
-  for change in changes {
-    change_name(change)
-    scenarios.wait(1s)
-  }
-
-  exit_code = tool.wait_for_exit(1m) else panic("the tool didn't end")
-  CommandResult { exit_code, stdout: tool.stdout(), stderr: tool.stderr() }
+  watch_steps("/log 70", changes.size + 1, done => change_name(changes[done - 1]))
 }
 
 test "a rotation is inconclusive, even if every writer appends" with scenarios {
@@ -709,19 +697,6 @@ fn deny(pid: Int, name: Str) {
   main_host()
     .run_function(() => io.make_folders("/proc/{pid}/task/{pid}/fd") catch e { panic("{e}") })
   main_host().edit_disk(disk => disk.denied.push("/proc/{pid}/task/{pid}/{name}"))
-}
-
-// Runs the tool, and calls `step` after each sample but the last, with its number.
-fn watch_steps(arguments: Str, samples: Int, step: fn(Int)) -> CommandResult {
-  tool = start_command("{arguments} -n {samples} -i 1s")
-  scenarios.wait(500ms)
-  for sample in 1..samples {
-    step(sample)
-    scenarios.wait(1s)
-  }
-
-  exit_code = tool.wait_for_exit(1m) else panic("the tool didn't end")
-  CommandResult { exit_code, stdout: tool.stdout(), stderr: tool.stderr() }
 }
 
 fn section(outcome: CommandResult, title: Str) -> List<Text> {
@@ -875,10 +850,7 @@ test "--children reports on missing processes just as a plain run does" with sce
     write_file("/here/logs/empty.log", "")
     outcome = run_command(arguments)
     expect outcome == run_command(arguments.replace("--children", "").trim())
-    expect outcome.exit_code == 3
-    expect outcome.stdout.starts_with("1 sample over 0.0s. Size {size} -> {size}.")
-    expect section(outcome, "Processes")
-      == pids.map(pid => "{pid} couldn't be fully examined: no such process is running")
+    expect outcome == report_on_missing(pids, size)
   })
 }
 
@@ -1017,13 +989,13 @@ test "commands are only shown for writers, in the order of their first writing d
 fn is_sleeper_accused(arguments: Str, step: fn(Int)) -> Bool {
   set_process(70, "dispatch")
   open_file(70, 1, "/log", write_flags, 40)
-  write_file("/log", "x".repeat(49))
+  set_size(49)
   step(1)
   outcome = watch_steps(arguments, 5, sample => if sample < 4 {
     step(sample + 1)
   } else {
     end_process(71)
-    main_host().edit_disk(disk => disk.write_file("/log", "x".repeat(80)))
+    set_size(80)
     set_offset(70, 1, write_flags, 80)
   })
 
@@ -1070,18 +1042,6 @@ test "a busy child's write isn't blamed on its parent, unless it came too late o
   })
 }
 
-// More than a run of one sample makes, on a machine with three processes.
-const finding_operations = 140
-
-// Takes one sample, and makes the change just before one of the run's file operations.
-fn find_during(arguments: Str, operation: Int, change: fn()) -> CommandResult {
-  (outcome, changed) =
-    sim.pause_at_file_operation(operation, 1m, () => run_command("{arguments} -n 1"), _ => change())
-
-  if operation == finding_operations { expect changed is none }
-  outcome
-}
-
 // The main thread exits, and one other thread is left.
 fn exit_main_thread(pid: Int) {
   stat = stat_line(pid, "job", "Z", parent: 70, flags: exiting_flag, thread_count: 2)
@@ -1096,7 +1056,7 @@ test "a found process that ends while it's read hasn't been missed" with scenari
     open_file(71, 1, "/other", write_flags, 0)
     becomes_zombie = each(false, true)
     arguments = each("/log", "--children /log 70")
-    outcome = find_during(arguments, each(1..=finding_operations), () => if becomes_zombie {
+    outcome = sample_during(arguments, each_operation(), () => if becomes_zombie {
       set_process(71, "job", flags: exiting_flag, state: "Z", parent: 70)
       for name in ["fdinfo/1", "fd/1", "fd"] { deny(71, name) }
     } else {
@@ -1114,7 +1074,7 @@ test "a holder is listed though its thread exits or its mode changes during the 
     start_appender(71, "job", parent: 70)
     changes_mode = each(false, true)
     arguments = each("/log", "--children /log 70")
-    outcome = find_during(arguments, each(1..=finding_operations), () => if changes_mode {
+    outcome = sample_during(arguments, each_operation(), () => if changes_mode {
       set_offset(71, 1, write_flags, 10)
     } else {
       start_appender(72, "job", parent: 70)
@@ -1149,8 +1109,8 @@ test "a command that begins after the file was closed is never shown" with scena
   with_tool_in_proc(() => {
     start_appender(70, "sh")
     (arguments, glimpse) = each(("/log", first_glimpse + 3), ("--children /log 70", first_glimpse))
-    operation = each(1..=finding_operations)
-    outcome = find_during(arguments, operation, () => {
+    operation = each_operation()
+    outcome = sample_during(arguments, operation, () => {
       close_file(70, 1)
       set_command(70, ["cleanup"])
     })
@@ -1264,7 +1224,7 @@ fn watch_workers(flags: [Str], samples: [List<Int?>]) -> CommandResult {
 
 fn set_workers(flags: [Str], earlier: [Int?], offsets: [Int?]) {
   size = offsets.filter_map(offset => offset).max() else panic("no descriptor is open")
-  main_host().edit_disk(disk => disk.write_file("/log", "x".repeat(size)))
+  set_size(size)
   for worker, offset in offsets {
     match (earlier[worker], offset) {
       (none, some(at)) => open_file(70 + worker, 1, "/log", flags[worker], at)
@@ -1367,26 +1327,7 @@ test "missing workers give no positions, and grouping has no option" with scenar
         [4194309, 4194307, 4194308],
       ),
     ] {
-      expect run_command(arguments) == CommandResult {
-        exit_code: 3,
-        stdout: """
-          1 sample over 0.0s. Size 27 -> 27.
-
-          Descriptors
-            None was found on the file.
-
-          Processes
-            {pids[0]} couldn't be fully examined: no such process is running
-            {pids[1]} couldn't be fully examined: no such process is running
-            {pids[2]} couldn't be fully examined: no such process is running
-
-          Verdict
-            No writer was found on the file.
-            Some descriptors may have been missed.
-            Inconclusive.
-
-          """,
-      }
+      expect run_command(arguments) == report_on_missing(pids, size: 27)
     }
 
     for (arguments, option) in [
@@ -1403,10 +1344,6 @@ test "missing workers give no positions, and grouping has no option" with scenar
 
 // Process 71 has to be a child of 70.
 fn each_way() -> Str { each("/log 70 71", "--children /log 70", "/log") }
-
-fn set_size(size: Size) {
-  main_host().edit_disk(disk => disk.write_file("/log", "x".repeat(size)))
-}
 
 // Process 71 is at 40, the file's end.
 fn start_lone_writer(state: Str) {
@@ -1556,27 +1493,14 @@ fn start_sleeper_and_sharer(sharer_state: Str) {
   set_size(49)
 }
 
-// More than a sample of those two makes, even if it's taken three times.
-const sharing_operations = 200
-
-// Makes the change just before one of the first sample's file operations, or else after it.
-fn start_with_change(arguments: Str, operation: Int, change: fn()) -> scenarios.HostProcess {
-  tool = start_command(arguments)
-  (_, changed) =
-    sim.pause_at_file_operation(operation, 1m, () => scenarios.wait(500ms), _ => change())
-  if operation == sharing_operations { expect changed is none }
-  if changed is none { change() }
-  tool
-}
-
 test "nor does it matter when a parent waits for a sharer that ends during a sample"
     with scenarios {
-  (arguments, operation) = (each_way(), each(1..=sharing_operations))
+  (arguments, operation) = (each_way(), each_operation())
   with_tool_in_proc(() => {
     reports = [true, false].map(is_waited_for => {
       start_sleeper_and_sharer("R")
-      tool =
-        start_with_change("{arguments} -n 2 -i 1s", operation, () => end_child(71, is_waited_for))
+      tool = start_command("{arguments} -n 2 -i 1s")
+      change_during(wait_for_first_sample, operation, () => end_child(71, is_waited_for))
       set_size(80)
       set_offset(70, 1, write_flags, 80)
       (tool.wait_for_exit(1m), findings_of(tool.stdout()))
@@ -1595,12 +1519,13 @@ fn hide_offset(pid: Int, fd: Int) {
 
 test "a sharer that wakes or falls asleep during a sample counts as the sample first found it"
     with scenarios {
-  (arguments, operation) = (each_way(), each(1..=sharing_operations))
+  (arguments, operation) = (each_way(), each_operation())
   with_tool_in_proc(() => {
     exit_codes = [("R", "S"), ("S", "R")].map(((earlier, later)) => {
       start_sleeper_and_sharer(earlier)
       hide_offset(71, 1)
-      tool = start_with_change("{arguments} -n 3 -i 1s", operation, () => {
+      tool = start_command("{arguments} -n 3 -i 1s")
+      change_during(wait_for_first_sample, operation, () => {
         set_process(71, "export", state: later, parent: 70)
       })
 
@@ -1653,13 +1578,13 @@ fn expect_shell_reported(outcome: CommandResult) {
 
 test "a shell that moves the log to another descriptor during the only sample isn't missed"
     with scenarios {
-  (arguments, operation) = (each_way(), each(1..=finding_operations))
+  (arguments, operation) = (each_way(), each_operation())
   with_tool_in_proc(() => {
     start_appender_and_shell()
     holds_log = each(true, false)
     target: Path = if holds_log { "/log" } else { "/other" }
     open_file(71, 1, target, write_flags, 10)
-    outcome = find_during(arguments, operation, () => {
+    outcome = sample_during(arguments, operation, () => {
       open_file(71, 10, target, write_flags, 10)
       close_file(71, 1)
     })
@@ -1705,8 +1630,7 @@ test "a found holder that ends while it's read hasn't been missed, in any search
     start_appender(70, "dispatch")
     start_appender(71, "job", parent: 70)
     is_waited_for = each(true, false)
-    outcome =
-      find_during(arguments, each(1..=finding_operations), () => end_child(71, is_waited_for))
+    outcome = sample_during(arguments, each_operation(), () => end_child(71, is_waited_for))
     expect outcome.exit_code == 0
   })
 }
@@ -1718,7 +1642,7 @@ test "nor has one that's glimpsed as it exits, whenever its parent waits" with s
     exit_main_thread(71)
     write_file("/proc/71/task/72/stat", scenarios.read_file("/proc/71/task/71/stat") else "")
     show_shell(:glimpse)
-    expect find_during(arguments, each(1..finding_operations), () => end_process(71)).exit_code == 0
+    expect sample_during(arguments, each_operation(), () => end_process(71)).exit_code == 0
   })
 }
 
@@ -1742,25 +1666,7 @@ test "nor do they change the report on processes that are missing" with scenario
 
   with_tool_in_proc(() => {
     write_file("/here/depot.log", log)
-    missing = pids.map(pid => "{pid} couldn't be fully examined: no such process is running")
-    expect run_command(arguments) == CommandResult {
-      exit_code: 3,
-      stdout: """
-        1 sample over 0.0s. Size {log.size} -> {log.size}.
-
-        Descriptors
-          None was found on the file.
-
-        Processes
-          {missing.join("\n  ")}
-
-        Verdict
-          No writer was found on the file.
-          Some descriptors may have been missed.
-          Inconclusive.
-
-        """,
-    }
+    expect run_command(arguments) == report_on_missing(pids, log.size)
 
     refused = run_command("depot.log 4194305 -n 3 -i soon")
     expect refused.exit_code == 2 and refused.stdout == "" and refused.stderr.contains("--interval")
