@@ -2,66 +2,29 @@
 import file_details
 import sim
 import server/scenarios { CommandResult, main_host, run_command, start_command, write_file }
-import ./stat_lines { exiting_flag, kernel_thread_flag, stat_line }
-
-const write_flags = "0100001"
-const append_flags = "0102001"
+import ./scenes/machine {
+  append_flags, close_file, deny, end_child, end_process, exit_main_thread, hide_offset, open_file,
+  read_flags, set_command, set_offset, set_process, set_size, start_appender, start_lone_writer,
+  write_flags,
+}
+import ./scenes/runs {
+  change_during, each_operation, each_way, file_operations, findings_of, first_glimpse, listed_pids,
+  report_on_missing, rows, sample_during, section, wait_for_first_sample, watch_pair, watch_steps,
+}
+import ./stat_lines { exiting_flag, kernel_thread_flag }
 
 fn with_machine(scene: fn()) {
   scenarios.run(main, autostart: false, files: [("/log", "0123456789"), ("/other", "")], scene)
 }
 
-fn set_process(
-  pid: Int,
-  name: Str,
-  start_time: Int = 500,
-  flags: Int = 0,
-  state: Str = "S",
-  parent: Int = 1,
-) {
-  stat = stat_line(pid, name, state, parent, flags, start_time: start_time)
-  write_file("/proc/{pid}/task/{pid}/stat", stat)
-}
-
-fn set_offset(pid: Int, fd: Int, flags: Str, offset: Int) {
-  write_file("/proc/{pid}/task/{pid}/fdinfo/{fd}", "pos:\t{offset}\nflags:\t{flags}\n")
-}
-
-fn open_file(pid: Int, fd: Int, target: Path, flags: Str, offset: Int) {
-  set_offset(pid, fd, flags, offset)
-  main_host().run_function(() => {
-    {
-      io.make_folders("/proc/{pid}/task/{pid}/fd")
-      file_details.make_symlink(target, "/proc/{pid}/task/{pid}/fd/{fd}")
-    } catch e {
-      panic("{e}")
-    }
+// The tool is process 99, and has the log open.
+fn with_tool_in_proc(scene: fn()) {
+  with_machine(() => {
+    set_process(99, "two-writers")
+    open_file(99, 3, "/log", read_flags, 0)
+    write_file("/proc/self/stat", "99 (two-writers) R")
+    scene()
   })
-}
-
-fn close_file(pid: Int, fd: Int) {
-  main_host().run_function(() => {
-    for folder in ["fd", "fdinfo"] {
-      io.remove("/proc/{pid}/task/{pid}/{folder}/{fd}") catch e { panic("{e}") }
-    }
-  })
-}
-
-fn set_size(size: Size) {
-  main_host().edit_disk(disk => disk.write_file("/log", "x".repeat(size)))
-}
-
-// Runs the tool, and calls `step` after each sample but the last, with its number.
-fn watch_steps(arguments: Str, samples: Int, step: fn(Int)) -> CommandResult {
-  tool = start_command("{arguments} -n {samples} -i 1s")
-  wait_for_first_sample()
-  for sample in 1..samples {
-    step(sample)
-    scenarios.wait(1s)
-  }
-
-  exit_code = tool.wait_for_exit(1m) else panic("the tool didn't end")
-  CommandResult { exit_code, stdout: tool.stdout(), stderr: tool.stderr() }
 }
 
 test "descriptors are followed from sample to sample" with scenarios {
@@ -138,29 +101,6 @@ test "a run that finds only a reader, or nothing, is inconclusive" with scenario
   })
 }
 
-// The whole outcome of a run whose given processes are all missing.
-fn report_on_missing(pids: [Int], size: Int) -> CommandResult {
-  missing = pids.map(pid => "{pid} couldn't be fully examined: no such process is running")
-  CommandResult {
-    exit_code: 3,
-    stdout: """
-      1 sample over 0.0s. Size {size} -> {size}.
-
-      Descriptors
-        None was found on the file.
-
-      Processes
-        {missing.join("\n  ")}
-
-      Verdict
-        No writer was found on the file.
-        Some descriptors may have been missed.
-        Inconclusive.
-
-      """,
-  }
-}
-
 test "a run whose processes are missing says first that it found no writer" with scenarios {
   with_machine(() => {
     write_file("/depot.log", "parcel 17 delivered\n")
@@ -172,7 +112,7 @@ test "a run whose processes are missing says first that it found no writer" with
   })
 }
 
-test "a file that's missing or is a folder is still an error" with scenarios {
+test "a file that's missing or is a folder is an error" with scenarios {
   with_machine(() => {
     write_file("/depot.log.1", "van 4 left\n")
     write_file("/logs/depot.log", "van 4 left\n")
@@ -224,31 +164,6 @@ test "a file with a write lease isn't opened, though another file's lease is no 
     expect outcome.stderr.contains("holds a write lease") == (exit_code == 2)
   })
 }
-
-// More than any test here makes for one sample, even with retakes and extra searches.
-const file_operations = 300
-
-fn each_operation() -> Int { each(1..=file_operations) }
-
-// The one that first follows a link of the first given process.
-const first_glimpse = 9
-
-// Makes the change just before one of the tool's file operations during `run`, or else after it.
-fn change_during<T>(run: fn() -> T, operation: Int, change: fn()) -> T {
-  (outcome, changed) = sim.pause_at_file_operation(operation, 1m, () => run(), _ => change())
-  if operation == 1 { expect changed is not none }
-  if operation == file_operations { expect changed is none }
-  if changed is none { change() }
-  outcome
-}
-
-// Runs the tool for one sample, and makes the change just before one of its file operations.
-fn sample_during(arguments: Str, operation: Int, change: fn()) -> CommandResult {
-  change_during(() => run_command("{arguments} -n 1"), operation, change)
-}
-
-// Waits until halfway between the first two samples of a run with `-i 1s`.
-fn wait_for_first_sample() { scenarios.wait(500ms) }
 
 // No read counted as a failure, though the run is inconclusive if it was too late to list the one
 // writer. If it had seen that writer by then, it says so.
@@ -357,21 +272,6 @@ test "a process that starts to exit during a sample is no problem" with scenario
   })
 }
 
-// Runs the tool on two processes. Each step is the file's size and their offsets at one sample.
-fn watch_pair(flags: (Str, Str), steps: [(Size, Int, Int)]) -> CommandResult {
-  set_process(70, "dispatch")
-  set_process(71, "tracker")
-  open_file(70, 1, "/log", flags.0, steps[0].1)
-  open_file(71, 1, "/log", flags.1, steps[0].2)
-  set_size(steps[0].0)
-  watch_steps("/log 70 71", steps.size, done => {
-    (size, first, second) = steps[done]
-    set_size(size)
-    set_offset(70, 1, flags.0, first)
-    set_offset(71, 1, flags.1, second)
-  })
-}
-
 test "writers that move together seem to share a position" with scenarios {
   with_machine(() => {
     expect watch_pair((write_flags, write_flags), [(10, 10, 10), (30, 30, 30)]) == CommandResult {
@@ -405,7 +305,7 @@ test "appenders that move together are safe either way" with scenarios {
   })
 }
 
-test "idle writers at one offset are inconclusive, unless they append" with scenarios {
+test "writers that stay at one offset are inconclusive, unless they append" with scenarios {
   (flags, exit_code) = each((write_flags, 3), (append_flags, 0))
   with_machine(() => {
     outcome = watch_pair((flags, flags), [(10, 10, 10), (10, 10, 10)])
@@ -538,7 +438,7 @@ test "a writer that waits a second for a core or the disk isn't accused" with sc
   })
 }
 
-test "one that sleeps or is stopped for that second is accused" with scenarios {
+test "a writer that sleeps or is stopped for a second behind a line is accused" with scenarios {
   with_machine(() => {
     outcome = pass_a_size(each("S", "T"), samples: 2)
     expect outcome.exit_code == 1 and not outcome.stdout.contains("Possibly")
@@ -596,7 +496,7 @@ test "a write that begins or ends during a sample isn't taken for a line" with s
   })
 }
 
-test "a reader that goes away ends the tool quietly" with scenarios {
+test "the tool ends quietly if the report's reader goes away" with scenarios {
   with_machine(() => {
     tool = start_command("/log 70")
     tool.close_output()
@@ -674,41 +574,6 @@ test "whatever happens to the name, a run is clean exactly if it never led to an
   })
 }
 
-// From here on, the tool finds the processes itself.
-
-const read_flags = "0100000"
-
-// The tool is process 99, and has the log open.
-fn with_tool_in_proc(scene: fn()) {
-  with_machine(() => {
-    set_process(99, "two-writers")
-    open_file(99, 3, "/log", read_flags, 0)
-    write_file("/proc/self/stat", "99 (two-writers) R")
-    scene()
-  })
-}
-
-fn end_process(pid: Int) {
-  main_host().edit_disk(disk => disk.denied.retain(path => not path.starts_with("/proc/{pid}/")))
-  main_host().run_function(() => io.remove_tree("/proc/{pid}") catch e { panic("{e}") })
-}
-
-fn deny(pid: Int, name: Str) {
-  main_host()
-    .run_function(() => io.make_folders("/proc/{pid}/task/{pid}/fd") catch e { panic("{e}") })
-  main_host().edit_disk(disk => disk.denied.push("/proc/{pid}/task/{pid}/{name}"))
-}
-
-fn section(outcome: CommandResult, title: Str) -> List<Text> {
-  (_, some(rest)) = outcome.stdout.cut_text("\n{title}\n") else return []
-  rest.cut_text("\n\n").0.lines().map(line => "{line.trim_start()}")
-}
-
-// Each row of "Descriptors", with one space between its cells.
-fn rows(outcome: CommandResult) -> List<Text> {
-  section(outcome, "Descriptors")[1..].map(line => line.words().list().join(" "))
-}
-
 test "with no PID, a missing file, a folder or no file is an error" with scenarios {
   with_tool_in_proc(() => {
     write_file("/here/depot.log.1", "van 4 left\n")
@@ -783,7 +648,7 @@ test "a process that reuses a PID is found at once, under its own ID" with scena
   })
 }
 
-test "those that deny access share a line, without kernel threads or zombies" with scenarios {
+test "processes that deny access share a line, without kernel threads or zombies" with scenarios {
   (count, line) = each(
     (1, "1 other process couldn't be fully examined: 1."),
     (5, "5 other processes couldn't be fully examined: 1, 20, 31, 412, 977."),
@@ -854,15 +719,6 @@ test "--children reports on missing processes just as a plain run does" with sce
   })
 }
 
-fn start_appender(pid: Int, name: Str, parent: Int = 1, start_time: Int = 500) {
-  set_process(pid, name, start_time, parent: parent)
-  open_file(pid, 1, "/log", append_flags, 10)
-}
-
-fn listed_pids(outcome: CommandResult) -> List<Int> {
-  rows(outcome).filter_map(row => (try row.words().get(1)).to_int())
-}
-
 test "a descendant is watched until it ends, though its ancestors end first" with scenarios {
   with_tool_in_proc(() => {
     set_process(70, "supervisor")
@@ -889,7 +745,7 @@ test "a descendant is watched until it ends, though its ancestors end first" wit
   })
 }
 
-test "one that reuses a PID is only watched, with its children, if it's a descendant"
+test "a process that reuses a PID is only watched, with its children, if it's a descendant"
     with scenarios {
   (parent, pids): (Int, List<Int>) = each((1, [700]), (70, [700, 700, 701]))
   with_tool_in_proc(() => {
@@ -937,10 +793,6 @@ test "a process whose parent can't be read may be a descendant" with scenarios {
     deny(80, name)
     expect run_command("--children /log 70 -n 2").exit_code == exit_code
   })
-}
-
-fn set_command(pid: Int, arguments: [Str]) {
-  write_file("/proc/{pid}/task/{pid}/cmdline", arguments.map(word => "{word}\u{0}").join(""))
 }
 
 test "a writer's line has its first parent, and its last command while it held the file"
@@ -1042,13 +894,6 @@ test "a busy child's write isn't blamed on its parent, unless it came too late o
   })
 }
 
-// The main thread exits, and one other thread is left.
-fn exit_main_thread(pid: Int) {
-  stat = stat_line(pid, "job", "Z", parent: 70, flags: exiting_flag, thread_count: 2)
-  write_file("/proc/{pid}/task/{pid}/stat", stat)
-  close_file(pid, 1)
-}
-
 test "a found process that ends while it's read hasn't been missed" with scenarios {
   with_tool_in_proc(() => {
     start_appender(70, "dispatch")
@@ -1123,6 +968,7 @@ test "a command that begins after the file was closed is never shown" with scena
 
 // With so few PIDs, they're often reused. Process 70 is the given one.
 type FewPids = Int where 68 <= it <= 72
+
 type Role = bystander | appender | private
 
 // Ends the process that has the PID, if any, and may start another under it.
@@ -1205,8 +1051,6 @@ test "however processes come and go, just the right ones are listed or counted a
     }
   })
 }
-
-// From here on, writers that share a position are grouped.
 
 // Watches a server and its workers, which have one descriptor each. Each sample is their offsets,
 // or none for one that isn't open, and the file ends at the highest.
@@ -1340,19 +1184,6 @@ test "missing workers give no positions, and grouping has no option" with scenar
   })
 }
 
-// From here on, each case is tried in all three ways of choosing processes.
-
-// Process 71 has to be a child of 70.
-fn each_way() -> Str { each("/log 70 71", "--children /log 70", "/log") }
-
-// Process 71 is at 40, the file's end.
-fn start_lone_writer(state: Str) {
-  set_process(70, "cron")
-  set_process(71, "export", state: state, parent: 70)
-  open_file(71, 1, "/log", write_flags, 40)
-  set_size(40)
-}
-
 test "a sleeper is behind the end, though only its last sample shows that" with scenarios {
   (state, samples) = each(("S", 3), ("S", 4), ("R", 3), ("R", 4))
   with_tool_in_proc(() => {
@@ -1374,7 +1205,7 @@ test "a sleeper is behind the end, though only its last sample shows that" with 
   })
 }
 
-test "it isn't asleep while a busy process may share its position" with scenarios {
+test "a sleeper isn't behind the end while a busy process may share its position" with scenarios {
   (state, flags, is_behind) =
     each(("S", write_flags, true), ("R", write_flags, false), ("R", read_flags, true))
   with_tool_in_proc(() => {
@@ -1402,14 +1233,6 @@ test "a busy sharer counts if any sample of that size had its descriptor" with s
     expect tool.wait_for_exit(1m) == 3
     expect tool.stdout().contains("Behind the end") == (grows_after == 2)
   })
-}
-
-// Ends a child of process 70, which may hold the file on fd 1.
-fn end_child(pid: Int, is_waited_for: Bool) {
-  end_process(pid)
-  if not is_waited_for {
-    set_process(pid, "zombie", flags: exiting_flag, state: "Z", parent: 70)
-  }
 }
 
 test "a writer that never slept isn't accused, though it's left as a zombie" with scenarios {
@@ -1466,9 +1289,6 @@ fn watch_life(arguments: Str, turns: [Turn], zombie_samples: Int) -> CommandResu
   })
 }
 
-// The report without its first line, which says how long the run took.
-fn findings_of(stdout: Str) -> Text { stdout.lines()[1..].join("\n") }
-
 type ZombieSamples = Int where 1 <= it <= 3
 
 test "whenever its parent waits, a writer is judged and named by how it lived" (
@@ -1493,7 +1313,7 @@ fn start_sleeper_and_sharer(sharer_state: Str) {
   set_size(49)
 }
 
-test "nor does it matter when a parent waits for a sharer that ends during a sample"
+test "no finding depends on when a parent waits for a sharer that ends during a sample"
     with scenarios {
   (arguments, operation) = (each_way(), each_operation())
   with_tool_in_proc(() => {
@@ -1507,13 +1327,6 @@ test "nor does it matter when a parent waits for a sharer that ends during a sam
     })
 
     expect reports[0] == reports[1]
-  })
-}
-
-// A search still finds the descriptor, but a sample gets no reading of it.
-fn hide_offset(pid: Int, fd: Int) {
-  main_host().run_function(() => {
-    io.remove("/proc/{pid}/task/{pid}/fdinfo/{fd}") catch e { panic("{e}") }
   })
 }
 
@@ -1635,7 +1448,8 @@ test "a found holder that ends while it's read hasn't been missed, in any search
   })
 }
 
-test "nor has one that's glimpsed as it exits, whenever its parent waits" with scenarios {
+test "a found holder that's glimpsed as it exits hasn't been missed, whenever its parent waits"
+    with scenarios {
   arguments = each("/log", "--children /log 70")
   with_tool_in_proc(() => {
     start_appender_and_shell()
@@ -1656,7 +1470,7 @@ test "the extra searches wait for no interval, and show in no reading" with scen
   })
 }
 
-test "nor do they change the report on processes that are missing" with scenarios {
+test "the extra searches don't change the report on processes that are missing" with scenarios {
   lines = "{"x".pad_start(39)}\n12345678\n"
   (arguments, log, pids): (Str, Text, List<Int>) = each(
     ("depot.log 4194305 -n 3 -i 2s", lines, [4194305]),
@@ -1687,7 +1501,8 @@ test "a lone writer that trims its file and rewrites the header isn't accused" w
   })
 }
 
-test "it is if a sample showed the file empty before a job refilled it" with scenarios {
+test "a writer that rewrites its header is accused if a sample showed the file empty before that"
+    with scenarios {
   with_machine(() => {
     steps: List<(Size, Int, Int)> = [
       (0, 0, 0),
