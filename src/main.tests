@@ -1,5 +1,4 @@
 // These tests run the real main on a simulated machine, whose /proc is made of plain files.
-import file_details
 import sim
 import server/scenarios { CommandResult, main_host, run_command, start_command, write_file }
 import ./scenes/machine {
@@ -8,70 +7,22 @@ import ./scenes/machine {
   write_flags,
 }
 import ./scenes/runs {
-  change_during, each_operation, each_way, file_operations, findings_of, first_glimpse, listed_pids,
+  change_during, each_operation, each_way, findings_of, first_glimpse, listed_pids,
   report_on_missing, rows, sample_during, section, wait_for_first_sample, watch_pair, watch_steps,
 }
 import ./stat_lines { exiting_flag, kernel_thread_flag }
 
-fn with_machine(scene: fn()) {
+pub fn with_machine(scene: fn()) {
   scenarios.run(main, autostart: false, files: [("/log", "0123456789"), ("/other", "")], scene)
 }
 
 // The tool is process 99, and has the log open.
-fn with_tool_in_proc(scene: fn()) {
+pub fn with_tool_in_proc(scene: fn()) {
   with_machine(() => {
     set_process(99, "two-writers")
     open_file(99, 3, "/log", read_flags, 0)
     write_file("/proc/self/stat", "99 (two-writers) R")
     scene()
-  })
-}
-
-test "descriptors are followed from sample to sample" with scenarios {
-  with_machine(() => {
-    set_process(70, "dispatch")
-    open_file(70, 1, "/log", write_flags, 10)
-    open_file(70, 2, "/other", write_flags, 0)
-    tool = start_command("/log 70 -n 2 -i 1s --readings")
-    scenarios.wait(500ms)
-    write_file("/log", "0123456789ab")
-    set_offset(70, 1, write_flags, 12)
-    expect tool.wait_for_exit(1m) == 0
-    expect tool.stdout().starts_with("""
-      2 samples over 1.0s. Size 10 -> 12.
-
-      Descriptors
-        ID  PID  PROCESS   FD  MODE   SAMPLES  OFFSET
-        D1  70   dispatch  1   write  1-2      10 -> 12
-
-      Readings
-      """)
-    expect tool.stdout().contains("D1 at 10\n  sample 2 at 1.0")
-  })
-}
-
-test "Ctrl-C reports on the samples so far" with scenarios {
-  with_machine(() => {
-    set_process(70, "dispatch")
-    open_file(70, 1, "/log", append_flags, 10)
-    tool = start_command("/log 70 -i 1s")
-    scenarios.wait(2500ms)
-    tool.signal(:int)
-    expect tool.wait_for_exit(1s) == 0
-    expect tool.stdout().starts_with("3 samples")
-  })
-}
-
-test "a process that takes over an id isn't watched" with scenarios {
-  with_machine(() => {
-    set_process(70, "dispatch")
-    open_file(70, 1, "/log", write_flags, 10)
-    tool = start_command("/log 70 -i 1s")
-    scenarios.wait(500ms)
-    set_process(70, "stranger", start_time: 900)
-    expect tool.wait_for_exit(2s) == 0
-    expect tool.stdout().contains("dispatch  1   write  1-1")
-    expect tool.stdout().contains("70 ended while it was watched.")
   })
 }
 
@@ -162,113 +113,6 @@ test "a file with a write lease isn't opened, though another file's lease is no 
     outcome = run_command("/log 70")
     expect outcome.exit_code == exit_code
     expect outcome.stderr.contains("holds a write lease") == (exit_code == 2)
-  })
-}
-
-// No read counted as a failure, though the run is inconclusive if it was too late to list the one
-// writer. If it had seen that writer by then, it says so.
-fn expect_no_problem(outcome: CommandResult, was_seen: Bool) {
-  if outcome.stdout.contains("D1 at 10\n") {
-    expect outcome.exit_code == 0
-  } else {
-    missed = if was_seen { "  Some descriptors may have been missed.\n" } else { "" }
-    expect outcome.exit_code == 3
-    expect outcome.stdout.contains("70 couldn't be fully examined: it was seen holding") == was_seen
-    expect outcome.stdout.ends_with(
-      "Verdict\n  No writer was found on the file.\n{missed}  Inconclusive.\n"
-    )
-  }
-}
-
-test "a descriptor that's replaced during a sample never gives another file's offset"
-    with scenarios {
-  with_machine(() => {
-    set_process(70, "dispatch")
-    open_file(70, 1, "/log", write_flags, 10)
-    operation = each_operation()
-    outcome = sample_during("/log 70 --readings", operation, () => {
-      close_file(70, 1)
-      open_file(70, 1, "/other", write_flags, 777)
-    })
-
-    expect_no_problem(outcome, was_seen: operation > first_glimpse)
-    expect not outcome.stdout.contains("777")
-    if operation == file_operations { expect outcome.stdout.contains("D1 at 10\n") }
-  })
-}
-
-test "a process that takes over an id during a sample never gives its offset" with scenarios {
-  with_machine(() => {
-    set_process(70, "dispatch")
-    open_file(70, 1, "/log", append_flags, 10)
-    outcome = sample_during("/log 70 --readings", each_operation(), () => {
-      set_process(70, "stranger", start_time: 900)
-      set_offset(70, 1, append_flags, 777)
-    })
-
-    expect outcome.stdout.contains("777") == outcome.stdout.contains("stranger")
-  })
-}
-
-test "a descriptor that's closed during a sample is no problem" with scenarios {
-  with_machine(() => {
-    set_process(70, "dispatch")
-    open_file(70, 1, "/log", write_flags, 10)
-    operation = each_operation()
-    outcome = sample_during("/log 70 --readings", operation, () => close_file(70, 1))
-    expect_no_problem(outcome, was_seen: operation > first_glimpse)
-  })
-}
-
-test "descriptors that share a position aren't told apart by a change during a sample"
-    with scenarios {
-  (flags, size) = each((write_flags, 30), (append_flags, 10))
-  with_machine(() => {
-    set_process(70, "dispatch")
-    for fd in [1, 2] { open_file(70, fd, "/log", write_flags, 10) }
-    outcome = sample_during("/log 70 --readings", each_operation(), () => {
-      set_size(size)
-      for fd in [1, 2] { set_offset(70, fd, flags, size) }
-    })
-
-    expect outcome.exit_code != 1 and not outcome.stdout.contains("independent")
-    if flags == write_flags {
-      expect outcome.stdout.contains("D1 may or may not share a position with D2.")
-    }
-  })
-}
-
-test "the size is read between the two offsets of a reading" with scenarios {
-  with_machine(() => {
-    set_process(70, "dispatch")
-    open_file(70, 1, "/log", write_flags, 10)
-    outcome = sample_during("/log 70 --readings", each_operation(), () => {
-      set_size(30)
-      set_offset(70, 1, write_flags, 30)
-    })
-
-    size = if outcome.stdout.contains("size 10,") { 10 } else { 30 }
-    expect outcome.stdout.contains("D1 at {size}\n")
-      or outcome.stdout.contains("D1 at 10 then 30\n")
-  })
-}
-
-test "a process that starts to exit during a sample is no problem" with scenarios {
-  with_machine(() => {
-    set_process(70, "dispatch")
-    open_file(70, 1, "/log", write_flags, 10)
-    outcome = sample_during("/log 70 --readings", each_operation(), () => {
-      set_process(70, "dispatch", flags: exiting_flag)
-      main_host().edit_disk(disk => { disk.denied = ["/proc/70/task/70/fdinfo/1"] })
-    })
-
-    // If it had gone before it was first looked at, it's missing.
-    was_missing = outcome.stdout.contains("no such process is running")
-    if was_missing {
-      expect outcome.exit_code == 3
-    } else {
-      expect_no_problem(outcome, was_seen: true)
-    }
   })
 }
 
@@ -501,76 +345,6 @@ test "the tool ends quietly if the report's reader goes away" with scenarios {
     tool = start_command("/log 70")
     tool.close_output()
     expect tool.wait_for_exit(1m) == 141 and tool.stderr() == ""
-  })
-}
-
-// What happens to the name /log between two samples. The watched file is also /kept.
-type NameChange = nothing | removed | new_file | new_folder | link_to_other | link_back | given_back
-
-fn change_name(change: NameChange) {
-  if change is :nothing { return }
-  main_host().run_function(() => {
-    {
-      io.remove("/log")
-      match change {
-        :nothing | :removed => {}
-        :new_file => io.save("/log", "")
-        :new_folder => io.make_folders("/log")
-        :link_to_other => file_details.make_symlink("/other", "/log")
-        :link_back => file_details.make_symlink("/kept", "/log")
-        :given_back => file_details.make_hard_link("/kept", "/log")
-      }
-    } catch e {
-      panic("{e}")
-    }
-  })
-}
-
-// Watches one writer, with a sample before and after each change.
-fn watch_name(changes: [NameChange], flags: Str = append_flags, offset: Int = 10) -> CommandResult {
-  main_host().run_function(() => {
-    file_details.make_hard_link("/log", "/kept") catch e { panic("{e}") }
-  })
-
-  set_process(70, "dispatch")
-  open_file(70, 1, "/kept", flags, offset)
-  watch_steps("/log 70", changes.size + 1, done => change_name(changes[done - 1]))
-}
-
-test "a rotation is inconclusive, even if every writer appends" with scenarios {
-  with_machine(() => {
-    outcome = watch_name([:nothing, :nothing, :new_file, :nothing])
-    expect outcome.exit_code == 3
-    expect outcome.stdout.ends_with("""
-        D1  70   dispatch  1   append  1-5      10 -> 10
-
-      Verdict
-        The name passed to another file, which wasn't watched (sample 4).
-        Inconclusive.
-
-      """)
-  })
-}
-
-test "a rotation is mentioned beside an accusation, which keeps its exit code" with scenarios {
-  with_machine(() => {
-    outcome = watch_name([:new_file], write_flags, 90)
-    expect outcome.exit_code == 1 and outcome.stdout.contains("wasn't watched (sample 2).")
-  })
-}
-
-test "whatever happens to the name, a run is clean exactly if it never led to another file" (
-  drawn: List<NameChange>,
-) with scenarios {
-  changes = drawn.first_items(5)
-  with_machine(() => {
-    outcome = watch_name(changes)
-    if changes.find_where(change => change is :new_file | :new_folder | :link_to_other)
-        is some(at) {
-      expect outcome.exit_code == 3 and outcome.stdout.contains("watched (sample {at + 2}).")
-    } else {
-      expect outcome.exit_code == 0 and not outcome.stdout.contains("another file")
-    }
   })
 }
 
