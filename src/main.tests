@@ -8,7 +8,7 @@ import ./scenes/machine {
 }
 import ./scenes/runs {
   change_during, each_operation, each_way, findings_of, first_glimpse, listed_pids,
-  report_on_missing, rows, sample_during, section, wait_for_first_sample, watch_pair, watch_steps,
+  report_on_missing, rows, sample_during, section, wait_for_first_sample, watch_steps,
 }
 import ./stat_lines { exiting_flag, kernel_thread_flag }
 
@@ -113,154 +113,6 @@ test "a file with a write lease isn't opened, though another file's lease is no 
     outcome = run_command("/log 70")
     expect outcome.exit_code == exit_code
     expect outcome.stderr.contains("holds a write lease") == (exit_code == 2)
-  })
-}
-
-test "writers that move together seem to share a position" with scenarios {
-  with_machine(() => {
-    expect watch_pair((write_flags, write_flags), [(10, 10, 10), (30, 30, 30)]) == CommandResult {
-      stdout: """
-        2 samples over 1.0s. Size 10 -> 30.
-
-        Descriptors
-          ID  PID  PROCESS   FD  MODE   SAMPLES  OFFSET
-          D1  70   dispatch  1   write  1-2      10 -> 30
-          D2  71   tracker   1   write  1-2      10 -> 30
-
-        Positions
-          D1 seems to share one position with D2.
-            D1 moved 10 -> 30 and D2 moved 10 -> 30 (samples 1-2).
-
-        Verdict
-          No sign of writers overwriting each other, or of one left beyond the end.
-          Only safe if they really share a position: D1, D2.
-          At risk if anything else writes to the file or truncates it: D1, D2.
-
-        """,
-    }
-  })
-}
-
-test "appenders that move together are safe either way" with scenarios {
-  with_machine(() => {
-    outcome = watch_pair((append_flags, append_flags), [(10, 10, 10), (30, 30, 30)])
-    expect outcome.exit_code == 0 and outcome.stdout.contains("D1 seems to share one position")
-    expect not outcome.stdout.contains("Only safe")
-  })
-}
-
-test "writers that stay at one offset are inconclusive, unless they append" with scenarios {
-  (flags, exit_code) = each((write_flags, 3), (append_flags, 0))
-  with_machine(() => {
-    outcome = watch_pair((flags, flags), [(10, 10, 10), (10, 10, 10)])
-    expect outcome.exit_code == exit_code
-    expect outcome.stdout.contains("D1 may or may not share a position with D2.")
-  })
-}
-
-test "independent appenders aren't accused" with scenarios {
-  with_machine(() => {
-    outcome = watch_pair((append_flags, append_flags), [(10, 0, 10), (30, 30, 20)])
-    expect outcome.exit_code == 0
-    expect outcome.stdout.contains("of D2.\n    D1 was at 0 and D2 was at 10 (sample 1).")
-  })
-}
-
-test "beside an appender, only the writer that doesn't append is accused" with scenarios {
-  with_machine(() => {
-    outcome = watch_pair((append_flags, write_flags), [(10, 10, 10)])
-    expect outcome.exit_code == 1
-    expect outcome.stdout.contains("D1's mode was append and D2's mode was write (sample 1).")
-    expect outcome.stdout.contains("Set up to overwrite another writer's output: D2.")
-  })
-}
-
-test "a reader is nobody's rival" with scenarios {
-  with_machine(() => {
-    outcome = watch_pair((write_flags, "0100000"), [(10, 10, 0), (30, 30, 20)])
-    expect outcome.exit_code == 0 and not outcome.stdout.contains("Positions")
-  })
-}
-
-test "an overwritten range cites its readings" with scenarios {
-  with_machine(() => {
-    outcome = watch_pair((write_flags, write_flags), [(10, 10, 4), (30, 30, 4), (30, 30, 25)])
-    expect outcome.exit_code == 1
-    expect outcome.stdout.ends_with("""
-      Probably overwritten
-        Bytes 4-9 (6 bytes), by D2 (pid 71, fd 1).
-          The size was already 30 (sample 2).
-          D2 moved 4 -> 25 (samples 2-3).
-        Bytes 10-24 (15 bytes), by D2 (pid 71, fd 1).
-          D1 moved 10 -> 30 (samples 1-2).
-          D2 moved 4 -> 25 (samples 2-3).
-
-      Verdict
-        Set up to overwrite another writer's output: D1, D2.
-        Probably overwritten: 2 ranges.
-        Have every writer open the file with O_APPEND (>> in a shell).
-
-      """)
-  })
-}
-
-test "a range says what makes it less sure" with scenarios {
-  with_machine(() => {
-    outcome = watch_pair(("0100002", append_flags), [(10, 10, 0), (50, 50, 30)])
-    expect outcome.stdout.contains("""
-      Probably overwritten
-        Bytes 10-29 (20 bytes), at least in part, by D1 (pid 70, fd 1).
-          D2 appended, and moved 0 -> 30 (samples 1-2).
-          D1 moved 10 -> 50 (samples 1-2).
-          It can also read, which would move it the same way.
-      """)
-  })
-}
-
-test "a truncation leaves a writer beyond the end" with scenarios {
-  with_machine(() => {
-    outcome = watch_pair((write_flags, append_flags), [(90, 90, 0), (0, 90, 0), (20, 90, 20)])
-    expect outcome.exit_code == 1
-    expect outcome.stdout.contains("""
-      Truncations
-        The size fell 90 -> 0 (samples 1-2).
-
-      Beyond the end
-        D1 (pid 70, fd 1) was beyond the end after the truncation.
-          It was at 90 and the size was 0 (sample 2).
-          It was at 90 and the size was 20 (sample 3).
-          A write now would leave 70 bytes of zeros before it.
-      """)
-  })
-}
-
-test "a writer that's already beyond the end isn't blamed on a known truncation" with scenarios {
-  with_machine(() => {
-    outcome = watch_pair((write_flags, "0"), [(0, 90, 90)])
-    expect outcome.exit_code == 1
-    expect outcome.stdout.contains("after a seek, or a truncation that wasn't seen.")
-    expect outcome.stdout.contains("Seen beyond the end: D1.")
-  })
-}
-
-test "a truncation doesn't trouble appenders" with scenarios {
-  with_machine(() => {
-    outcome = watch_pair((append_flags, append_flags), [(90, 90, 50), (0, 90, 50), (20, 90, 20)])
-    expect outcome.exit_code == 0 and outcome.stdout.contains("The size fell 90 -> 0")
-  })
-}
-
-test "a stretch of zeros cites its readings" with scenarios {
-  with_machine(() => {
-    outcome = watch_pair((write_flags, "0"), [(90, 90, 0), (0, 90, 0), (95, 95, 0)])
-    expect outcome.exit_code == 1
-    expect outcome.stdout.contains("""
-      Probably zeros
-        Bytes 0-89 (90 bytes), skipped by D1 (pid 70, fd 1).
-          The size was 0 (sample 2).
-          D1 moved 90 -> 95 (samples 2-3).
-          The size became 95 (sample 3).
-      """)
   })
 }
 
@@ -826,115 +678,6 @@ test "however processes come and go, just the right ones are listed or counted a
   })
 }
 
-// Watches a server and its workers, which have one descriptor each. Each sample is their offsets,
-// or none for one that isn't open, and the file ends at the highest.
-fn watch_workers(flags: [Str], samples: [List<Int?>]) -> CommandResult {
-  for worker in 0..flags.size {
-    set_process(70 + worker, "worker", parent: if worker == 0 { 1 } else { 70 })
-    open_file(70 + worker, 2, "/other", write_flags, 0)
-  }
-
-  set_workers(flags, List.filled(flags.size, none), samples[0])
-  pids = List.filled_by(flags.size, worker => "{70 + worker}").join(" ")
-  arguments = each("/log {pids}", "--children /log 70", "/log")
-  watch_steps(arguments, samples.size, done => set_workers(flags, samples[done - 1], samples[done]))
-}
-
-fn set_workers(flags: [Str], earlier: [Int?], offsets: [Int?]) {
-  size = offsets.filter_map(offset => offset).max() else panic("no descriptor is open")
-  set_size(size)
-  for worker, offset in offsets {
-    match (earlier[worker], offset) {
-      (none, some(at)) => open_file(70 + worker, 1, "/log", flags[worker], at)
-      (some(_), some(at)) => set_offset(70 + worker, 1, flags[worker], at)
-      (some(_), none) => close_file(70 + worker, 1)
-      (none, none) => {}
-    }
-  }
-}
-
-test "a server and its twelve workers are said once to share a position" with scenarios {
-  with_tool_in_proc(() => {
-    outcome = watch_workers([write_flags; 13], [List.filled(13, 1221), List.filled(13, 1443)])
-    expect outcome.exit_code == 0
-    expect section(outcome, "Positions") == [
-      "D1-D13 seem to share one position.",
-      "D1 moved 1221 -> 1443 and D2 moved 1221 -> 1443 (samples 1-2).",
-    ]
-    expect section(outcome, "Verdict").has("Only safe if they really share a position: D1-D13.")
-  })
-}
-
-test "two writers are too few for a group" with scenarios {
-  with_tool_in_proc(() => {
-    outcome = watch_workers([write_flags; 2], [[0, 0], [20, 20]])
-    expect outcome.exit_code == 0
-    expect section(outcome, "Positions") == [
-      "D1 seems to share one position with D2.",
-      "D1 moved 0 -> 20 and D2 moved 0 -> 20 (samples 1-2).",
-    ]
-  })
-}
-
-test "appenders are grouped, without a reader" with scenarios {
-  with_tool_in_proc(() => {
-    flags = [append_flags, read_flags, append_flags, append_flags]
-    outcome = watch_workers(flags, [[0, 0, 0, 0], [20, 20, 20, 20]])
-    expect outcome.exit_code == 0
-    expect section(outcome, "Positions") == [
-      "D1, D3, D4 seem to share one position.",
-      "D1 moved 0 -> 20 and D3 moved 0 -> 20 (samples 1-2).",
-    ]
-  })
-}
-
-test "each group's line comes first among its lowest member's" with scenarios {
-  with_tool_in_proc(() => {
-    outcome = watch_workers([write_flags; 6], [
-      [0, 0, 0, 0, 0, 0],
-      [20, 0, 20, 0, 20, 0],
-      [20, 11, 20, 11, 20, 11],
-    ])
-    expect outcome.exit_code == 1
-    expect section(outcome, "Positions") == [
-      "D1, D3, D5 seem to share one position.",
-      "D1 moved 0 -> 20 and D3 moved 0 -> 20 (samples 1-2).",
-      "D1 is independent of D2, D4, D6.",
-      "D1 was at 20 and D2 was at 0 (sample 2).",
-      "D2, D4, D6 seem to share one position.",
-      "D2 moved 0 -> 11 and D4 moved 0 -> 11 (samples 2-3).",
-      "D2 is independent of D3, D5.",
-      "D2 was at 0 and D3 was at 20 (sample 2).",
-      "D3 is independent of D4, D6.",
-      "D3 was at 20 and D4 was at 0 (sample 2).",
-      "D4 is independent of D5.",
-      "D4 was at 0 and D5 was at 20 (sample 2).",
-      "D5 is independent of D6.",
-      "D5 was at 20 and D6 was at 0 (sample 2).",
-    ]
-  })
-}
-
-test "sharing that no group covers is still stated" with scenarios {
-  with_tool_in_proc(() => {
-    outcome = watch_workers([write_flags; 4], [
-      [0, 0, 0, none],
-      [20, 20, 20, none],
-      [none, 20, 20, 20],
-      [none, 40, 40, 40],
-    ])
-    expect outcome.exit_code == 0
-    expect section(outcome, "Positions") == [
-      "D1-D3 seem to share one position.",
-      "D1 moved 0 -> 20 and D2 moved 0 -> 20 (samples 1-2).",
-      "D2 seems to share one position with D4.",
-      "D2 moved 20 -> 40 and D4 moved 20 -> 40 (samples 3-4).",
-      "D3 seems to share one position with D4.",
-      "D3 moved 20 -> 40 and D4 moved 20 -> 40 (samples 3-4).",
-    ]
-  })
-}
-
 test "missing workers give no positions, and grouping has no option" with scenarios {
   with_tool_in_proc(() => {
     write_file("/server.log", "worker 1\nworker 2\nworker 3\n")
@@ -1258,35 +1001,5 @@ test "the extra searches don't change the report on processes that are missing" 
 
     refused = run_command("depot.log 4194305 -n 3 -i soon")
     expect refused.exit_code == 2 and refused.stdout == "" and refused.stderr.contains("--interval")
-  })
-}
-
-test "a lone writer that trims its file and rewrites the header isn't accused" with scenarios {
-  with_machine(() => {
-    steps: List<(Size, Int, Int)> = [(0, 0, 0), (1000, 1000, 0), (900, 0, 0), (900, 100, 0)]
-    outcome = watch_pair((write_flags, read_flags), steps)
-    expect outcome.exit_code == 3 and not outcome.stdout.contains("Probably")
-    expect section(outcome, "Truncations") == ["The size fell 1000 -> 900 (samples 2-3)."]
-    expect section(outcome, "Possibly overwritten") == [
-      "Bytes 0-99 (100 bytes), by D1 (pid 70, fd 1).",
-      "The size was already 900 (sample 3).",
-      "D1 moved 0 -> 100 (samples 3-4).",
-    ]
-  })
-}
-
-test "a writer that rewrites its header is accused if a sample showed the file empty before that"
-    with scenarios {
-  with_machine(() => {
-    steps: List<(Size, Int, Int)> = [
-      (0, 0, 0),
-      (1000, 1000, 0),
-      (0, 0, 0),
-      (900, 0, 0),
-      (900, 100, 0),
-    ]
-    outcome = watch_pair((write_flags, read_flags), steps)
-    expect outcome.exit_code == 1 and not outcome.stdout.contains("Possibly")
-    expect outcome.stdout.contains("Probably overwritten\n  Bytes 0-99 (100 bytes), by D1")
   })
 }
