@@ -17,6 +17,24 @@ pub fn with_tool_in_proc(scene: fn()) {
   })
 }
 
+test "--help lists the operands and the options" with scenarios {
+  with_machine(() => {
+    expect run_command("--help") == CommandResult {
+      stdout: """
+        usage: two-writers [options] FILE [PID...]
+        Finds processes that are set up to overwrite each other's output in FILE.
+          PID                  the processes to watch; with none, every process
+          -n, --samples N      how many samples to take; Ctrl-C reports early (at least 1) (50 by default)
+          -i, --interval TIME  how long to wait between samples (100ms by default)
+          --readings           also print every reading
+          --children           also watch the descendants of each PID
+          -h, --help
+
+        """,
+    }
+  })
+}
+
 test "a wrong command line or file exits with 2" with scenarios {
   with_machine(() => {
     for arguments in [
@@ -27,6 +45,24 @@ test "a wrong command line or file exits with 2" with scenarios {
 
     expect run_command("/x 1")
       == CommandResult { exit_code: 2, stderr: "two-writers: \"/x\": no such file or folder\n" }
+  })
+}
+
+test "a refusal names what was wrong, and prints no report" with scenarios {
+  (arguments, named) = each(
+    ("depot.log 2147483648", "2147483647"),
+    ("depot.log 0", "PID"),
+    ("depot.log 4194305 -i 0s", "--interval"),
+    ("depot.log 4194305 -n 3 -i soon", "--interval"),
+    ("depot.log 4194305 4194306 4194307 -n 0", "--samples"),
+    ("--groups depot.log 4194305", "--groups"),
+    ("/dev/null 4194305", "/dev/null"),
+  )
+
+  with_tool_in_proc(() => {
+    write_file("/here/depot.log", "parcel 17 delivered\n")
+    outcome = run_command(arguments)
+    expect outcome.exit_code == 2 and outcome.stdout == "" and outcome.stderr.contains(named)
   })
 }
 

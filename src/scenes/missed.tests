@@ -93,7 +93,20 @@ test "--children reports on missing processes just as a plain run does" with sce
   })
 }
 
-test "missing workers give no positions, and grouping has no option" with scenarios {
+test "a run on a missing process ends at once, whatever its PID, its options or the file's name"
+    with scenarios {
+  with_tool_in_proc(() => {
+    write_file("/here/depot.log", "parcel 17 delivered\n")
+    expect run_command("depot.log 2147483647 -n 1000000 -i 1h")
+      == report_on_missing([2147483647], size: 20)
+
+    write_file("/here/night shift/dépôt.log", "colis 17 livré\n")
+    expect run_command("--children 'night shift/dépôt.log' 4194305")
+      == report_on_missing([4194305], size: 16)
+  })
+}
+
+test "missing workers give no positions" with scenarios {
   with_tool_in_proc(() => {
     write_file("/server.log", "worker 1\nworker 2\nworker 3\n")
     for (arguments, pids) in [
@@ -104,14 +117,6 @@ test "missing workers give no positions, and grouping has no option" with scenar
       ),
     ] {
       expect run_command(arguments) == report_on_missing(pids, size: 27)
-    }
-
-    for (arguments, option) in [
-      ("--groups /server.log 4194305", "--groups"),
-      ("/server.log 4194305 4194306 4194307 -n 0", "--samples"),
-    ] {
-      outcome = run_command(arguments)
-      expect outcome.exit_code == 2 and outcome.stdout == "" and outcome.stderr.contains(option)
     }
   })
 }
@@ -314,8 +319,5 @@ test "the extra searches don't change the report on processes that are missing" 
   with_tool_in_proc(() => {
     write_file("/here/depot.log", log)
     expect run_command(arguments) == report_on_missing(pids, log.size)
-
-    refused = run_command("depot.log 4194305 -n 3 -i soon")
-    expect refused.exit_code == 2 and refused.stdout == "" and refused.stderr.contains("--interval")
   })
 }
