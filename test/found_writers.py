@@ -1,63 +1,24 @@
 #!/usr/bin/env python3
 """Has the built program find real writers, with no PID and with --children."""
 import os
-import re
 import signal
-import subprocess
 import sys
-import time
 import unittest
 
-PROGRAM = os.environ["PROGRAM"]
-ME = os.getpid()
+from helpers import ME, LogTest, let_it_sample, section, wait_until
+
 FORMS = [[], ["--children", str(ME)]]
 PRELUDE = "import ctypes, os, signal, sys, threading, time\nsignal.alarm(100)\n"
-
-
-def wait_until(condition):
-    deadline = time.monotonic() + 60
-    while not condition():
-        assert time.monotonic() < deadline, "timed out"
-        time.sleep(0.005)
-
-
-def section(report, title):
-    text = report.partition(f"\n{title}\n")[2].partition("\n\n")[0]
-    return [line.strip() for line in text.splitlines()]
 
 
 def listed(report):
     return [int(row.split()[1]) for row in section(report, "Descriptors")[1:]]
 
 
-def let_it_sample(tool):
-    """Waits for three bursts of reads, with a rest after each."""
-    def reads():
-        with open(f"/proc/{tool.pid}/io") as file:
-            return re.search(r"syscr: (\d+)", file.read())[1]
-
-    def rests():
-        count = reads()
-        time.sleep(0.02)
-        with open(f"/proc/{tool.pid}/stat") as file:
-            return ") S " in file.read() and reads() == count
-
-    for _ in range(3):
-        earlier = reads()
-        wait_until(lambda: reads() != earlier)
-        wait_until(rests)
-
-
-class FoundWriters(unittest.TestCase):
+class FoundWriters(LogTest):
     def setUp(self):
-        self.log = self._testMethodName
+        super().setUp()
         open(self.log, "w").close()
-
-    def spawn(self, *command):
-        child = subprocess.Popen(command, stdin=subprocess.PIPE, stdout=subprocess.PIPE, text=True)
-        self.addCleanup(child.__exit__, None, None, None)
-        self.addCleanup(child.kill)
-        return child
 
     def python(self, code):
         """Returns once the code has printed a line."""
@@ -72,8 +33,8 @@ class FoundWriters(unittest.TestCase):
     def holder(self, mode):
         return self.python(f"file = open(log, '{mode}'); print(); signal.pause()")
 
-    def start(self, form, samples=2000, interval="50ms"):
-        return self.spawn(PROGRAM, self.log, *form, "-n", str(samples), "-i", interval)
+    def start(self, form, samples=2000, interval_ms=50):
+        return super().start(form, samples, interval_ms)
 
     def finish(self, tool, *exit_codes):
         report = tool.communicate(timeout=90)[0]
@@ -122,7 +83,7 @@ class FoundWriters(unittest.TestCase):
             "os._exit(0)"
         )
         for form in FORMS:
-            report = self.finish(self.start(form, 100, "1ms"), 0)
+            report = self.finish(self.start(form, 100, interval_ms=1), 0)
             self.assertCountEqual(listed(report), [writer.pid, reader.pid])
             [command] = section(report, "Commands")
             self.assertTrue(command.startswith(f"{writer.pid} "), report)
@@ -155,7 +116,7 @@ class FoundWriters(unittest.TestCase):
         self.spawn("sh", "-c", loop, self.log)
         wait_until(lambda: os.path.getsize(self.log) > 0)
         for form in FORMS:
-            report = self.finish(self.start(form, 100, "2ms"), 0, 3)
+            report = self.finish(self.start(form, 100, interval_ms=2), 0, 3)
             self.assertGreater(len(listed(report)), 1, report)
 
     def test_a_shell_that_becomes_the_job(self):
@@ -215,7 +176,7 @@ class FoundWriters(unittest.TestCase):
             "while time.monotonic() < end: os.write(fd, b'x' * 99 + b'\\n')\n"
             "os._exit(0)"
         )
-        report = self.finish(self.start(["--children", str(ME)], 80, "100ms"), 0, 3)
+        report = self.finish(self.start(["--children", str(ME)], 80, interval_ms=100), 0, 3)
         self.assertNotIn("Probably overwritten", report)
         self.assertRegex(report, rf"D1 +{writer.pid} +python")
 
@@ -230,7 +191,8 @@ class FoundWriters(unittest.TestCase):
         self.addCleanup(crowd.communicate)
         writer = self.holder("a")
         for form in FORMS:
-            self.assertEqual(listed(self.finish(self.start(form, 5, "1ms"), 0)), [writer.pid])
+            report = self.finish(self.start(form, 5, interval_ms=1), 0)
+            self.assertEqual(listed(report), [writer.pid])
 
     def test_a_thousand_workers_on_one_position(self):
         server = self.python(
@@ -244,7 +206,7 @@ class FoundWriters(unittest.TestCase):
             "for _ in range(999): os.wait()"
         )
         self.addCleanup(server.communicate)
-        report = self.finish(self.start(["--children", str(server.pid)], 10, "100ms"), 0)
+        report = self.finish(self.start(["--children", str(server.pid)], 10, interval_ms=100), 0)
         [statement, evidence] = section(report, "Positions")
         self.assertEqual(statement, "D1-D1000 seem to share one position.")
         self.assertRegex(evidence, "^D1 moved .* and D2 moved ")

@@ -9,71 +9,22 @@ import sys
 import time
 import unittest
 
-PROGRAM = os.environ["PROGRAM"]
-ME = os.getpid()
-
-
-def wait_until(condition):
-    deadline = time.monotonic() + 30
-    while not condition():
-        assert time.monotonic() < deadline, "timed out"
-        time.sleep(0.01)
-
-
-def contents(path):
-    with open(path, "rb") as file:
-        return file.read()
+from helpers import ME, PROGRAM, LogTest, contents, let_it_sample, section, state, wait_until
 
 
 def ranges(report, title):
-    section = report.partition(f"\n{title}\n")[2].partition("\n\n")[0]
-    return [(int(a), int(b) + 1) for a, b in re.findall(r"Bytes (\d+)-(\d+)", section)]
+    found = re.findall(r"Bytes (\d+)-(\d+)", "\n".join(section(report, title)))
+    return [(int(first), int(last) + 1) for first, last in found]
 
 
-def state(pid):
-    return contents(f"/proc/{pid}/stat").rpartition(b")")[2].split()[0]
-
-
-def reads(tool):
-    return int(re.search(rb"syscr: (\d+)", contents(f"/proc/{tool.pid}/io"))[1])
-
-
-def let_it_sample(tool):
-    """Waits for far more reads than it takes to start, or to sample a few descriptors."""
-    target = reads(tool) + 200
-    wait_until(lambda: reads(tool) >= target)
-
-
-def let_it_sample_once(tool):
-    """Waits for the tool to read something and then rest, as it does between slow samples."""
-    def rests():
-        count = reads(tool)
-        time.sleep(0.2)
-        return reads(tool) == count and state(tool.pid) == b"S"
-
-    earlier = reads(tool)
-    wait_until(lambda: reads(tool) > earlier)
-    wait_until(rests)
-
-
-class RealWriters(unittest.TestCase):
-    def setUp(self):
-        self.log = self._testMethodName
-
+class RealWriters(LogTest):
     def open(self, flags=0, path=None):
         fd = os.open(path or self.log, os.O_WRONLY | os.O_CREAT | flags)
         self.addCleanup(os.close, fd)
         return fd
 
-    def spawn(self, *command, **options):
-        child = subprocess.Popen(command, stdin=subprocess.PIPE, text=True, **options)
-        self.addCleanup(child.__exit__, None, None, None)
-        self.addCleanup(child.kill)
-        return child
-
-    def start(self, pids, samples, interval="5ms"):
-        options = ["-n", str(samples), "-i", interval]
-        return self.spawn(PROGRAM, self.log, *map(str, pids), *options, stdout=subprocess.PIPE)
+    def start(self, pids, samples, interval_ms=5):
+        return super().start(pids, samples, interval_ms)
 
     def finish(self, tool, exit_code):
         report = tool.communicate(timeout=60)[0]
@@ -160,10 +111,10 @@ class RealWriters(unittest.TestCase):
         """Makes the writes, by a writer at the offset or an appender, between samples 2 and 3."""
         fds = {"writer": self.open(), "appender": self.open(os.O_APPEND)}
         os.write(fds["writer"], b"x" * offset)
-        tool = self.start([ME], 3, "2s")
-        let_it_sample_once(tool)
+        tool = self.start([ME], 3, interval_ms=2000)
+        let_it_sample(tool, samples=1)
         os.truncate(self.log, 0)
-        let_it_sample_once(tool)
+        let_it_sample(tool, samples=1)
         for who, count in writes:
             os.write(fds[who], os.urandom(count))
         report = self.finish(tool, 1)
@@ -189,8 +140,8 @@ class RealWriters(unittest.TestCase):
 
     def test_independent_writers_in_lockstep(self):
         fds = [self.open(), self.open()]
-        tool = self.start([ME], 2, "2s")
-        let_it_sample_once(tool)
+        tool = self.start([ME], 2, interval_ms=2000)
+        let_it_sample(tool, samples=1)
         for fd in fds:
             os.write(fd, b"ten bytes\n")
         self.assertIn("Only safe if they really share a position: D1, D2.", self.finish(tool, 0))
@@ -208,7 +159,7 @@ class RealWriters(unittest.TestCase):
         loop = "os.nice(19)\nwhile True: os.write(1, b'x' * 99 + b'\\n')"
         writer = self.spawn(sys.executable, "-c", start + loop, stdout=fd)
         wait_until(lambda: os.fstat(fd).st_size > 0)
-        tool = self.start([writer.pid], 80, "100ms")
+        tool = self.start([writer.pid], 80, interval_ms=100)
         report = tool.communicate(timeout=60)[0]
         self.assertNotIn("Probably overwritten", report)
         self.assertIn(tool.returncode, (0, 3), report)  # It depends on where the writes stall.
@@ -250,8 +201,8 @@ class RealWriters(unittest.TestCase):
 
     def test_a_line_that_only_one_sample_shows(self):
         pid, cover = self.writer_behind_a_line(wait=None)
-        tool = self.start([pid], 2, "2s")
-        let_it_sample_once(tool)
+        tool = self.start([pid], 2, interval_ms=2000)
+        let_it_sample(tool, samples=1)
         cover()
         self.assertEqual(ranges(self.finish(tool, 3), "Possibly overwritten"), [(40, 49)])
 
@@ -260,8 +211,8 @@ class RealWriters(unittest.TestCase):
         os.write(fd, b"a" * 40)
         writer = self.spawn("cat", stdout=fd)
         wait_until(lambda: state(writer.pid) == b"S")
-        tool = self.start([writer.pid], 2, "2s")
-        let_it_sample_once(tool)
+        tool = self.start([writer.pid], 2, interval_ms=2000)
+        let_it_sample(tool, samples=1)
         os.write(self.open(os.O_APPEND), b"job done\n")
         self.assertIn("D1 was at 40 and the size was 49 (sample 2).", self.finish(tool, 3))
 
@@ -272,7 +223,8 @@ class RealWriters(unittest.TestCase):
             "while True: os.write(1, b'a line\\n'); time.sleep(0.0002)"
         )
         writer = self.spawn(sys.executable, "-c", loop, stdout=self.open())
-        self.assertNotIn("overwritten", self.finish(self.start([writer.pid], 3000, "1ms"), 0))
+        report = self.finish(self.start([writer.pid], 3000, interval_ms=1), 0)
+        self.assertNotIn("overwritten", report)
 
     def test_a_process_whose_main_thread_has_exited(self):
         code = (
@@ -300,7 +252,7 @@ class RealWriters(unittest.TestCase):
             "print(flush=True)\n"
             "sys.stdin.read()"
         )
-        child = self.spawn(sys.executable, "-c", code, self.log, stdout=subprocess.PIPE)
+        child = self.spawn(sys.executable, "-c", code, self.log)
         child.stdout.readline()
         tool = subprocess.run([PROGRAM, self.log, str(child.pid), "-n", "1"], capture_output=True)
         child.communicate(timeout=60)
