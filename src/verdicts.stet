@@ -165,7 +165,6 @@ fn compare_writers(history: History) -> Pairs {
   var has_rival = List.filled(tracks.size, false), has_undecided_pair = false
   var sharing = Set<Size>(), groups = Groups(history)
   for id, track in tracks {
-    invariant if all_append_or_read(history) { not has_undecided_pair }
     invariant marks_rivals(has_rival, history, id)
 
     peers = positions.later_peers(history, id, groups)

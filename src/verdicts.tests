@@ -65,7 +65,7 @@ test "appenders and readers are never in trouble, whatever is read" (
     == if has_appender { :nothing_found } else { :inconclusive }
 }
 
-test "an idle writer that others have written past isn't taken for a clean run" {
+test "a resting writer that others have written past isn't taken for a clean run" {
   var kernel = Kernel(100)
   kernel.open(:write_only, 100)
   kernel.sample()
