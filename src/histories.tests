@@ -1,5 +1,4 @@
 // Builds histories for tests straight from readings, where kernel.tests builds them from writes.
-import arrays
 import ./history { History }
 import ./readings { Descriptor, FileState, Mode, Offset, Pid, ProcessId, Reading, Sample }
 import ./sleep { SleepLog }
@@ -78,9 +77,10 @@ pub data WildSample { size: u16, allocated: u16, readings: [Reading?; 4], is_asl
 
 // Keeps the last digit of each number, so that ranges often meet.
 pub fn WildSample.small(self) -> WildSample {
-  readings = arrays.map(@readings, reading => {
-    reading.map(wide => Reading { before: wide.before % 10, after: wide.after % 10 })
-  })
+  var readings = @readings
+  for edit reading in readings {
+    reading = reading.map(wide => Reading { before: wide.before % 10, after: wide.after % 10 })
+  }
 
   WildSample { ..self, size: @size % 10, allocated: @allocated % 10, readings }
 }
